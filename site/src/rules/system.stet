@@ -1,0 +1,150 @@
+// A solar system, which is a synthesizer's patch. A planet is a carrier, which is heard. A moon is
+// a modulator, which wobbles the phase of whatever it orbits.
+import ./fraction { Fraction }
+import ./speed { Speed }
+
+// Each body has one of these names, so a system has at most six, as the classic synthesizers did.
+pub table Name | label: Str | color: Literal {
+  azure        | "Azure"    | "#62b6ff"
+  rose         | "Rose"     | "#ff8fb8"
+  jade         | "Jade"     | "#5fe0a8"
+  violet       | "Violet"   | "#b99cff"
+  amber        | "Amber"    | "#ffb057"
+  pearl        | "Pearl"    | "#e6e9f5"
+}
+
+// A moonlet is a moon of a moon.
+pub table Rank | depth: Int {
+  planet       | 0
+  moon         | 1
+  moonlet      | 2
+}
+
+pub const widest_orbit = 50
+pub type Orbit = Int where 0 <= it <= widest_orbit
+
+// This counts moonlets too. Each one multiplies the number of overtones, and with more than three
+// they couldn't all be predicted during a drag.
+pub const max_moons_per_planet = 3
+
+pub data Body { key name: Name, rank: Rank, speed: Speed, orbit: Orbit }
+
+// A planet's loudness, from 0 to 1, or a moon's modulation index, from 0 to 5 radians.
+pub fn Body.strength(self) -> F64 {
+  F64(@orbit) / if @rank == :planet { F64(widest_orbit) } else { 10.0 }
+}
+
+// The bodies are in the order of an outline: each is followed by all that orbit it.
+pub type System { pub readonly bodies: List<Body> }
+  // Every moon has something to orbit.
+  claim @bodies.size >= 1 and @bodies[0].rank == :planet
+  claim every i in 1..@bodies.size { @bodies[i].rank.depth <= @bodies[i - 1].rank.depth + 1 }
+
+// One planet, which is a pure tone.
+pub fn System.new() -> System {
+  System { bodies: [Body { name: :azure, rank: :planet, speed: Fraction(1), orbit: 40 }] }
+}
+
+// Returns none if the bodies aren't a system that could have been built on the page.
+pub fn System.from_bodies(bodies: [Body]) -> System? {
+  if (try bodies.first()).rank != :planet { return none }
+  if Set.of(bodies.map(body => body.name)).size != bodies.size { return none }
+
+  var moons = 0
+  for i in 1..bodies.size {
+    if bodies[i].rank.depth > bodies[i - 1].rank.depth + 1 { return none }
+    moons = if bodies[i].rank == :planet { 0 } else { moons + 1 }
+    if moons > max_moons_per_planet { return none }
+  }
+
+  System { bodies }
+}
+
+pub fn System.position(self, name: Name) -> Size? { @bodies.find_where(body => body.name == name) }
+
+pub fn System.body(self, name: Name) -> Body? { @bodies[try @position(name)] }
+
+// Returns what a body orbits, which is none for a planet.
+pub fn System.parent(self, name: Name) -> Body? {
+  at = try @position(name)
+  @bodies[..at].last_where(body => body.rank.depth < @bodies[at].rank.depth)
+}
+
+pub fn System.planets(self) -> List<Body> { @bodies.filter(body => body.rank == :planet) }
+
+pub fn System.moons(self, name: Name) -> List<Body> {
+  @bodies.filter(body => @parent(body.name)?.name == name)
+}
+
+// A body whose orbit has shrunk to nothing has no part in the sound, and nor have its moons.
+pub fn System.is_sounding(self, body: Body) -> Bool {
+  parent = @parent(body.name) else return body.orbit > 0
+  body.orbit > 0 and @is_sounding(parent)
+}
+
+pub fn System.can_add_planet(self) -> Bool { @unused_name() is not none }
+
+pub fn System.can_add_moon(self, name: Name) -> Bool {
+  at = @position(name) else return false
+  planet = @bodies[..at + 1].find_last_where(body => body.rank == :planet)
+    else panic("the first body is a planet")
+  moons = @end_of_family(planet) - planet - 1
+  @can_add_planet() and @bodies[at].rank != :moonlet and moons < max_moons_per_planet
+}
+
+// Returns the new planet's name, or none if there's no room.
+pub fn System.add_planet(edit self) -> Name? {
+  name = try @unused_name()
+  @bodies.push(Body { name, rank: :planet, speed: Fraction(2), orbit: 16 })
+  name
+}
+
+// Returns the new moon's name, or none if there's no room.
+pub fn System.add_moon(edit self, parent: Name) -> Name? {
+  if not @can_add_moon(parent) { return none }
+  (name, at) = (try @unused_name(), try @position(parent))
+  moon = if @bodies[at].rank == :planet {
+    Body { name, rank: :moon, speed: Fraction(2), orbit: 15 }
+  } else {
+    Body { name, rank: :moonlet, speed: Fraction(3), orbit: 10 }
+  }
+
+  @bodies.insert(@end_of_family(at), moon)
+  name
+}
+
+pub fn System.can_remove(self, name: Name) -> Bool {
+  at = @position(name) else return false
+  at > 0 or @end_of_family(at) < @bodies.size
+}
+
+// Removes a body and all that orbit it, unless it's the only planet.
+pub fn System.remove(edit self, name: Name) {
+  if not @can_remove(name) { return }
+  at = @position(name) else return
+  @bodies.remove_range(at, @end_of_family(at))
+}
+
+pub fn System.set_speed(edit self, name: Name, speed: Speed) {
+  at = @position(name) else return
+  @bodies[at].speed = speed
+}
+
+pub fn System.set_orbit(edit self, name: Name, orbit: Orbit) {
+  at = @position(name) else return
+  @bodies[at].orbit = orbit
+}
+
+fn System.unused_name(self) -> Name? { Name.all.first_where(name => @position(name) is none) }
+
+// Returns the position just past a body and all that orbit it.
+fn System.end_of_family(self, at: Size) -> Size {
+  require at < @bodies.size
+  claim at < result <= @bodies.size
+  claim @bodies[result - 1].rank.depth >= @bodies[at].rank.depth
+  claim result == @bodies.size or @bodies[result].rank.depth <= @bodies[at].rank.depth
+
+  var end = at + 1
+  while end < @bodies.size and @bodies[end].rank.depth > @bodies[at].rank.depth { end += 1 }
+  end
+}

@@ -1,0 +1,55 @@
+import ./notation
+
+const two_planets = "azure-planet-1-40_rose-moon-2-20_jade-moonlet-3-10_violet-planet-2-20"
+
+fn outline(system: System) -> Text {
+  system.bodies.map(body => ">".repeat(body.rank.depth) + body.name.name).join(" ")
+}
+
+test "a new moon joins the family of the body that it orbits" {
+  var system = notation.known(two_planets)
+  expect system.add_moon(:azure) == Name.amber
+  expect outline(system) == "azure >rose >>jade >amber violet"
+  expect system.moons(:azure).map(moon => moon.name) == [:rose, :amber]
+}
+
+test "a moonlet has no moons, a planet has three, and a system has six bodies" {
+  var system = notation.known(two_planets)
+  expect system.add_moon(:jade) is none
+  expect system.add_moon(:rose) == Name.amber
+  expect system.add_moon(:azure) is none
+  expect system.add_moon(:violet) == Name.pearl
+  expect system.add_moon(:violet) is none
+  expect system.add_planet() is none
+  expect outline(system) == "azure >rose >>jade >>amber violet >pearl"
+}
+
+test "a body takes its moons with it, and the last planet stays" {
+  var system = notation.known(two_planets)
+  system.remove(:azure)
+  expect outline(system) == "violet"
+  system.remove(:violet)
+  expect outline(system) == "violet"
+}
+
+test "an orbit of nothing silences a body and its moons" {
+  var system = notation.known(two_planets)
+  system.set_orbit(:rose, 0)
+  expect system.bodies.map(body => system.is_sounding(body)) == [true, false, false, true]
+}
+
+type Edit = add_planet | add_moon(Name) | remove(Name) | resize(Name, Orbit)
+
+test "whatever can be built can be written down and read back" (edits: List<Edit>) {
+  var system = System()
+  for change in edits {
+    match change {
+      :add_planet => _ = system.add_planet()
+      :add_moon(name) => _ = system.add_moon(name)
+      :remove(name) => system.remove(name)
+      :resize(name, orbit) => system.set_orbit(name, orbit)
+    }
+
+    expect notation.parse(notation.write(system)) == system
+  }
+}
