@@ -40,7 +40,7 @@ pub fn shared_by(speeds: [Fraction]) -> Fraction? {
 
 // Returns how many times the fundamental goes into the speed.
 pub fn harmonic_number(speed: Fraction, fundamental: Fraction) -> Positive {
-  proved require goes_into(fundamental, speed)
+  require (speed.top * fundamental.bottom) % (speed.bottom * fundamental.top) == 0
   claim result * fundamental.top * speed.bottom == speed.top * fundamental.bottom
 
   (speed.top * fundamental.bottom) / (speed.bottom * fundamental.top)

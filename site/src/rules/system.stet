@@ -82,6 +82,11 @@ pub fn System.is_sounding(self, body: Body) -> Bool {
   body.orbit > 0 and @is_sounding(parent)
 }
 
+pub fn System.sounding(self) -> List<Body> { @bodies.filter(body => @is_sounding(body)) }
+
+// Several loud planets are turned down together, so that their sum stays within 1.
+pub fn System.gain(self) -> F64 { 1.0 / max(1.0, @planets().sum(planet => planet.strength())) }
+
 pub fn System.can_add_planet(self) -> Bool { @unused_name() is not none }
 
 pub fn System.can_add_moon(self, name: Name) -> Bool {
