@@ -1,0 +1,66 @@
+// All that can be said about a system's sound before it's played, and how the keys are tuned to it.
+import ./bars { Bar }
+import ./fraction { Fraction, Positive }
+import ./fundamental
+import ./sidebands
+import ./system { Body, System }
+import ./verdict { Verdict }
+
+// A bar that's more than 60 dB below full loudness is left out.
+pub const faintest_bar = sidebands.full_amplitude / 1000
+
+pub type Tone {
+  pub readonly fundamental: Fraction,
+  pub readonly slowest_planet: Fraction,
+  pub readonly distance: Positive,
+  pub readonly bars: List<Bar>,
+  pub readonly verdict: Verdict,
+}
+  // The slowest planet's speed is `distance` times the fundamental.
+  claim @distance * @fundamental.top * @slowest_planet.bottom
+    == @slowest_planet.top * @fundamental.bottom
+  claim if @verdict.is_clear { @distance <= 8 }
+  claim every i in 1..@bars.size { @bars[i - 1].harmonic < @bars[i].harmonic }
+
+// Returns none if the system is silent.
+pub fn analyze(system: System) -> Tone? { tone_of(system, system.sounding()) }
+
+fn tone_of(system: System, sounding: [Body]) -> Tone? {
+  claim (result is none) == every body in sounding { body.rank != :planet }
+  claim if result is some(tone) {
+    fundamental.shared_by(sounding.map(body => body.speed)) == tone.fundamental
+  }
+
+  shared = try fundamental.shared_by(sounding.map(body => body.speed))
+  slowest = try sounding
+    .filter(body => body.rank == :planet)
+    .min_by(planet => fundamental.harmonic_number(planet.speed, shared))
+  distance = fundamental.harmonic_number(slowest.speed, shared)
+  heard =
+    bars.merge(sidebands.predict(system, shared)).filter(bar => bar.amplitude() >= faintest_bar)
+  Tone {
+    fundamental: shared,
+    slowest_planet: slowest.speed,
+    distance,
+    bars: heard,
+    verdict: verdict.judge(distance, heard),
+  }
+}
+
+// Returns what every speed is multiplied by when a key is played.
+pub fn Tone.tuning(self, may_retune: Bool) -> Fraction {
+  // A clear note's fundamental lands exactly on the key, and any other tone is left alone.
+  claim if may_retune and @verdict.is_clear {
+    result.top * @fundamental.top == result.bottom * @fundamental.bottom
+  } else {
+    result.top == result.bottom
+  }
+
+  // Retuning never makes a shriek or a rumble. If it moves anything, the slowest planet ends up
+  // between the key and three octaves above it.
+  spec top = result.top * @slowest_planet.top
+  spec bottom = result.bottom * @slowest_planet.bottom
+  claim result.top == result.bottom or bottom <= top <= 8 * bottom
+
+  if may_retune and @verdict.is_clear { @fundamental.inverse() } else { fraction.one }
+}

@@ -1,0 +1,84 @@
+import math { tau }
+import ./notation
+import ./speed
+import ./system { Name, Orbit }
+import ./wave
+
+fn tone(text: Str) -> Tone { analyze(notation.known(text)) else panic("it should sound") }
+
+test "the classic ratios get the verdicts that textbooks give them" {
+  (planet, moon, expected, tuning) = each(
+    ("1", "1", Verdict.present, "1"),  // Brass
+    ("3", "2", :present, "1"),         // A clarinet
+    ("1", "3/2", :present, "2"),
+    ("4", "6", :present, "1/2"),
+    ("1", "1/5", :implied, "5"),     // A bassoon
+    ("1", "7/5", :too_sparse, "1"),  // Chowning's bell
+    ("1", "7/2", :too_sparse, "1"),  // A tubular bell
+    ("1", "1.41", :too_far, "1"),
+  )
+  found = tone("azure-planet-{planet}-40_rose-moon-{moon}-15")
+  expect found.verdict == expected
+  expect found.tuning(true).written() == tuning
+  expect found.tuning(false) == fraction.one
+}
+
+test "a silent moon has no say in the fundamental, and nor does its own moon" {
+  found = tone("azure-planet-2-40_rose-moon-7/5-0_jade-moonlet-1/3-30")
+  expect found.fundamental == Fraction(2)
+  expect found.bars.map(bar => (bar.harmonic, bar.amplitude())) == [(1, 800_000)]
+  expect analyze(notation.known("azure-planet-1-0_rose-moon-1-20")) is none
+}
+
+test "the distance is measured from the slowest planet that sounds" {
+  expect tone("azure-planet-14-40_rose-planet-3-20_jade-planet-2-0").distance == 3
+}
+
+test "two planets at one speed make one bar" {
+  found = tone("azure-planet-3/2-10_rose-planet-1.5-20")
+  expect found.bars == [Bar { harmonic: 1, direct: 600_000, parts: 2 }]
+}
+
+test "the most tangled system that can be built is still worked out" {
+  found = tone(
+    "azure-planet-1551/97-50_rose-moon-1423/89-50_jade-moonlet-1327/83-50"
+      + "_violet-moonlet-1263/79-50_amber-planet-1167/73-50_pearl-moon-1135/71-50"
+  )
+  expect found.fundamental == Fraction(1, 97 * 89 * 83 * 79 * 73 * 71)
+  expect found.verdict == :too_far
+}
+
+// This finds a harmonic in one period of the wave by Fourier's method, with no Bessel functions.
+fn measure(period: [F64], harmonic: Int) -> F64 {
+  var total = 0.0
+  for i, height in period {
+    total += height * (tau * F64(harmonic * i) / F64(period.size)).sin()
+  }
+
+  2.0 * total / F64(period.size)
+}
+
+type Halves = Int where 1 <= it <= 6
+data Addition { parent: Name?, halves: Halves, orbit: Orbit }
+
+test "the bars are the harmonics that are really in the wave" (additions: [Addition; 5]) {
+  var system = System()
+  for addition in additions {
+    added = match addition.parent {
+      some(parent) => system.add_moon(system.bodies[Int(parent) % system.bodies.size].name)
+      none => system.add_planet()
+    }
+
+    name = added else continue
+    system.set_speed(name, Fraction(addition.halves, 2))
+    system.set_orbit(name, addition.orbit)
+  }
+
+  found = analyze(system) else panic("the first planet sounds")
+  period =
+    List.filled_by(1024, i => wave.height(system, F64(i) / 1024.0 / found.fundamental.to_float()))
+  for harmonic in 1..=24 {
+    bar = found.bars.first_where(it => it.harmonic == harmonic) else Bar { harmonic }
+    expect measure(period, harmonic).is_near(F64(bar.direct + bar.folded) / 1e6, 0.0012)
+  }
+}

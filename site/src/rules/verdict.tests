@@ -1,0 +1,24 @@
+fn equal_bars(harmonics: [Positive]) -> List<Bar> {
+  harmonics.map(harmonic => Bar { harmonic, direct: 1000 })
+}
+
+test "a strong fundamental is enough within two octaves, and no further" {
+  expect judge(4, equal_bars([1, 4])) == :present
+  expect judge(5, equal_bars([1, 5])) == :too_sparse
+}
+
+test "three low harmonics imply a fundamental within three octaves, and no further" {
+  expect judge(8, equal_bars([6, 7, 8])) == :implied
+  expect judge(8, equal_bars([7, 8, 9])) == :too_sparse
+  expect judge(9, equal_bars([1, 6, 7, 8, 9])) == :too_far
+}
+
+test "even harmonics alone don't point to the fundamental" {
+  expect judge(2, equal_bars([2, 4, 6, 8])) == :too_sparse
+}
+
+test "a fundamental under a tenth of the tallest bar doesn't count" {
+  planet = Bar { harmonic: 2, direct: -1000 }
+  expect judge(2, [Bar { harmonic: 1, folded: -100 }, planet]) == :present
+  expect judge(2, [Bar { harmonic: 1, direct: 599, folded: -500 }, planet]) == :too_sparse
+}
