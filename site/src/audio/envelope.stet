@@ -1,0 +1,36 @@
+// How a note rises and dies away. The moons' pull follows the envelope as the loudness does, so a
+// note grows mellower as it fades, like a real instrument.
+
+// A note rises for `attack` seconds. It then loses `decay` nepers a second while its key is down,
+// and `release` after that.
+pub table Touch | label: Str | attack: F64 | decay: F64 | release: F64 {
+  steady        | "Steady"   | 0.01        | 0.0        | 25.0
+  blown         | "Blown"    | 0.11        | 0.0        | 14.0
+  struck        | "Struck"   | 0.002       | 0.9        | 2.2
+}
+
+type Stage = rising | held | released
+
+pub type Envelope { touch: Touch, stage: Stage = :rising, pub readonly level: F64 = 0.0 }
+
+pub fn Envelope.new(touch: Touch) -> Envelope { Envelope { touch } }
+
+pub fn Envelope.release(edit self) {
+  // A key can come up before its first block of sound, and a strike should still be heard.
+  if @stage == :rising and @touch == :struck { @level = 1.0 }
+  @stage = :released
+}
+
+pub fn Envelope.advance(edit self, seconds: F64) {
+  match @stage {
+    :rising => {
+      @level = min(@level + seconds / @touch.attack, 1.0)
+      if @level == 1.0 { @stage = :held }
+    }
+    :held => @level *= (-@touch.decay * seconds).exp()
+    :released => @level *= (-@touch.release * seconds).exp()
+  }
+}
+
+pub fn Envelope.is_released(self) -> Bool { @stage == :released }
+pub fn Envelope.is_over(self) -> Bool { @stage != :rising and @level < 0.001 }

@@ -1,0 +1,83 @@
+// The synthesizer, which lives on the audio thread and is played by messages.
+import ./decimator { Decimator, oversampling }
+import ./envelope { Envelope, Touch }
+import ./patch { Patch }
+import ./voice { Mix, Voice }
+
+const max_voices = 8
+
+// The height of one note's wave at full volume. The rest is left for chords.
+pub const note_height = 0.3
+const chord_height = 0.7
+
+pub type Message = load(Patch) | press(hertz: F64, touch: Touch) | release(hertz: F64)
+
+pub type Synth {
+  sample_rate: F64,
+  patch: Patch = Patch {},
+  voices: List<Voice> = [],
+  mix: Mix = Mix {},
+  decimator: Decimator = Decimator(),
+}
+
+pub fn Synth.new(sample_rate: F64) -> Synth { Synth { sample_rate } }
+
+pub fn Synth.receive(edit self, message: Message) {
+  match message {
+    :load(patch) => @load(patch)
+    :press(hertz, touch) => @press(hertz, touch)
+    :release(hertz) => {
+      for edit voice in @voices {
+        if voice.hertz == hertz { voice.envelope.release() }
+      }
+    }
+  }
+}
+
+// The prediction is for bodies that all start in line, since their phases decide whether merged
+// overtones add or cancel. So when a speed changes, each note hands over to a fresh voice.
+fn Synth.load(edit self, patch: Patch) {
+  var fresh = List<Voice>()
+  for edit voice in @voices {
+    if voice.is_leaving { continue }
+    if voice.patch.has_same_speeds(patch) {
+      voice.patch = patch
+    } else {
+      voice.is_leaving = true
+      fresh.push(Voice(voice.hertz, voice.envelope, patch))
+    }
+  }
+
+  @voices.append(fresh)
+  @patch = patch
+}
+
+fn Synth.press(edit self, hertz: F64, touch: Touch) {
+  for edit voice in @voices {
+    if voice.hertz == hertz { voice.is_leaving = true }
+  }
+
+  if @voices.count(voice => not voice.is_leaving) >= max_voices { @drop_oldest() }
+  @voices.push(Voice(hertz, Envelope(touch), @patch))
+}
+
+// A note that's only ringing on goes before one whose key is down.
+fn Synth.drop_oldest(edit self) {
+  oldest = @voices.find_where(voice => not voice.is_leaving and voice.envelope.is_released())
+    else @voices.find_where(voice => not voice.is_leaving)
+    else return
+  @voices[oldest].is_leaving = true
+}
+
+pub fn Synth.fill(edit self, edit block: [F32]) {
+  for edit voice in @voices { voice.advance(F64(block.size) / @sample_rate) }
+  volume = min(note_height, chord_height / max(@voices.sum(voice => voice.loudness()), 1.0))
+
+  @mix.reset(block.size * oversampling)
+  for edit voice in @voices {
+    voice.render(edit @mix, @sample_rate * F64(oversampling), volume)
+  }
+
+  @voices.retain(voice => not voice.is_over())
+  @decimator.reduce(@mix.planets, edit block)
+}

@@ -1,0 +1,70 @@
+import ../rules/fraction
+import ../rules/notation
+import ../rules/tone
+import ./recording { amplitude_at, peak, record, sample_rate }
+
+fn load(text: Str) -> Message { :load(Patch(notation.known(text), fraction.one)) }
+
+fn playing(text: Str, hertz: F64, touch: Touch = :steady) -> Synth {
+  var synth = Synth(sample_rate)
+  synth.receive(load(text))
+  synth.receive(:press(hertz, touch))
+  synth
+}
+
+test "every predicted bar is in the sound, even when the system changes under a held key" {
+  system = notation.known(
+    each(
+      "azure-planet-1-40_rose-moon-1-25",
+      "azure-planet-1-40_rose-moon-7/5-40",
+      "azure-planet-1-50_rose-moon-3/2-20_jade-moonlet-1/2-15_amber-moon-2-8_pearl-planet-2-30",
+    )
+  )
+  predicted = tone.analyze(system) else panic("it sounds")
+  tuning = predicted.tuning(true)
+
+  var synth = playing("azure-planet-1-10_rose-moon-7/5-5", 220.0)
+  _ = record(edit synth, 0.037)
+  synth.receive(:load(Patch(system, tuning)))
+  _ = record(edit synth, 0.3)
+  sound = record(edit synth, 0.25)
+  for bar in predicted.bars {
+    hertz = 220.0 * predicted.fundamental.times(tuning).to_float() * F64(bar.harmonic)
+    expect (amplitude_at(sound, hertz) / note_height).is_near(F64(bar.amplitude()) / 1e6, 0.001)
+  }
+}
+
+test "an overtone above half the sample rate doesn't come back as a lower one" {
+  // The third sideband is at 1,000 + 3 × 14,000 Hz, and would come back at 5,000.
+  var synth = playing("azure-planet-1-50_rose-moon-14-40", 1000.0)
+  _ = record(edit synth, 0.1)
+  expect amplitude_at(record(edit synth, 0.1), 5000.0) < 1e-4
+}
+
+test "a steady note lasts until it's released, and a struck one dies by itself" {
+  var steady = playing("azure-planet-1-50", 440.0)
+  _ = record(edit steady, 2.0)
+  steady.receive(:release(220.0))
+  expect peak(record(edit steady, 0.5)[20_000..]).is_near(note_height, 0.001)
+  steady.receive(:release(440.0))
+  expect peak(record(edit steady, 0.5)[20_000..]) == 0.0
+
+  var struck = playing("azure-planet-1-50", 440.0, touch: :struck)
+  expect peak(record(edit struck, 8.0)) > 0.25
+  expect struck.voices.is_empty()
+}
+
+test "a change of speed or of size doesn't click" {
+  var synth = playing("azure-planet-1-50", 100.0)
+  var sound = record(edit synth, 0.052)
+  synth.receive(load(each("azure-planet-2-50", "azure-planet-1-0")))
+  sound += record(edit synth, 0.1)
+  for i in 1..sound.size { expect (sound[i] - sound[i - 1]).abs() < 0.01 }
+}
+
+test "a forearm on the keys doesn't clip, and the newest notes are kept" {
+  var synth = playing("azure-planet-1-50_rose-moon-1-30_jade-planet-2-50", 200.0)
+  for i in 1..17 { synth.receive(:press(200.0 + F64(i), :steady)) }
+  expect peak(record(edit synth, 1.0)) < 1.0
+  expect synth.voices.map(voice => voice.hertz) == List.filled_by(8, i => F64(209 + i))
+}
