@@ -1,0 +1,53 @@
+import random
+import ../rules/notation
+import ../rules/notes
+import ../rules/speed
+import ../rules/tone
+import ./patch { Patch }
+import ./recording { record, sample_rate }
+import ./synth { Synth }
+
+fn hear(patch: Patch, note: Int) -> notes.Pitch? {
+  var synth = Synth(sample_rate)
+  synth.receive(:load(patch))
+  synth.receive(:press(notes.hertz(note), :steady))
+  _ = record(edit synth, 0.02)
+  :pitch(hertz) = listen(record(edit synth, 0.09)[..window_size], sample_rate) else return none
+  notes.nearest(hertz)
+}
+
+test "silence and noise have no pitch" {
+  var dice = random.new(1)
+  expect listen([], sample_rate) == :silence
+  expect listen(List.filled(window_size, 0.0), sample_rate) == :silence
+  expect listen(List.filled_by(window_size, _ => dice.float() - 0.5), sample_rate) == :no_pitch
+}
+
+test "a missing fundamental is found from its harmonics" {
+  samples = List.filled_by(window_size, i => {
+    [3.0, 4.0, 5.0].sum(harmonic => (tau * harmonic * 123.4 * F64(i) / sample_rate).sin())
+  })
+
+  expect listen(samples, sample_rate) is :pitch(hertz) and hertz.is_near(123.4, 0.05)
+}
+
+test "each clear note on the dial is heard on its key once it's retuned" {
+  (planet, orbit, note) = each(("1", 3, 60), ("1", 45, 36), ("3/2", 20, 81), ("5", 15, 55))
+  var clear_notes = 0
+  for stop in speed.stops {
+    system = notation.known("azure-planet-{planet}-40_rose-moon-{stop.written()}-{orbit}")
+    predicted = tone.analyze(system) else panic("it sounds")
+    if not predicted.verdict.is_clear { continue }
+    clear_notes += 1
+    heard = hear(Patch(system, predicted.tuning(true)), note)
+    expect heard is some(pitch) and pitch.note == note and pitch.cents.abs() <= 2
+  }
+
+  expect clear_notes >= 10
+}
+
+test "without retuning, a moon at 3/2 is heard an octave low" {
+  system = notation.known("azure-planet-1-40_rose-moon-3/2-20")
+  predicted = tone.analyze(system) else panic("it sounds")
+  expect hear(Patch(system, predicted.tuning(false)), 69) == notes.Pitch { note: 57, cents: 0 }
+}
