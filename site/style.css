@@ -31,6 +31,7 @@ main {
   height: 100dvh;
   min-height: 46rem;
   padding: 0.5rem 0.75rem;
+  background: var(--night);
   color: var(--ink);
 }
 

@@ -1,0 +1,35 @@
+.bodies { grid-area: bodies; display: flex; flex-direction: column; min-height: 0; }
+header { display: flex; align-items: center; }
+header > :first-child { flex: 1; }
+ul { margin: 0; padding: 0; overflow-y: auto; list-style: none; outline: none; scrollbar-width: thin; }
+
+.body {
+  margin-top: 0.4rem;
+  padding: 0.15rem 0.3rem 0.4rem 0.6rem;
+  border-radius: 8px;
+  background: var(--raised);
+}
+
+.moon { margin-left: 0.75rem; }
+.moonlet { margin-left: 1.5rem; }
+
+h3 { margin: 0; color: var(--tint); font: 600 0.85rem var(--font-sans); white-space: nowrap; }
+small { color: var(--dim); font-size: 0.72rem; font-weight: 400; }
+
+.controls { display: grid; grid-template-columns: auto minmax(0, 1fr) 3rem; align-items: center; gap: 0 0.4rem; }
+.controls p { grid-area: 2 / 1 / 3 / -1; margin: 0.3rem 0 0; color: #ffa79b; font-size: 0.75rem; }
+
+.stepper { display: flex; border-radius: 8px; background: var(--night); }
+
+.stepper input {
+  width: 3.6rem;
+  min-height: 0;
+  padding: 0;
+  border: 0;
+  background: none;
+  font-weight: 600;
+  text-align: center;
+}
+
+input[type="range"] { width: 100%; min-height: 0; --primary: var(--tint); }
+.amount { display: grid; font-variant-numeric: tabular-nums; line-height: 1.05; text-align: center; }

@@ -1,0 +1,47 @@
+import test_tabs { css, open_tab, role }
+
+with test_tabs
+
+test "bodies are added and removed, in the list and in the sky" {
+  tab = open_tab("/")
+  expect tab.is_disabled("Remove Azure")
+  tab.click("Add a planet")
+  tab.click("Add a moon to Azure")
+  expect not tab.is_visible("Add a moon to Azure")
+  tab.click("Add a moon to Violet")
+  expect tab.is_disabled("Add a planet")
+  tab.click("Remove Rose")
+  expect tab.texts(css(".body h3"))
+    == ["Azure is a planet", "Amber wobbles Azure", "Violet is a planet", "Pearl wobbles Violet"]
+  expect tab.count(css(".orbiter")) == 4
+}
+
+test "a typed speed is kept as a fraction, and can be stepped" {
+  tab = open_tab("/")
+  tab.type("Rose's speed", "1.41")
+  tab.press("enter")
+  expect tab.value("Rose's speed") == "141/100"
+  tab.press("down")
+  expect tab.value("Rose's speed") == "7/5"
+  tab.click("Speed Azure up")
+  tab.click("Slow Jade down")
+  expect tab.texts(css(".orbiter text")) == ["×9/8", "×7/5", "×11/4"]
+}
+
+test "a speed that can't be used is refused, until the speed is set another way" {
+  tab = open_tab("/")
+  tab.type("Rose's speed", each("", "0", "3/0", "17", "1.414"))
+  tab.press("enter")
+  expect tab.count(role(:alert)) == 1
+  expect tab.texts(css(".orbiter.rose text")) == ["×3/2"]
+  tab.click("Speed Rose up")
+  expect tab.count(role(:alert)) == 0 and tab.value("Rose's speed") == "8/5"
+}
+
+test "an orbit is a planet's loudness and a moon's index" {
+  tab = open_tab("/")
+  tab.type("Azure's orbit", "12")
+  tab.type("Rose's orbit", "0")
+  expect tab.texts(css(".amount")) == ["24% loudness", "0.0 index", "0.8 index"]
+  expect tab.texts(css(".silent text")) == ["×3/2", "×3"]
+}
