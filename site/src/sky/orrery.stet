@@ -16,10 +16,10 @@ table ring_scale(rank: Rank) -> (F64, F64) {
   :moonlet => (16.0, 1.0)
 }
 
-pub data Orrery { angles: [F64; 6] = [-0.6, 0.5, -1.2, 2.6, 1.4, 4.0], zoom: F64 }
+pub data Orrery { angles: [F64; 6] = [-0.6, 0.5, 0.9, 2.6, 1.4, 4.0], zoom: F64 }
 
 // A body and its orbit.
-pub data Place { body: Body, center: Point, radius: F64, angle: F64 }
+pub data Place { body: Body, center: Point, radius: F64, radius_per_step: F64, angle: F64 }
 
 pub fn Place.position(self) -> Point { @center.toward(@angle, @radius) }
 
@@ -63,6 +63,7 @@ pub fn Orrery.places(self, system: System) -> List<Place> {
       body,
       center: centers[body.rank.depth],
       radius: ring_radius(body) * @zoom,
+      radius_per_step: ring_scale(body.rank).1 * @zoom,
       angle: @angles[Int(body.name)],
     }
 
@@ -71,10 +72,6 @@ pub fn Orrery.places(self, system: System) -> List<Place> {
   }
 
   places
-}
-
-pub fn Orrery.place(self, system: System, name: Name) -> Place? {
-  @places(system).first_where(place => place.body.name == name)
 }
 
 // Returns the outline of each body's trail, which narrows to nothing behind it.

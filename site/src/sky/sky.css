@@ -4,7 +4,7 @@
   overflow: hidden;
   border-radius: 12px;
   background:
-    radial-gradient(40% 45% at 25% 75%, #3b1d5a40, transparent),
+    radial-gradient(30% 35% at 30% 65%, #3b1d5a40, transparent),
     radial-gradient(closest-side, #18205a90, transparent);
 }
 
@@ -35,3 +35,23 @@ text {
 .silent { opacity: 0.45; }
 .silent .ring { stroke-dasharray: 2 4; }
 .pause { position: absolute; top: 0; right: 0; color: var(--dim); }
+
+.can-grab { cursor: grab; }
+.grabbing { cursor: grabbing; }
+.grabbing .orbiter text { display: none; }
+.grabbing .trail { opacity: 0.12; }
+.active .ring { stroke-width: 2; opacity: 0.9; }
+.active .halo { opacity: 0.4; }
+.dial circle { fill: currentColor; }
+.dial text { font-size: 11px; font-weight: 400; }
+.dial .chosen { fill: #fff; font-size: 16px; font-weight: 700; }
+
+.hint {
+  position: absolute;
+  inset: auto 0 0;
+  margin: 0;
+  color: var(--dim);
+  font-size: 0.8rem;
+  text-align: center;
+  pointer-events: none;
+}

@@ -2,11 +2,28 @@
 import random
 import ../rules/system { Rank }
 import ../workbench
+import ./grip { Grip }
 import ./orrery { Orrery, Place, horizon }
 import ./point { Point, svg_points }
 
 var model = Orrery(workbench.system)
 var is_paused = Window.matches_media("(prefers-reduced-motion: reduce)")
+var hover: Point? = none
+
+// One pointer drags at a time, which leaves the other fingers free for the keys.
+data Drag { pointer_id: Int, grip: Grip }
+var drag: Drag? = none
+
+live places = @model.places(workbench.system)
+
+// The sky stands still while a body is held or pointed at, so that it's easy to catch.
+live active = if @drag is some(drag) {
+  @places.first_where(place => place.body.name == drag.grip.name())
+} else if @hover is some(pointer) {
+  grip.target(@places, pointer)
+} else {
+  none
+}
 
 task revolve {
   var last_frame = await Window.next_frame()
@@ -16,27 +33,70 @@ task revolve {
     // A hidden tab gets no frames, so a long gap counts as a short one.
     seconds = min(now - last_frame, 100.0) / 1000.0
     last_frame = now
+    if @active is not none { continue }
     if not @is_paused { @model.turn(workbench.system, seconds) }
     @model.ease_zoom(workbench.system, seconds)
   }
 }
 
-pub view Sky() {
-  live places = @model.places(workbench.system)
+// The drawing is a square in the middle of its element.
+fn sky_point(event: PointerEvent) -> Point {
+  scale = 2.0 * horizon / min(event.width, event.height)
+  Point { x: (event.x - event.width / 2.0) * scale, y: (event.y - event.height / 2.0) * scale }
+}
 
+fn take_hold(event: PointerEvent) {
+  if @drag is not none or event.button != 0 { return }
+  place = grip.target(@places, sky_point(event)) else return
+  @drag = Drag { pointer_id: event.id, grip: Grip(place, sky_point(event)) }
+  follow(event)
+}
+
+fn follow(event: PointerEvent) {
+  if not event.touch { @hover = sky_point(event) }
+  if edit @drag is some(drag) and drag.pointer_id == event.id {
+    drag.grip.move(sky_point(event))
+    name = drag.grip.name()
+    @model.angles[Int(name)] = drag.grip.angle
+    workbench.set_speed(name, drag.grip.speed())
+    workbench.set_orbit(name, drag.grip.orbit())
+  }
+}
+
+fn let_go(event: PointerEvent) {
+  if @drag?.pointer_id == event.id { @drag = none }
+}
+
+pub view Sky() {
   <section class="sky">
     <svg
       id="sky"
       viewBox="{-horizon} {-horizon} {2.0 * horizon} {2.0 * horizon}"
       role="img"
       aria-label="The planets and moons in their orbits"
+      class.can-grab={@active is not none}
+      class.grabbing={@drag is not none}
+      on.pointerdown={take_hold(event)}
+      on.pointermove={follow(event)}
+      on.pointerup={let_go(event)}
+      on.pointercancel={let_go(event)}
+      on.pointerleave={@hover = none}
     >
       <Backdrop/>
       for i, trail in @model.trails(workbench.system) key i {
         <polygon class="trail" points={svg_points(trail)} fill={@places[i].body.name.color}/>
       }
       for place in @places key place.body.name { <Orbiter place={place}/> }
+      if @drag is some(drag) and @active is some(place) { <Dial held={drag.grip} place={place}/> }
     </svg>
+    <p class="hint">
+      if @active is some(place) {
+        effect = if place.body.rank == :planet { "louder" } else { "brighter" }
+        "Pull {place.body.name.label} out for a {effect} tone. Wind it clockwise to go faster."
+      } else {
+        "Drag a body in or out to size its orbit, and round to change its speed."
+      }
+    </p>
     <button class="ghost small pause" on.click={@is_paused = not @is_paused}>
       if @is_paused { "Resume motion" } else { "Pause motion" }
     </button>
@@ -56,6 +116,7 @@ view Orbiter(place: Place) {
 
   <g
     class="orbiter {@body.name.name}"
+    class.active={@active?.body.name == @body.name}
     class.silent={not workbench.system.is_sounding(@body)}
     style.color={@body.name.color}
   >
@@ -68,6 +129,21 @@ view Orbiter(place: Place) {
       transform="translate({@at.x} {@at.y}) rotate({@at.angle_to(Point {}).to_degrees()})"
     />
     <text x={@at.x} y={@at.y - @size - 9.0}>"×{@body.speed.written()}"</text>
+  </g>
+}
+
+view Dial(held: Grip, place: Place) {
+  live radius = max(place.radius, 44.0)
+
+  <g class="dial" style.color={place.body.name.color}>
+    for mark in held.marks() {
+      tick = place.center.toward(mark.angle, place.radius)
+      label = place.center.toward(mark.angle, @radius + 32.0)
+      <circle cx={tick.x} cy={tick.y} r="1.8"/>
+      <text x={label.x} y={label.y + 4.0} class.chosen={mark.speed == held.speed()}>
+        {mark.speed.written()}
+      </text>
+    }
   </g>
 }
 

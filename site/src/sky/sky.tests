@@ -29,3 +29,72 @@ test "each body goes round its parent at its own speed, until it's paused" {
   wait(1s)
   expect degrees(tab) == after
 }
+
+fn still_tab() -> BrowserTab {
+  tab = open_tab("/")
+  tab.click("Pause motion")
+  tab
+}
+
+fn point_at(tab: BrowserTab, at: Point) { tab.point_at(css("#sky"), at.x, at.y) }
+
+fn settings(tab: BrowserTab, name: Str) -> Text {
+  "{tab.value("{name}'s speed")} at {tab.value("{name}'s orbit")}"
+}
+
+test "pulling a moon sizes its orbit, and winding it changes its speed" {
+  tab = still_tab()
+  (planet, moon) = (position(tab, "azure"), position(tab, "rose"))
+  (angle, radius) = (planet.angle_to(moon), planet.distance_to(moon))
+  point_at(tab, moon)
+  tab.pointer_down()
+  expect settings(tab, "Rose") == "3/2 at 22"
+
+  // A moon's ring is 55 units at an orbit of 22, and 70 at 32.
+  wider = radius * 70.0 / 55.0
+  point_at(tab, planet.toward(angle, wider))
+  expect settings(tab, "Rose") == "3/2 at 32"
+
+  wound = planet.toward(angle - 2.0 * grip.angle_per_stop, wider)
+  point_at(tab, wound)
+  expect settings(tab, "Rose") == "4/3 at 32"
+  expect position(tab, "rose").distance_to(wound) < 2.0
+  expect tab.texts(css(".dial text")).join(" ") == "8/9 1 9/8 5/4 4/3 7/5 3/2 8/5 5/3"
+
+  tab.pointer_up()
+  point_at(tab, planet)
+  expect settings(tab, "Rose") == "4/3 at 32" and settings(tab, "Azure") == "1 at 45"
+}
+
+test "pushing a moon into its planet silences it and keeps its speed" {
+  tab = still_tab()
+  point_at(tab, position(tab, "rose"))
+  tab.pointer_down()
+  point_at(tab, position(tab, "azure").toward(1.5, 5.0))
+  expect settings(tab, "Rose") == "3/2 at 0"
+}
+
+test "the sky waits while a ring is pointed at, and a click there changes nothing" {
+  tab = open_tab("/")
+  point_at(tab, Point { x: 4.0 - position(tab, "azure").distance_to(Point {}) })
+  before = degrees(tab)
+  wait(1s)
+  expect degrees(tab) == before
+  expect tab.has_text(css(".hint"), "Pull Azure out for a louder tone.")
+  tab.pointer_down()
+  tab.pointer_up()
+  expect settings(tab, "Azure") == "1 at 45"
+}
+
+test "a second finger doesn't take over a drag, and an interrupted touch lets go" {
+  tab = still_tab()
+  (planet, moon) = (position(tab, "azure"), position(tab, "rose"))
+  tab.finger_down(css("#sky"), moon.x, moon.y)
+  tab.finger_down(css("#sky"), planet.x, planet.y, finger: 2)
+  tab.finger_move(css("#sky"), 0.0, 60.0, finger: 2)
+  tab.finger_up(finger: 2)
+  expect settings(tab, "Rose") == "3/2 at 22" and settings(tab, "Azure") == "1 at 45"
+  expect tab.count(css(".dial")) == 1
+  tab.cancel_touch()
+  expect tab.count(css(".dial")) == 0
+}
