@@ -1,11 +1,16 @@
 // Orbits Within Orbits, an FM synthesizer whose oscillators are planets and moons.
+import ./audio/speaker { Speaker, WebAudio }
 import ./body_list { BodyList }
+import ./keys/piano { Piano }
 import ./sky/sky { Sky }
 
+with Speaker = WebAudio {}
+
 view Page() {
-  <main class="dark">
+  <main class="dark" on.keydown={piano.key_down(event)} on.keyup={piano.key_up(event)}>
     <h1>"Orbits Within Orbits"</h1>
-    <Sky/>
     <BodyList/>
+    <Sky/>
+    <Piano/>
   </main>
 }

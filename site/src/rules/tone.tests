@@ -1,6 +1,5 @@
 import math { tau }
 import ./notation
-import ./speed
 import ./system { Name, Orbit }
 import ./wave
 

@@ -1,0 +1,122 @@
+// The piano and the controls beside it.
+import icons { Icon }
+import ../audio/envelope { Touch }
+import ../audio/speaker
+import ../rules/notes
+import ./layout { Key }
+import ./player
+
+// Keys go by where they are and not by their letters, so that any layout has the same piano.
+pub fn key_down(event: KeyEvent) {
+  // A Mac doesn't report keys that come up while Command is down.
+  if event.meta { player.lift_hands() }
+  if event.ctrl or event.meta or event.alt { return }
+
+  // A speed has no letters in it, so the piano can be played from its field.
+  if event.in_text_field and "0123456789./".contains(event.key) { return }
+
+  if layout.keys.first_where(key => key.code == event.code) is some(key) {
+    if not event.repeat {
+      player.press(:computer_key(event.code), player.lowest_note + key.step)
+    }
+  } else {
+    match event.code {
+      "KeyZ" | "KeyX" | "KeyQ" if event.repeat => {}
+      "KeyZ" => player.shift(-1)
+      "KeyX" => player.shift(1)
+      "KeyQ" => player.toggle_latch()
+      else => return
+    }
+  }
+
+  event.prevent_default()
+}
+
+pub fn key_up(event: KeyEvent) { player.release(:computer_key(event.code)) }
+
+fn press_under(event: PointerEvent) {
+  key = layout.key_at(event.x / event.width, event.y / event.height) else return
+  player.press(:pointer(event.id), player.lowest_note + key.step)
+}
+
+// Enter or a screen reader clicks a key without ever holding it.
+action play_briefly(note: Int) {
+  restart if running
+
+  player.press(:button, note)
+  await sleep(600ms)
+  player.release(:button)
+}
+
+pub view Piano() {
+  <section class="keys" aria-label="Keyboard">
+    <div class="side">
+      <button class="latch" aria-pressed={player.is_latched} on.click={player.toggle_latch()}>
+        <Icon name={if player.is_latched { icons.square } else { icons.play }}/>
+        "Hold the note"
+        <kbd aria-hidden="true">"Q"</kbd>
+      </button>
+      <div class="octaves">
+        <OctaveButton octaves={-1} label="Octave down" letter="Z"/>
+        <OctaveButton octaves={1} label="Octave up" letter="X"/>
+      </div>
+    </div>
+    <div
+      id="piano"
+      on.pointerdown={if event.button == 0 { press_under(event) }}
+      on.pointermove={if player.is_holding(:pointer(event.id)) { press_under(event) }}
+      on.pointerup={player.release(:pointer(event.id))}
+      on.pointercancel={player.release(:pointer(event.id))}
+      on.contextmenu={event.prevent_default()}
+    >
+      for key in layout.keys { <PianoKey piano_key={key}/> }
+    </div>
+    <div class="side">
+      <div class="segmented" role="group" aria-label="Touch">
+        for touch in Touch.all {
+          <button aria-pressed={player.touch == touch} on.click={player.set_touch(touch)}>
+            {touch.label}
+          </button>
+        }
+      </div>
+      if speaker.has_failed {
+        <p role="alert">
+          "This browser won't make the sound. It needs Web Audio and an https address."
+        </p>
+      } else {
+        <p>{describe(player.touch)}</p>
+      }
+    </div>
+  </section>
+}
+
+table describe(touch: Touch) -> Str {
+  :steady => "The note holds still, just as the bars predict."
+  :blown  => "The overtones swell up to the bars as the note speaks."
+  :struck => "The overtones start at the bars, and mellow as they fade."
+}
+
+view OctaveButton(octaves: Int, label: Str, letter: Str) {
+  <button class="small" disabled={not player.can_shift(octaves)} on.click={player.shift(octaves)}>
+    {label}
+    <kbd aria-hidden="true">{letter}</kbd>
+  </button>
+}
+
+view PianoKey(piano_key: Key) {
+  live note = player.lowest_note + piano_key.step
+
+  <button
+    class="plain key"
+    class.black={piano_key.is_black()}
+    class.down={player.down.has(@note)}
+    style.left="{100.0 * piano_key.left}%"
+    style.width="{100.0 * piano_key.width}%"
+    style.height="{if piano_key.is_black() { 100.0 * layout.black_length } else { 100.0 }}%"
+    aria-label={notes.name(@note)}
+    on.click={if event.click_count == 0 { play_briefly(@note) }}
+  >
+    <b>{piano_key.letter}</b>
+    if not piano_key.is_black() { <small>{notes.name(@note)}</small> }
+  </button>
+}

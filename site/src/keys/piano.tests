@@ -1,0 +1,79 @@
+import test_tabs { css, open_tab, wait }
+import ../audio/fake_speaker { FakeSpeaker }
+import ../audio/speaker { Speaker }
+
+with test_tabs, Speaker = FakeSpeaker()
+
+// All that the speaker has been asked to play, as in "+C4 -C4".
+fn played() -> Text {
+  Speaker.send.calls
+    .filter_map(call => match call.args.message {
+      :press(hertz, _) => some("+{notes.name(notes.nearest(hertz).note)}")
+      :release(hertz) => some("-{notes.name(notes.nearest(hertz).note)}")
+      :load(_) => none
+    })
+    .join(" ")
+}
+
+test "the computer's keys play a chord, and a repeat doesn't strike again" {
+  tab = open_tab("/")
+  tab.key_down("a")
+  tab.key_down("t")
+  tab.key_repeat("t")
+  expect tab.texts(css(".key.down b")) == ["A", "T"]
+  tab.key_up("a")
+  tab.key_up("t")
+  tab.press("ctrl+s")
+  expect played() == "+C4 +F♯4 -C4 -F♯4"
+}
+
+test "a key that's held through a change of octave ends the note that it began" {
+  tab = open_tab("/")
+  tab.key_down("h")
+  for _ in 0..5 { tab.press("z") }
+  tab.key_up("h")
+  tab.press("h")
+  expect played() == "+A4 -A4 +A2 -A2" and tab.is_disabled("Octave down")
+}
+
+test "the latch keeps the last note, and tolls it if it's struck" {
+  tab = open_tab("/")
+  tab.click("Hold the note")
+  tab.press("s")
+  wait(3s)
+  expect played() == "+C4 -C4 +D4"
+  tab.click("Struck")
+  wait(3s)
+  tab.press("q")
+  wait(3s)
+  expect played() == "+C4 -C4 +D4 +D4 +D4 -D4"
+}
+
+test "a pointer slides over the keys, and a note lasts until both hands leave it" {
+  tab = open_tab("/")
+  white = tab.bounding_box(css("#piano")).width / 10.0
+  tab.key_down("a")
+  tab.point_at(css("#piano"), 0.9 * white, 75.0)
+  tab.pointer_down()
+  tab.point_at(css("#piano"), 0.9 * white, 20.0)
+  tab.point_at(css("#piano"), -80.0, -200.0)
+  tab.pointer_up()
+  tab.key_up("a")
+  expect played() == "+C4 +C4 +C♯4 -C♯4 -C4"
+}
+
+test "the piano plays from a speed's field, and Enter plays a focused key" {
+  tab = open_tab("/")
+  tab.press_in("Rose's speed", "d")
+  expect tab.value("Rose's speed") == "3/2"
+  tab.press_in("G4", "enter")
+  wait(1s)
+  expect played() == "+E4 -E4 +G4 -G4"
+}
+
+test "leaving the window lets go of the keys" {
+  tab = open_tab("/")
+  tab.key_down("a")
+  tab.hide()
+  expect played() == "+C4 -C4"
+}
