@@ -3,6 +3,7 @@ import ./audio/speaker { Speaker, WebAudio }
 import ./body_list { BodyList }
 import ./keys/piano { Piano }
 import ./sky/sky { Sky }
+import ./spectrum/spectrum { Spectrum }
 
 with Speaker = WebAudio {}
 
@@ -11,6 +12,7 @@ view Page() {
     <h1>"Orbits Within Orbits"</h1>
     <BodyList/>
     <Sky/>
+    <Spectrum/>
     <Piano/>
   </main>
 }

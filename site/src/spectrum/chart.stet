@@ -1,0 +1,114 @@
+// Lays out a tone's bars as a chart. Frequencies here are multiples of the key's, and positions are
+// percentages of the chart's size.
+import ../rules/bars { Bar }
+import ../rules/fraction { Fraction }
+import ../rules/sidebands { full_amplitude }
+import ../rules/tone { Tone, faintest_bar }
+
+const highest_hertz = 20_000.0
+
+// The space to the left of zero shows where folded overtones came from.
+pub const zero_at = 25.0
+
+// Where bars crowd closer than this many across, only the tallest of them can be seen.
+const columns = 800.0
+
+pub table Origin | label: Str {
+  direct         | "Direct"
+  folded         | "Folded back"
+  both           | "Both, merged"
+}
+
+pub data Overtone { bar: Bar, ratio: F64 }
+
+pub fn Overtone.origin(self) -> Origin {
+  (direct, folded) = (@bar.direct.abs(), @bar.folded.abs())
+  if min(direct, folded) >= faintest_bar {
+    :both
+  } else if folded > direct {
+    :folded
+  } else {
+    :direct
+  }
+}
+
+pub data Chart {
+  key_hertz: F64,
+  fundamental: Fraction = fraction.one,
+  overtones: List<Overtone> = [],
+  above_hearing: Int = 0,
+  span: Int = 8,
+}
+
+pub fn Chart.new(tone: Tone, tuning: Fraction, key_hertz: F64) -> Chart {
+  fundamental = tone.fundamental.times(tuning)
+  overtones = tone.bars
+    .map(bar => Overtone { bar, ratio: F64(bar.harmonic) * fundamental.to_float() })
+    .filter(overtone => overtone.ratio * key_hertz <= highest_hertz)
+
+  // The scale only ever doubles, so that it seldom moves during a drag.
+  highest = overtones.last()?.ratio else 0.0
+  var span = 8
+  while F64(span) < highest { span *= 2 }
+
+  Chart { key_hertz, fundamental, above_hearing: tone.bars.size - overtones.size, overtones, span }
+}
+
+pub fn Chart.x(self, ratio: F64) -> F64 { zero_at + 72.0 * ratio / F64(@span) }
+
+// Heights are in decibels, from 60 below full loudness up to full loudness.
+pub fn height(amplitude: F64) -> F64 {
+  (100.0 + 100.0 * decibels(max(amplitude, 1e-9)) / 60.0).clamp(0.0, 104.0)
+}
+
+pub fn decibels(amplitude: F64) -> F64 { 20.0 * amplitude.log10() }
+pub fn share(millionths: Int) -> F64 { F64(millionths.abs()) / F64(full_amplitude) }
+
+pub fn Chart.ticks(self) -> List<Int> { List.filled_by(11, i => (i - 2) * @span / 8) }
+
+pub fn Chart.visible(self) -> List<Overtone> {
+  var tallest = Map<Int, Overtone>()
+  for overtone in @overtones {
+    column = (columns * overtone.ratio / F64(@span)).to_int_clamped()
+    edit kept = tallest.get_or_insert(column, overtone)
+    if overtone.bar.amplitude() > kept.bar.amplitude() { kept = overtone }
+  }
+
+  tallest.values()
+}
+
+// Returns the overtone that's nearest to a position, on either side of zero.
+pub fn Chart.nearest(self, among: [Overtone], x: F64) -> Overtone? {
+  mirrored = zero_at + (x - zero_at).abs()
+  among
+    .filter(overtone => x >= zero_at or overtone.origin() != :direct)
+    .min_by(overtone => (@x(overtone.ratio) - mirrored).abs())
+}
+
+pub fn Chart.exact_ratio(self, overtone: Overtone) -> Fraction {
+  @fundamental.times(Fraction(overtone.bar.harmonic))
+}
+
+pub fn Chart.summary(self) -> Text {
+  folded = @overtones.count(overtone => overtone.origin() != :direct)
+  counts = "{@overtones.size.with_noun("overtone", "overtones")}, {folded.with_commas()} with a folded part"
+  if @above_hearing == 0 { return counts }
+  "{counts}, and {@above_hearing.with_commas()} more too high to hear"
+}
+
+pub fn Chart.describe(self, overtone: Overtone) -> Text {
+  bar = overtone.bar
+  (direct, folded, total) = (percent(bar.direct), percent(bar.folded), percent(bar.amplitude()))
+  size = match overtone.origin() {
+    :direct => total
+    :folded => "{total}, folded back from below zero"
+    :both if (bar.direct < 0) == (bar.folded < 0) =>
+      "{direct} direct and {folded} folded add up to {total}"
+    :both => "{direct} direct and {folded} folded cancel down to {total}"
+  }
+
+  hertz = overtone.ratio * @key_hertz
+  "×{@exact_ratio(overtone).written()} at {hertz.to_fixed(0)} Hz: {size}"
+}
+
+pub fn percent(millionths: Int) -> Text { "{(100.0 * share(millionths)).to_fixed(1)}%" }

@@ -1,0 +1,77 @@
+.spectrum { grid-area: spectrum; display: flex; flex-direction: column; min-height: 11rem; padding-bottom: 0.2rem; }
+header { display: flex; flex-wrap: wrap; align-items: center; gap: 0.2rem 1rem; }
+.spectrum h2 { text-transform: none; letter-spacing: 0; font-size: 0.8rem; }
+.readout { flex: 1 1 16rem; margin: 0; font-size: 0.8rem; }
+
+.direct { --tint: #6fd6e8; }
+.folded, .fallen, .arc { --tint: #ff8a70; }
+.both { --tint: #ffe08a; }
+.pointed { --tint: #fff; }
+
+.legend { display: flex; flex-wrap: wrap; gap: 0 0.9rem; margin: 0; padding: 0; list-style: none; }
+.legend li { margin: 0; color: var(--dim); font-size: 0.75rem; }
+
+.legend li::before {
+  content: "";
+  display: inline-block;
+  width: 4px;
+  height: 0.6rem;
+  margin-right: 0.35rem;
+  border-radius: 2px;
+  background: var(--tint);
+}
+
+#chart { position: relative; flex: 1; min-height: 8rem; overflow: hidden; user-select: none; }
+.plot { position: absolute; inset: 0.5rem 0 1.5rem; border-bottom: 1px solid #4a5385; }
+.plot > * { position: absolute; bottom: 0; box-sizing: border-box; }
+
+.below-zero {
+  height: 100%;
+  padding: 0.1rem 0.4rem;
+  border-right: 1px solid #7a83b8;
+  background: linear-gradient(to left, #ff8a7018, transparent);
+  color: #d99c91;
+  font-size: 0.72rem;
+}
+
+.tick { height: 100%; border-left: 1px solid #ffffff0d; }
+
+.tick span {
+  position: absolute;
+  top: calc(100% + 0.35rem);
+  translate: -50%;
+  font-size: 0.72rem;
+  white-space: nowrap;
+}
+
+.tick small { color: var(--dim); font-size: 0.65rem; }
+
+.bar {
+  width: clamp(2px, 0.35vw, 5px);
+  min-height: 2px;
+  translate: -50%;
+  border-radius: 3px 3px 0 0;
+  background: linear-gradient(var(--tint), color-mix(in srgb, var(--tint) 45%, transparent));
+}
+
+.fallen { border-left: 2px dotted var(--tint); translate: -50%; opacity: 0.7; }
+
+.arc {
+  border: 1px solid var(--tint);
+  border-bottom: 0;
+  border-radius: 50% 50% 0 0 / 100% 100% 0 0;
+  opacity: 0.3;
+}
+
+.arc.pointed { opacity: 0.9; }
+.carrier { width: 11px; height: 11px; translate: -50% 50%; border: 1px solid var(--night); border-radius: 50%; }
+
+@media (prefers-reduced-motion: no-preference) {
+  .bar { transition: height 120ms ease-out; }
+}
+
+@media (max-width: 62rem) {
+  .readout { flex-basis: 100%; min-height: 2lh; }
+  .tick small { display: none; }
+  .tick span { font-size: 0.62rem; }
+}

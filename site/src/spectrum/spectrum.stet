@@ -1,0 +1,113 @@
+// The predicted overtones, fanned out below the sky.
+import ../keys/player
+import ../rules/notes
+import ../workbench
+import ./chart { Chart, Origin, Overtone, height, share, zero_at }
+
+const arcs_shown = 10
+
+live key_hertz = notes.hertz(player.last_note)
+
+live layout = match workbench.tone {
+  some(tone) => Chart(tone, workbench.tuning, @key_hertz)
+  none => Chart { key_hertz: @key_hertz }
+}
+
+live visible = @layout.visible()
+
+var pointer_x: F64? = none
+live pointed = if @pointer_x is some(x) { @layout.nearest(@visible, x) } else { none }
+
+fn point(event: PointerEvent) { @pointer_x = 100.0 * event.x / event.width }
+fn is_pointed(overtone: Overtone) -> Bool { @pointed?.bar.harmonic == overtone.bar.harmonic }
+
+pub view Spectrum() {
+  <section class="panel spectrum" aria-labelledby="spectrum-title">
+    <header>
+      <h2 id="spectrum-title">"Predicted for {notes.name(player.last_note)}"</h2>
+      <p class="readout">
+        if @pointed is some(overtone) { {@layout.describe(overtone)} } else { {@layout.summary()} }
+      </p>
+      <ul class="legend">
+        for origin in Origin.all { <li class={origin.name}>{origin.label}</li> }
+      </ul>
+    </header>
+    <div
+      id="chart"
+      role="img"
+      aria-label="A bar for each predicted overtone"
+      on.pointerdown={point(event)}
+      on.pointermove={point(event)}
+      on.pointerleave={@pointer_x = none}
+    >
+      <div class="plot">
+        <Axis/>
+        <Folds/>
+        for overtone in @visible key overtone.ratio.bits() {
+          <div
+            class="bar {overtone.origin().name}"
+            class.pointed={is_pointed(overtone)}
+            style.left="{@layout.x(overtone.ratio)}%"
+            style.height="{height(share(overtone.bar.amplitude()))}%"
+          ></div>
+        }
+        <Planets/>
+      </div>
+    </div>
+  </section>
+}
+
+view Axis() {
+  <div class="below-zero" style.width="{zero_at}%">"below zero"</div>
+  for i, ratio in @layout.ticks() key i {
+    <div class="tick" style.left="{@layout.x(F64(ratio))}%">
+      <span>
+        if ratio > 0 {
+          "×{ratio} "
+          <small>"{(F64(ratio) * @key_hertz).to_fixed(0)} Hz"</small>
+        } else if ratio < 0 {
+          "−{-ratio}"
+        } else {
+          "0"
+        }
+      </span>
+    </div>
+  }
+}
+
+// Each folded overtone leaves a ghost where it fell, and the strongest have an arc to their bar.
+view Folds() {
+  live folded = @visible
+    .filter(overtone => overtone.origin() != :direct and @layout.x(-overtone.ratio) > 0.0)
+    .sorted_by(overtone => -overtone.bar.folded.abs())
+
+  for rank, overtone in @folded key overtone.ratio.bits() {
+    left = @layout.x(-overtone.ratio)
+    <div
+      class="fallen"
+      class.pointed={is_pointed(overtone)}
+      style.left="{left}%"
+      style.height="{height(share(overtone.bar.folded))}%"
+    ></div>
+    if rank < arcs_shown or is_pointed(overtone) {
+      <div
+        class="arc"
+        class.pointed={is_pointed(overtone)}
+        style.left="{left}%"
+        style.width="{2.0 * (zero_at - left)}%"
+        style.height="{10.0 + 3.6 * (zero_at - left)}%"
+      ></div>
+    }
+  }
+}
+
+// A dot marks each planet's own frequency, which its overtones fan out from.
+view Planets() {
+  for planet in workbench.system.planets() if planet.orbit > 0 {
+    <div
+      class="carrier"
+      style.left="{@layout.x(planet.speed.times(workbench.tuning).to_float())}%"
+      style.background-color={planet.name.color}
+    ></div>
+  }
+}

@@ -1,0 +1,67 @@
+import test_tabs { BrowserTab, css, open_tab }
+import ../audio/fake_speaker { FakeSpeaker }
+import ../audio/speaker { Speaker }
+
+with test_tabs, Speaker = FakeSpeaker()
+
+// A full planet at 1, and one moon of index 1. Its sidebands are then J(n, 1), which from n = 0 are
+// 0.7652, 0.4401, 0.1149, 0.0196 and 0.0025.
+fn with_one_moon(speed: Str) -> BrowserTab {
+  tab = open_tab("/")
+  tab.click("Remove Jade")
+  tab.type("Azure's orbit", "50")
+  tab.type("Rose's orbit", "10")
+  tab.type("Rose's speed", speed)
+  tab.press("enter")
+  tab
+}
+
+// Measures some marks against the axis, and gives each one's ratio and its decibels.
+fn measured(tab: BrowserTab, marks: Str) -> List<Text> {
+  ticks = tab.bounding_boxes(css(".tick"))
+  (zero, next) = (ticks[2], ticks[3])
+  expect tab.texts(css(".tick"))[3] == "×2 523 Hz"
+  tab.bounding_boxes(css(marks)).map(box => {
+    ratio = 2.0 * (box.x + box.width / 2.0 - zero.x) / (next.x - zero.x)
+    "{ratio.to_fixed(1)} {(60.0 * box.height / zero.height - 60.0).to_fixed(0)}"
+  })
+}
+
+test "a retuned note's bars stand on the key's harmonics, with ghosts below zero" {
+  tab = with_one_moon("3/2")
+  tab.set_reduced_motion(true)
+  expect measured(tab, ".bar.direct") == ["2.0 -2", "5.0 -7", "8.0 -19", "11.0 -34", "14.0 -52"]
+  expect measured(tab, ".bar.folded") == ["1.0 -7", "4.0 -19", "7.0 -34", "10.0 -52"]
+  expect measured(tab, ".fallen") == ["-1.0 -7", "-4.0 -19"]
+  expect measured(tab, ".carrier")[0].starts_with("2.0 ")
+  expect tab.texts(css(".readout")) == ["9 overtones, 4 with a folded part"]
+}
+
+test "overtones that meet make one bar, which explains itself" {
+  tab = with_one_moon("1")
+  expect tab.count(css(".bar")) == 5 and tab.count(css(".bar.both")) == 3
+  (chart, ticks) = (tab.bounding_box(css("#chart")), tab.bounding_boxes(css(".tick")))
+  tab.point_at(css("#chart"), ticks[3].x - chart.x, 40.0)
+  expect tab.texts(css(".readout"))
+    == ["×1 at 262 Hz: 76.5% direct and 11.5% folded cancel down to 65.0%"]
+
+  // A ghost stands for the bar that it folds onto.
+  tab.point_at(css("#chart"), ticks[0].x - chart.x, 40.0)
+  expect tab.texts(css(".readout"))
+    == ["×2 at 523 Hz: 44.0% direct and 2.0% folded add up to 46.0%"]
+}
+
+test "the chart follows the last key, and counts what's too high to hear" {
+  tab = with_one_moon("16")
+  expect tab.texts(css(".readout")) == ["9 overtones, 4 with a folded part"]
+  tab.press("h")
+  expect tab.is_visible("Predicted for A4") and tab.texts(css(".tick"))[3] == "×8 3520 Hz"
+  expect tab.texts(css(".readout"))
+    == ["5 overtones, 2 with a folded part, and 4 more too high to hear"]
+}
+
+test "a silent system has no bars" {
+  tab = with_one_moon("2")
+  tab.type("Azure's orbit", "0")
+  expect tab.count(css(".bar")) == 0 and tab.count(css(".carrier")) == 0
+}
