@@ -35,6 +35,8 @@ main {
   color: var(--ink);
 }
 
+.pitch { grid-area: pitch; display: grid; grid-template-rows: minmax(0, 1fr) auto; gap: 0.5rem; }
+
 .panel {
   min-width: 0;
   padding: 0.6rem 0.8rem;

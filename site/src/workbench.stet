@@ -6,10 +6,13 @@ import ./rules/system { Name, Orbit }
 import ./rules/tone { analyze }
 
 pub var system = notation.known("azure-planet-1-45_rose-moon-3/2-22_jade-moonlet-3-8")
+pub var may_retune = true
 
 // This is none while the system is silent.
 pub live tone = analyze(@system)
-pub live tuning = @tone?.tuning(true) else fraction.one
+pub live tuning = @tone?.tuning(@may_retune) else fraction.one
+
+pub fn allow_retuning(is_allowed: Bool) { @may_retune = is_allowed }
 
 pub fn set_speed(name: Name, speed: Speed) { @system.set_speed(name, speed) }
 pub fn set_orbit(name: Name, orbit: Orbit) { @system.set_orbit(name, orbit) }

@@ -1,0 +1,46 @@
+// Explains a tone's verdict to someone who is learning.
+import ../rules/fraction { Fraction }
+import ../rules/fundamental { harmonic_number }
+import ../rules/system { System }
+import ../rules/tone { Tone }
+import ../rules/verdict { strong_low_harmonics }
+
+pub fn working(system: System, tone: Tone) -> Text {
+  speeds = system.sounding().map(body => body.speed)
+  shared = tone.fundamental.written()
+  if speeds.size == 1 { return "One speed is its own fundamental, {shared}." }
+
+  written = listed(speeds.map(speed => speed.written()))
+  harmonics = listed(speeds.map(speed => "{harmonic_number(speed, tone.fundamental)}"))
+  "Speeds {written} are {harmonics} times a shared fundamental of {shared}."
+}
+
+pub fn reason(tone: Tone) -> Text {
+  match tone.verdict {
+    :present => "It sounds strongly, so you hear it as the pitch."
+    :implied => {
+      clues = listed(strong_low_harmonics(tone.bars).map(harmonic => "{harmonic}"))
+      "Harmonics {clues} lead your ear to it."
+    }
+    :too_sparse => "Too few strong overtones point to it for it to be the pitch."
+    :too_far => {
+      octaves = F64(tone.distance).log2().to_fixed(1)
+      "That's {octaves} octaves under the slowest planet, too far to be the pitch."
+    }
+  }
+}
+
+pub fn retuning(tone: Tone, tuning: Fraction) -> Text {
+  if not tone.verdict.is_clear { return "A cluster is left as it is." }
+  if tone.fundamental == fraction.one { return "It's already on the key." }
+  if tuning != fraction.one { return "Every speed is multiplied by {tuning.written()}." }
+
+  semitones = 12.0 * tone.fundamental.to_float().log2()
+  side = if semitones < 0.0 { "below" } else { "above" }
+  "It's {semitones.abs().round_to(1)} semitones {side} the key."
+}
+
+fn listed(words: [Text]) -> Text {
+  if words.size < 2 { return words.join("") }
+  "{words[..words.size - 1].join(", ")} and {words[words.size - 1]}"
+}
