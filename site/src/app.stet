@@ -2,6 +2,7 @@
 import ./audio/speaker { Speaker, WebAudio }
 import ./body_list { BodyList }
 import ./keys/piano { Piano }
+import ./pitch/tuner { Tuner }
 import ./pitch/verdict_card { VerdictCard }
 import ./sky/sky { Sky }
 import ./spectrum/spectrum { Spectrum }
@@ -13,7 +14,7 @@ view Page() {
     <h1>"Orbits Within Orbits"</h1>
     <BodyList/>
     <Sky/>
-    <div class="pitch"><VerdictCard/></div>
+    <div class="pitch"><VerdictCard/><Tuner/></div>
     <Spectrum/>
     <Piano/>
   </main>

@@ -1,10 +1,18 @@
 // The page's way out to the browser's sound. It's a port, so that a test can listen in.
 import browser
 import sound
+import ./pitch_finder { window_size }
 import ./synth { Message, Synth }
+
+pub data Sound { samples: List<F64>, sample_rate: F64 }
+
+// The measured spectrum. As for a bar, 1 is a lone planet at its loudest.
+pub data Levels { hertz_per_bin: F64, amplitudes: List<F64> }
 
 pub port Speaker {
   send(message: Message)
+  recent_sound() -> Sound?
+  levels() -> Levels?
 }
 
 pub data WebAudio {}
@@ -12,10 +20,33 @@ pub data WebAudio {}
 pub var has_failed = false
 
 var context: AudioContext? = none
+var analyser: AnalyserNode? = none
 var outbox = List<Message>()
 
 pub WebAudio is Speaker {
   fn send(self, message: Message) { post(message) }
+  fn recent_sound(self) -> Sound? { read_sound() }
+  fn levels(self) -> Levels? { read_levels() }
+}
+
+fn read_sound() -> Sound? {
+  node = try @analyser
+  buffer = Float32Array(node.fft_size)
+  node.get_float_time_domain_data(buffer)
+  Sound { samples: buffer.list().map(it => F64(it)), sample_rate: F64(node.context.sample_rate) }
+}
+
+fn read_levels() -> Levels? {
+  node = try @analyser
+  decibels = Float32Array(node.frequency_bin_count)
+  node.get_float_frequency_data(decibels)
+
+  // The analyser's window passes 0.42 of a sine wave, and half of that is at positive frequencies.
+  full = synth.note_height * 0.21
+  Levels {
+    hertz_per_bin: F64(node.context.sample_rate) / F64(node.fft_size),
+    amplitudes: decibels.list().map(level => 10.0.pow(F64(level) / 20.0) / full),
+  }
 }
 
 fn post(message: Message) {
@@ -47,7 +78,10 @@ task run_synth {
     return
   }
 
-  node.connect(output.destination)
+  tap = AnalyserNode(output, fft_size: window_size, smoothing_time_constant: 0.0)
+  node.connect(tap)
+  tap.connect(output.destination)
+  @analyser = tap
   loop {
     await until not @outbox.is_empty()
     messages = replace(edit @outbox, [])

@@ -34,10 +34,14 @@ pub fn retuning(tone: Tone, tuning: Fraction) -> Text {
   if not tone.verdict.is_clear { return "A cluster is left as it is." }
   if tone.fundamental == fraction.one { return "It's already on the key." }
   if tuning != fraction.one { return "Every speed is multiplied by {tuning.written()}." }
+  "It's {distance_from_key(tone.fundamental.to_float())}."
+}
 
-  semitones = 12.0 * tone.fundamental.to_float().log2()
-  side = if semitones < 0.0 { "below" } else { "above" }
-  "It's {semitones.abs().round_to(1)} semitones {side} the key."
+pub fn distance_from_key(ratio: F64) -> Text {
+  semitones = (12.0 * ratio.log2()).abs().round_to(1)
+  if semitones == 0.0 { return "on the key" }
+  unit = if semitones == 1.0 { "semitone" } else { "semitones" }
+  "{semitones} {unit} {if ratio < 1.0 { "below" } else { "above" }} the key"
 }
 
 fn listed(words: [Text]) -> Text {

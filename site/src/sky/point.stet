@@ -10,5 +10,5 @@ pub fn Point.angle_to(self, other: Point) -> F64 { (other.y - @y).atan2(other.x 
 
 // Writes the `points` attribute of a polygon or a polyline.
 pub fn svg_points(points: [Point]) -> Text {
-  points.map(point => "{point.x.to_fixed(1)},{point.y.to_fixed(1)}").join(" ")
+  points.map(point => "{point.x.to_fixed(2)},{point.y.to_fixed(2)}").join(" ")
 }

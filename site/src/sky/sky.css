@@ -28,6 +28,8 @@ text {
 }
 
 .star { fill: #cfd6ff; opacity: 0.5; }
+.sun { transition: scale 600ms ease-out; }
+.singing { scale: 1.4; transition-duration: 80ms; }
 .trail { opacity: 0.35; }
 .ring { fill: none; stroke: currentColor; opacity: 0.45; }
 .halo { fill: currentColor; opacity: 0.14; }

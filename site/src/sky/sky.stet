@@ -1,5 +1,6 @@
 // The picture of the system, with its bodies going round.
 import random
+import ../keys/player
 import ../rules/system { Rank }
 import ../workbench
 import ./grip { Grip }
@@ -174,5 +175,5 @@ view Backdrop() {
   for i, star in stars key i {
     <circle class="star" cx={star.x} cy={star.y} r={0.3 + 0.17 * F64(i % 5)}/>
   }
-  <circle class="sun" r="72" fill="url(#sunlight)"/>
+  <circle class="sun" class.singing={not player.down.is_empty()} r="72" fill="url(#sunlight)"/>
 }

@@ -4,6 +4,7 @@ import ../rules/bars { Bar }
 import ../rules/fraction { Fraction }
 import ../rules/sidebands { full_amplitude }
 import ../rules/tone { Tone, faintest_bar }
+import ../sky/point { Point }
 
 const highest_hertz = 20_000.0
 
@@ -75,6 +76,18 @@ pub fn Chart.visible(self) -> List<Overtone> {
   }
 
   tallest.values()
+}
+
+// Returns the outline of a measured spectrum, whose bins are evenly spaced from zero.
+pub fn Chart.outline(self, hertz_per_bin: F64, amplitudes: [F64]) -> List<Point> {
+  var points: List<Point> = [Point { x: zero_at, y: 100.0 }], x = zero_at
+  for bin, amplitude in amplitudes {
+    x = @x(F64(bin) * hertz_per_bin / @key_hertz)
+    points.push(Point { x, y: 100.0 - height(amplitude) })
+    if x > 100.0 { break }
+  }
+
+  points + [Point { x, y: 100.0 }]
 }
 
 // Returns the overtone that's nearest to a position, on either side of zero.

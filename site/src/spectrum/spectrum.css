@@ -6,6 +6,7 @@ header { display: flex; flex-wrap: wrap; align-items: center; gap: 0.2rem 1rem; 
 .direct { --tint: #6fd6e8; }
 .folded, .fallen, .arc { --tint: #ff8a70; }
 .both { --tint: #ffe08a; }
+.heard { --tint: #8f86ff; }
 .pointed { --tint: #fff; }
 
 .legend { display: flex; flex-wrap: wrap; gap: 0 0.9rem; margin: 0; padding: 0; list-style: none; }
@@ -52,6 +53,17 @@ header { display: flex; flex-wrap: wrap; align-items: center; gap: 0.2rem 1rem; 
   translate: -50%;
   border-radius: 3px 3px 0 0;
   background: linear-gradient(var(--tint), color-mix(in srgb, var(--tint) 45%, transparent));
+}
+
+.measured { width: 100%; height: 100%; }
+
+.measured polygon {
+  fill: #8f86ff;
+  stroke: #8f86ff;
+  stroke-width: 6px;
+  stroke-linejoin: round;
+  vector-effect: non-scaling-stroke;
+  opacity: 0.55;
 }
 
 .fallen { border-left: 2px dotted var(--tint); translate: -50%; opacity: 0.7; }

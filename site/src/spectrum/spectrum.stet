@@ -1,6 +1,8 @@
 // The predicted overtones, fanned out below the sky.
 import ../keys/player
+import ../pitch/listener
 import ../rules/notes
+import ../sky/point { svg_points }
 import ../workbench
 import ./chart { Chart, Origin, Overtone, height, share, zero_at }
 
@@ -18,7 +20,7 @@ live visible = @layout.visible()
 var pointer_x: F64? = none
 live pointed = if @pointer_x is some(x) { @layout.nearest(@visible, x) } else { none }
 
-fn point(event: PointerEvent) { @pointer_x = 100.0 * event.x / event.width }
+fn follow(event: PointerEvent) { @pointer_x = 100.0 * event.x / event.width }
 fn is_pointed(overtone: Overtone) -> Bool { @pointed?.bar.harmonic == overtone.bar.harmonic }
 
 pub view Spectrum() {
@@ -30,18 +32,20 @@ pub view Spectrum() {
       </p>
       <ul class="legend">
         for origin in Origin.all { <li class={origin.name}>{origin.label}</li> }
+        <li class="heard">"Heard now"</li>
       </ul>
     </header>
     <div
       id="chart"
       role="img"
       aria-label="A bar for each predicted overtone"
-      on.pointerdown={point(event)}
-      on.pointermove={point(event)}
+      on.pointerdown={follow(event)}
+      on.pointermove={follow(event)}
       on.pointerleave={@pointer_x = none}
     >
       <div class="plot">
         <Axis/>
+        <Measured/>
         <Folds/>
         for overtone in @visible key overtone.ratio.bits() {
           <div
@@ -72,6 +76,15 @@ view Axis() {
         }
       </span>
     </div>
+  }
+}
+
+// What the speaker is really playing glows behind the bars, so that the two can be compared.
+view Measured() {
+  if listener.levels is some(levels) {
+    <svg class="measured" viewBox="0 0 100 100" preserveAspectRatio="none">
+      <polygon points={svg_points(@layout.outline(levels.hertz_per_bin, levels.amplitudes))}/>
+    </svg>
   }
 }
 
