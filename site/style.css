@@ -16,6 +16,16 @@
   --radius: 8px;
 }
 
+main.dark {
+  --background: var(--night);
+  --card: var(--panel);
+  --popover: var(--panel);
+  --muted: var(--raised);
+  --secondary: #1d2348;
+  --accent: var(--line);
+  --border: var(--line);
+}
+
 body { margin: 0; background: var(--night); }
 
 main {
@@ -35,6 +45,16 @@ main {
   color: var(--ink);
 }
 
+.top {
+  grid-area: top;
+  display: grid;
+  grid-template-columns: auto minmax(0, 1fr) auto;
+  align-items: center;
+  gap: 0.5rem 1rem;
+  min-height: 2.6rem;
+}
+
+h1 { margin: 0 0.8rem; color: var(--sun); font-size: 1.5rem; font-style: italic; font-weight: 500; }
 .pitch { grid-area: pitch; display: grid; grid-template-rows: minmax(0, 1fr) auto; gap: 0.5rem; }
 
 .panel {
@@ -59,4 +79,7 @@ main {
     height: auto;
     padding: 0.5rem;
   }
+
+  .top { grid-template-columns: 1fr auto; column-gap: 0; }
+  h1 { margin: 0; font-size: 1.3rem; }
 }

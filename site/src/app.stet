@@ -6,12 +6,13 @@ import ./pitch/tuner { Tuner }
 import ./pitch/verdict_card { VerdictCard }
 import ./sky/sky { Sky }
 import ./spectrum/spectrum { Spectrum }
+import ./tour { Tour }
 
 with Speaker = WebAudio {}
 
 view Page() {
   <main class="dark" on.keydown={piano.key_down(event)} on.keyup={piano.key_up(event)}>
-    <h1>"Orbits Within Orbits"</h1>
+    <header class="top"><h1>"Orbits Within Orbits"</h1><Tour/></header>
     <BodyList/>
     <Sky/>
     <div class="pitch"><VerdictCard/><Tuner/></div>

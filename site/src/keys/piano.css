@@ -6,7 +6,7 @@
 .octaves button, .segmented button { flex: 1; }
 kbd { border: 0; background: #8884; color: inherit; box-shadow: none; }
 
-.latch { border-color: var(--sun); background: none; color: var(--sun); }
+.latch { border: 1px solid var(--sun); background: none; color: var(--sun); }
 .latch[aria-pressed="true"] { background: var(--sun); color: var(--night); }
 
 #piano { position: relative; height: 5.5rem; touch-action: none; user-select: none; }

@@ -3,6 +3,7 @@ import icons { Icon }
 import ../audio/envelope { Touch }
 import ../audio/speaker
 import ../rules/notes
+import ../workbench
 import ./layout { Key }
 import ./player
 
@@ -74,7 +75,7 @@ pub view Piano() {
     <div class="side">
       <div class="segmented" role="group" aria-label="Touch">
         for touch in Touch.all {
-          <button aria-pressed={player.touch == touch} on.click={player.set_touch(touch)}>
+          <button aria-pressed={workbench.touch == touch} on.click={workbench.set_touch(touch)}>
             {touch.label}
           </button>
         }
@@ -84,7 +85,7 @@ pub view Piano() {
           "This browser won't make the sound. It needs Web Audio and an https address."
         </p>
       } else {
-        <p>{describe(player.touch)}</p>
+        <p>{describe(workbench.touch)}</p>
       }
     </div>
   </section>

@@ -1,5 +1,4 @@
 // Which notes are down, and what's holding each of them.
-import ../audio/envelope { Touch }
 import ../audio/patch { Patch }
 import ../audio/speaker { Speaker }
 import ../rules/notes
@@ -11,7 +10,6 @@ var held = Map<Holder, Int>()
 
 pub var lowest_note = 60
 pub var last_note = 60
-pub var touch = Touch.steady
 
 pub live down = Set.of(@held.values())
 pub live is_latched = @held.has(:latch)
@@ -40,7 +38,7 @@ fn hold(holder: Holder, note: Int) {
 fn strike(note: Int) {
   // The speaker hears nothing before the first note, so each one brings the patch with it.
   Speaker.send(:load(@patch))
-  Speaker.send(:press(notes.hertz(note), @touch))
+  Speaker.send(:press(notes.hertz(note), workbench.touch))
 }
 
 // A note ends when the last thing that's holding it lets go.
@@ -71,7 +69,7 @@ pub fn toggle_latch() {
 }
 
 task toll {
-  run while @is_latched and @touch == :struck
+  run while @is_latched and workbench.touch == :struck
   restart on @last_note
 
   loop {
@@ -80,8 +78,9 @@ task toll {
   }
 }
 
-pub fn set_touch(chosen: Touch) {
-  @touch = chosen
+task follow_touch {
+  restart on workbench.touch
+
   for note in @down { strike(note) }
 }
 
