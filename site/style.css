@@ -55,6 +55,7 @@ main {
 }
 
 h1 { margin: 0 0.8rem; color: var(--sun); font-size: 1.5rem; font-style: italic; font-weight: 500; }
+.tools { display: flex; }
 .pitch { grid-area: pitch; display: grid; grid-template-rows: minmax(0, 1fr) auto; gap: 0.5rem; }
 
 .panel {

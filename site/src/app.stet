@@ -6,13 +6,21 @@ import ./pitch/tuner { Tuner }
 import ./pitch/verdict_card { VerdictCard }
 import ./sky/sky { Sky }
 import ./spectrum/spectrum { Spectrum }
+import ./toolbar { Toolbar }
 import ./tour { Tour }
 
 with Speaker = WebAudio {}
 
 view Page() {
-  <main class="dark" on.keydown={piano.key_down(event)} on.keyup={piano.key_up(event)}>
-    <header class="top"><h1>"Orbits Within Orbits"</h1><Tour/></header>
+  <main
+    class="dark"
+    on.keydown={
+      toolbar.key_down(event)
+      piano.key_down(event)
+    }
+    on.keyup={piano.key_up(event)}
+  >
+    <header class="top"><h1>"Orbits Within Orbits"</h1><Tour/><Toolbar/></header>
     <BodyList/>
     <Sky/>
     <div class="pitch"><VerdictCard/><Tuner/></div>

@@ -136,7 +136,8 @@ view OrbitSlider(body: Body) {
     min="0"
     max={widest_orbit}
     value={body.orbit}
-    on.input={if Orbit.of(value) is some(orbit) { workbench.set_orbit(body.name, orbit) }}
+    on.input={if Orbit.of(value) is some(orbit) { workbench.slide_orbit(body.name, orbit) }}
+    on.change={workbench.settle()}
   />
   <span class="amount">{@amount}<small>{orbit_meaning(body.rank)}</small></span>
 }

@@ -1,4 +1,5 @@
 // The setup that's being worked on, and the edits that can be made to it.
+import extra/undo { History }
 import ./audio/envelope { Touch }
 import ./lessons { Lesson }
 import ./rules/fraction
@@ -7,7 +8,10 @@ import ./rules/system { Name, Orbit }
 import ./rules/tone { analyze }
 import ./setup { Setup }
 
-var current = Setup.for_lesson(:welcome)
+// The two differ only in the middle of a drag.
+pub var settled = Setup.for_lesson(:welcome)
+var current = @settled
+var history = History<Setup>.new()
 
 pub live system = @current.system
 pub live touch = @current.touch
@@ -18,11 +22,40 @@ pub live lesson = @current.lesson
 pub live tone = analyze(@system)
 pub live tuning = @tone?.tuning(@may_retune) else fraction.one
 
-pub fn set_speed(name: Name, speed: Speed) { @current.system.set_speed(name, speed) }
-pub fn set_orbit(name: Name, orbit: Orbit) { @current.system.set_orbit(name, orbit) }
-pub fn add_planet() { _ = @current.system.add_planet() }
-pub fn add_moon(parent: Name) { _ = @current.system.add_moon(parent) }
-pub fn remove(name: Name) { @current.system.remove(name) }
-pub fn set_touch(chosen: Touch) { @current.touch = chosen }
-pub fn allow_retuning(is_allowed: Bool) { @current.may_retune = is_allowed }
-pub fn open_lesson(chosen: Lesson) { @current = Setup.for_lesson(chosen) }
+pub live can_undo = @history.can_undo() or @current != @settled
+pub live can_redo = @history.can_redo() and @current == @settled
+
+// A drag makes many of these changes, and then calls `settle` to make them one step for Undo.
+pub fn slide_speed(name: Name, speed: Speed) { @current.system.set_speed(name, speed) }
+pub fn slide_orbit(name: Name, orbit: Orbit) { @current.system.set_orbit(name, orbit) }
+
+pub fn settle() {
+  if @current == @settled { return }
+  @history.record(@settled)
+  @settled = @current
+}
+
+fn change(make: fn(edit Setup)) {
+  make(edit @current)
+  settle()
+}
+
+pub fn set_speed(name: Name, speed: Speed) { change(it => it.system.set_speed(name, speed)) }
+pub fn add_planet() { change(it => _ = it.system.add_planet()) }
+pub fn add_moon(parent: Name) { change(it => _ = it.system.add_moon(parent)) }
+pub fn remove(name: Name) { change(it => it.system.remove(name)) }
+pub fn set_touch(chosen: Touch) { change(it => it.touch = chosen) }
+pub fn allow_retuning(is_allowed: Bool) { change(it => it.may_retune = is_allowed) }
+pub fn open_lesson(chosen: Lesson) { change(it => it = Setup.for_lesson(chosen)) }
+
+pub fn undo() {
+  settle()
+  @history.undo(edit @settled)
+  @current = @settled
+}
+
+pub fn redo() {
+  settle()
+  @history.redo(edit @settled)
+  @current = @settled
+}

@@ -59,13 +59,15 @@ fn follow(event: PointerEvent) {
     drag.grip.move(sky_point(event))
     name = drag.grip.name()
     @model.angles[Int(name)] = drag.grip.angle
-    workbench.set_speed(name, drag.grip.speed())
-    workbench.set_orbit(name, drag.grip.orbit())
+    workbench.slide_speed(name, drag.grip.speed())
+    workbench.slide_orbit(name, drag.grip.orbit())
   }
 }
 
 fn let_go(event: PointerEvent) {
-  if @drag?.pointer_id == event.id { @drag = none }
+  if @drag?.pointer_id != event.id { return }
+  @drag = none
+  workbench.settle()
 }
 
 pub view Sky() {

@@ -64,6 +64,9 @@ test "pulling a moon sizes its orbit, and winding it changes its speed" {
   tab.pointer_up()
   point_at(tab, planet)
   expect settings(tab, "Rose") == "4/3 at 32" and settings(tab, "Azure") == "1 at 45"
+
+  tab.click("Undo")
+  expect settings(tab, "Rose") == "3/2 at 22" and tab.is_disabled("Undo")
 }
 
 test "pushing a moon into its planet silences it and keeps its speed" {
