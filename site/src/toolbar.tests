@@ -1,4 +1,4 @@
-import test_tabs { css, open_tab }
+import test_tabs { css, open_tab, wait }
 
 with test_tabs
 
@@ -16,4 +16,29 @@ test "Undo brings back a removed family, or the work that a lesson replaced" {
   expect tab.count(css(".body")) == 1
   tab.click("Add a planet")
   expect tab.is_disabled("Redo")
+}
+
+test "the sound outlasts a reload, and its link gives a friend the same one" {
+  tab = open_tab("/")
+  tab.click("Slow Rose down")
+  wait(1s)
+  tab.reload()
+  tab.click("Blown")
+  tab.click("Retune clear notes to the keys")
+  tab.click("Copy a link")
+  query = tab.copied()?.cut('?').1 else panic("the link has a query")
+
+  friend = open_tab("/?{query}", browser: "friend")
+  expect friend.texts(css(".orbiter text")) == ["×1", "×7/5", "×3"]
+  expect friend.value("Rose's orbit") == "22"
+    and friend.attribute("Blown", "aria-pressed") == "true"
+  expect not friend.is_checked("Retune clear notes to the keys")
+  friend.click("Next lesson")
+  expect friend.value("Rose's speed") == "3/2"
+}
+
+test "a damaged link says so, and opens the first lesson" {
+  tab = open_tab("/?system=azure-planet-2-40_rose-mo")
+  expect tab.is_visible("That link's system couldn't be read, so this is the first lesson.")
+  expect tab.value("Azure's speed") == "1"
 }

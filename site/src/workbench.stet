@@ -1,5 +1,7 @@
 // The setup that's being worked on, and the edits that can be made to it.
 import extra/undo { History }
+import widgets/toasts
+import ./address
 import ./audio/envelope { Touch }
 import ./lessons { Lesson }
 import ./rules/fraction
@@ -9,7 +11,7 @@ import ./rules/tone { analyze }
 import ./setup { Setup }
 
 // The two differ only in the middle of a drag.
-pub var settled = Setup.for_lesson(:welcome)
+pub var settled = address.load() else Setup.for_lesson(:welcome)
 var current = @settled
 var history = History<Setup>.new()
 
@@ -24,6 +26,21 @@ pub live tuning = @tone?.tuning(@may_retune) else fraction.one
 
 pub live can_undo = @history.can_undo() or @current != @settled
 pub live can_redo = @history.can_redo() and @current == @settled
+
+task report_damaged_link {
+  if address.is_damaged() {
+    toasts.show("That link's system couldn't be read, so this is the first lesson.", kind: :warning)
+  }
+}
+
+task keep_in_address {
+  run while @can_undo or @can_redo
+  restart on @settled
+
+  // Browsers limit how often a page may change its address.
+  await sleep(350ms)
+  address.save(@settled)
+}
 
 // A drag makes many of these changes, and then calls `settle` to make them one step for Undo.
 pub fn slide_speed(name: Name, speed: Speed) { @current.system.set_speed(name, speed) }
