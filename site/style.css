@@ -74,6 +74,9 @@ h1 { margin: 0 0.8rem; color: var(--sun); font-size: 1.5rem; font-style: italic;
   text-transform: uppercase;
 }
 
+.reference { width: min(46rem, 94vw); max-width: none; }
+.reference header { display: flex; align-items: center; justify-content: space-between; }
+
 @media (max-width: 62rem) {
   main {
     grid-template: "top" "sky" min(100vw, 55vh) "keys" "spectrum" "pitch" "bodies" / minmax(0, 1fr);

@@ -37,22 +37,21 @@ pub data Chart {
   key_hertz: F64,
   fundamental: Fraction = fraction.one,
   overtones: List<Overtone> = [],
-  above_hearing: Int = 0,
+  too_high: List<Overtone> = [],
   span: Int = 8,
 }
 
 pub fn Chart.new(tone: Tone, tuning: Fraction, key_hertz: F64) -> Chart {
   fundamental = tone.fundamental.times(tuning)
-  overtones = tone.bars
-    .map(bar => Overtone { bar, ratio: F64(bar.harmonic) * fundamental.to_float() })
-    .filter(overtone => overtone.ratio * key_hertz <= highest_hertz)
+  all = tone.bars.map(bar => Overtone { bar, ratio: F64(bar.harmonic) * fundamental.to_float() })
+  overtones = all.filter(overtone => overtone.ratio * key_hertz <= highest_hertz)
 
   // The scale only ever doubles, so that it seldom moves during a drag.
   highest = overtones.last()?.ratio else 0.0
   var span = 8
   while F64(span) < highest { span *= 2 }
 
-  Chart { key_hertz, fundamental, above_hearing: tone.bars.size - overtones.size, overtones, span }
+  Chart { key_hertz, fundamental, too_high: all[overtones.size..], overtones, span }
 }
 
 pub fn Chart.x(self, ratio: F64) -> F64 { zero_at + 72.0 * ratio / F64(@span) }
@@ -105,8 +104,8 @@ pub fn Chart.exact_ratio(self, overtone: Overtone) -> Fraction {
 pub fn Chart.summary(self) -> Text {
   folded = @overtones.count(overtone => overtone.origin() != :direct)
   counts = "{@overtones.size.with_noun("overtone", "overtones")}, {folded.with_commas()} with a folded part"
-  if @above_hearing == 0 { return counts }
-  "{counts}, and {@above_hearing.with_commas()} more too high to hear"
+  if @too_high.is_empty() { return counts }
+  "{counts}, and {@too_high.size.with_commas()} more too high to hear"
 }
 
 pub fn Chart.describe(self, overtone: Overtone) -> Text {

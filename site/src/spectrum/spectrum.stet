@@ -5,6 +5,7 @@ import ../rules/notes
 import ../sky/point { svg_points }
 import ../workbench
 import ./chart { Chart, Origin, Overtone, height, share, zero_at }
+import ./overtone_table { OvertoneTable }
 
 const arcs_shown = 10
 
@@ -24,6 +25,8 @@ fn follow(event: PointerEvent) { @pointer_x = 100.0 * event.x / event.width }
 fn is_pointed(overtone: Overtone) -> Bool { @pointed?.bar.harmonic == overtone.bar.harmonic }
 
 pub view Spectrum() {
+  var shows_table = false
+
   <section class="panel spectrum" aria-labelledby="spectrum-title">
     <header>
       <h2 id="spectrum-title">"Predicted for {notes.name(player.last_note)}"</h2>
@@ -34,6 +37,7 @@ pub view Spectrum() {
         for origin in Origin.all { <li class={origin.name}>{origin.label}</li> }
         <li class="heard">"Heard now"</li>
       </ul>
+      <button class="small" on.click={@shows_table = true}>"List them"</button>
     </header>
     <div
       id="chart"
@@ -59,6 +63,9 @@ pub view Spectrum() {
       </div>
     </div>
   </section>
+  if @shows_table {
+    <OvertoneTable layout={@layout} on.close={@shows_table = false}/>
+  }
 }
 
 view Axis() {

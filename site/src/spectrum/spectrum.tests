@@ -65,3 +65,13 @@ test "a silent system has no bars" {
   tab.type("Azure's orbit", "0")
   expect tab.count(css(".bar")) == 0 and tab.count(css(".carrier")) == 0
 }
+
+test "the table lists a cluster's overtones as exact fractions" {
+  tab = with_one_moon("7/5")
+  tab.click("List them")
+  expect tab.count(css("tbody tr")) == 9
+  expect tab.texts(css("tbody tr"))[..3]
+    == ["×2/5 105 44 Folded back 1", "×1 262 76.5 Direct 1", "×9/5 471 11.5 Folded back 1"]
+  tab.click("Close")
+  expect tab.count(css("tbody tr")) == 0
+}
