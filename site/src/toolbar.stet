@@ -5,21 +5,25 @@ import widgets/shortcuts { Command }
 import widgets/toasts { ToastList }
 import widgets/tooltips { Tooltips }
 import ./address
+import ./help { Help }
 import ./workbench
 
-type Shortcut = undo | redo
+type Shortcut = undo | redo | help
 
 const commands: List<Command<Shortcut>> = [
   Command { id: :undo, label: "Undo", keys: "mod+z" },
   Command { id: :redo, label: "Redo", keys: "mod+shift+z" },
+  Command { id: :help, label: "Show this help", keys: "?" },
 ]
 
 var listener = shortcuts.Listener()
+var shows_help = false
 
 pub fn key_down(event: KeyEvent) {
   match @listener.press(event, commands) {
     some(:undo) => workbench.undo()
     some(:redo) => workbench.redo()
+    some(:help) => @shows_help = true
     none => {}
   }
 }
@@ -44,9 +48,13 @@ pub view Toolbar() {
       <Icon name={icons.redo_2}/>
     </Tool>
     <Tool label="Copy a link" on.click={copy_link()}><Icon name={icons.link}/></Tool>
+    <Tool label="How it works" on.click={@shows_help = true}><Icon name={icons.info}/></Tool>
     <Tooltips/>
     <ToastList/>
   </div>
+  if @shows_help {
+    <Help on.close={@shows_help = false}><shortcuts.Sheet commands={commands}/></Help>
+  }
 }
 
 view Tool(label: Str, children: view(), ...button) {

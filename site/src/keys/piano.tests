@@ -77,3 +77,13 @@ test "leaving the window lets go of the keys" {
   tab.hide()
   expect played() == "+C4 -C4"
 }
+
+test "a key that comes up while the help is open doesn't stick" {
+  tab = open_tab("/")
+  tab.key_down("a")
+  tab.click("How it works")
+  expect tab.is_visible("Planets are heard.")
+  tab.key_up("a")
+  tab.press("escape")
+  expect not tab.is_visible("Planets are heard.") and played() == "+C4 -C4"
+}

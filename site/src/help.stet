@@ -1,0 +1,36 @@
+// A short explanation of the page, and of its terms.
+import widgets/dialog { Dialog }
+
+pub view Help(children: view(), on.close) {
+  <Dialog class="reference" aria-label="How it works" on.close={on.close()}>
+    <header><h2>"How it works"</h2><button on.click={on.close()}>"Close"</button></header>
+    <p>
+      <strong>"Planets are heard. "</strong>
+      "Each is a sine wave, which a synthesizer calls a carrier. Its speed is its frequency, as a "
+      "multiple of the key's, and its orbit is its loudness."
+    </p>
+    <p>
+      <strong>"Moons wobble what they orbit. "</strong>
+      "A moon is a modulator. Its speed sets the spacing of the overtones, and its orbit, the "
+      "modulation index, sets how far they spread. A planet can carry three, counting moons of moons."
+    </p>
+    <p>
+      <strong>"Overtones fold and merge. "</strong>
+      "One that falls below zero comes back above it, upside down. Those that land together make one "
+      "bar, and may add up or cancel. The bars are drawn in decibels, down to a thousandth of full "
+      "loudness."
+    </p>
+    <p>
+      <strong>"Speeds share a fundamental. "</strong>
+      "That's the largest fraction that goes into them all. If it's within three octaves of the "
+      "slowest planet, and strong overtones point to it, the tone is a clear note, and is retuned to "
+      "put that fundamental on the key. Otherwise it's a cluster, like a bell, and is left alone."
+    </p>
+    <p>
+      <strong>"Use both hands. "</strong>
+      "The row from A to ; plays the white keys, and the row above plays the black ones. Z and X "
+      "change the octave, and Q holds the note. A body can be dragged by its ring too."
+    </p>
+    children()
+  </Dialog>
+}
