@@ -58,6 +58,9 @@ fn post(message: Message) {
   if @context is some(context) and not @has_failed {
     if context.state != :running { wake(context) }
     @outbox.push(message)
+  } else if message is :load(_) {
+    // Until then, only the latest patch matters.
+    @outbox = [message]
   }
 }
 

@@ -35,11 +35,7 @@ fn hold(holder: Holder, note: Int) {
   @held[holder] = note
 }
 
-fn strike(note: Int) {
-  // The speaker hears nothing before the first note, so each one brings the patch with it.
-  Speaker.send(:load(@patch))
-  Speaker.send(:press(notes.hertz(note), workbench.touch))
-}
+fn strike(note: Int) { Speaker.send(:press(notes.hertz(note), workbench.touch)) }
 
 // A note ends when the last thing that's holding it lets go.
 pub fn release(holder: Holder) {
