@@ -32,14 +32,14 @@ main {
   display: grid;
   grid-template:
     "top top top" auto
-    "bodies sky pitch" minmax(24rem, 1fr)
+    "bodies sky pitch" minmax(17rem, 1fr)
     "spectrum spectrum spectrum" minmax(11rem, 24vh)
     "keys keys keys" auto
     / 20rem minmax(0, 1fr) 20rem;
   gap: 0.5rem;
   box-sizing: border-box;
   height: 100dvh;
-  min-height: 46rem;
+  min-height: 39rem;
   padding: 0.5rem 0.75rem;
   background: var(--night);
   color: var(--ink);
@@ -79,7 +79,7 @@ h1 { margin: 0 0.8rem; color: var(--sun); font-size: 1.5rem; font-style: italic;
 
 @media (max-width: 62rem) {
   main {
-    grid-template: "top" "sky" min(100vw, 55vh) "keys" "spectrum" "pitch" "bodies" / minmax(0, 1fr);
+    grid-template: "top" "sky" clamp(17rem, 42vh, 100vw) "keys" "spectrum" "." "." "pitch" "bodies" / minmax(0, 1fr);
     height: auto;
     padding: 0.5rem;
   }

@@ -4,8 +4,8 @@ header > :first-child { flex: 1; }
 ul { margin: 0; padding: 0; overflow-y: auto; list-style: none; outline: none; scrollbar-width: thin; }
 
 .body {
-  margin-top: 0.4rem;
-  padding: 0.15rem 0.3rem 0.4rem 0.6rem;
+  margin-top: 0.3rem;
+  padding: 0.15rem 0.3rem 0.35rem 0.6rem;
   border-radius: 8px;
   background: var(--raised);
 }
@@ -33,3 +33,4 @@ small { color: var(--dim); font-size: 0.72rem; font-weight: 400; }
 
 input[type="range"] { width: 100%; min-height: 0; --primary: var(--tint); }
 .amount { display: grid; font-variant-numeric: tabular-nums; line-height: 1.05; text-align: center; }
+.note { margin: auto 0 0; padding-top: 0.5rem; color: var(--dim); font-size: 0.75rem; line-height: 1.35; }

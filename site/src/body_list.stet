@@ -20,6 +20,11 @@ pub view BodyList() {
     <ul tabindex="-1">
       for body in workbench.system.bodies { <BodyRow body={body}/> }
     </ul>
+    if workbench.system.bodies.size <= 4 {
+      <p class="note">
+        "Speeds are exact fractions. Step through them, or type your own, such as 7/5 or 1.41."
+      </p>
+    }
   </section>
 }
 

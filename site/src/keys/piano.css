@@ -38,6 +38,7 @@ kbd { border: 0; background: #8884; color: inherit; box-shadow: none; }
 }
 
 @media (max-width: 62rem) {
-  #piano { order: -1; }
+  .keys { display: contents; }
+  #piano { grid-area: keys; }
   .side { padding: 0; }
 }

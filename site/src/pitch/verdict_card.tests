@@ -41,7 +41,7 @@ test "a cluster is left alone, and the card says why" {
   ]
   set_speed(tab, "Rose", "7/5")
   expect card(tab)[1]
-    .ends_with("of 1/5. Too few strong overtones point to it for it to be the pitch.")
+    .ends_with("of 1/5. Too few strong overtones point to it, so it isn't the pitch.")
   expect not retraces(tab)
   set_speed(tab, "Rose", "1/5")
   tab.type("Rose's orbit", "10")

@@ -22,7 +22,7 @@ pub fn reason(tone: Tone) -> Text {
       clues = listed(strong_low_harmonics(tone.bars).map(harmonic => "{harmonic}"))
       "Harmonics {clues} lead your ear to it."
     }
-    :too_sparse => "Too few strong overtones point to it for it to be the pitch."
+    :too_sparse => "Too few strong overtones point to it, so it isn't the pitch."
     :too_far => {
       octaves = F64(tone.distance).log2().to_fixed(1)
       "That's {octaves} octaves under the slowest planet, too far to be the pitch."

@@ -34,6 +34,7 @@ text {
 .ring { fill: none; stroke: currentColor; opacity: 0.45; }
 .halo { fill: currentColor; opacity: 0.14; }
 .globe { fill: currentColor; }
+.moonlet text { font-size: 11px; }
 .silent { opacity: 0.45; }
 .silent .ring { stroke-dasharray: 2 4; }
 .pause { position: absolute; top: 0; right: 0; color: var(--dim); }

@@ -97,7 +97,7 @@ pub view Sky() {
         effect = if place.body.rank == :planet { "louder" } else { "brighter" }
         "Pull {place.body.name.label} out for a {effect} tone. Wind it clockwise to go faster."
       } else {
-        "Drag a body in or out to size its orbit, and round to change its speed."
+        "Drag a body outward for a wider orbit, or round for speed."
       }
     </p>
     <button class="ghost small pause" on.click={@is_paused = not @is_paused}>
@@ -117,8 +117,12 @@ view Orbiter(place: Place) {
   live at = place.position()
   live size = globe_radius(@body.rank)
 
+  // A label goes inside its ring, clear of any moons, unless the ring is too small for it.
+  live label =
+    @at.toward(place.angle + if @body.rank == :moonlet { 0.0 } else { 2.4 }, @size + 17.0)
+
   <g
-    class="orbiter {@body.name.name}"
+    class="orbiter {@body.name.name} {@body.rank.name}"
     class.active={@active?.body.name == @body.name}
     class.silent={not workbench.system.is_sounding(@body)}
     style.color={@body.name.color}
@@ -131,7 +135,7 @@ view Orbiter(place: Place) {
       fill="url(#daylight)"
       transform="translate({@at.x} {@at.y}) rotate({@at.angle_to(Point {}).to_degrees()})"
     />
-    <text x={@at.x} y={@at.y - @size - 9.0}>"×{@body.speed.written()}"</text>
+    <text x={@label.x} y={@label.y + 4.5}>"×{@body.speed.written()}"</text>
   </g>
 }
 

@@ -22,7 +22,7 @@ header { display: flex; flex-wrap: wrap; align-items: center; gap: 0.2rem 1rem; 
   background: var(--tint);
 }
 
-#chart { position: relative; flex: 1; min-height: 8rem; overflow: hidden; user-select: none; }
+#chart { position: relative; flex: 1; min-height: 8rem; contain: strict; user-select: none; }
 .plot { position: absolute; inset: 0.5rem 0 1.5rem; border-bottom: 1px solid #4a5385; }
 .plot > * { position: absolute; bottom: 0; box-sizing: border-box; }
 
@@ -55,7 +55,7 @@ header { display: flex; flex-wrap: wrap; align-items: center; gap: 0.2rem 1rem; 
   background: linear-gradient(var(--tint), color-mix(in srgb, var(--tint) 45%, transparent));
 }
 
-.measured { width: 100%; height: 100%; }
+.measured { width: 100%; height: 100%; clip-path: inset(0 0 3px); }
 
 .measured polygon {
   fill: #8f86ff;
@@ -78,12 +78,14 @@ header { display: flex; flex-wrap: wrap; align-items: center; gap: 0.2rem 1rem; 
 .arc.pointed { opacity: 0.9; }
 .carrier { width: 11px; height: 11px; translate: -50% 50%; border: 1px solid var(--night); border-radius: 50%; }
 
-@media (prefers-reduced-motion: no-preference) {
-  .bar { transition: height 120ms ease-out; }
-}
+.crowded .bar { width: 1.5px; }
+.crowded .fallen { border-left-width: 1px; }
 
 @media (max-width: 62rem) {
-  .readout { flex-basis: 100%; min-height: 2lh; }
+  .spectrum h2 { flex: 1; }
+  .readout, .legend { order: 1; flex-basis: 100%; }
+  .readout { order: 2; min-height: 2lh; }
+  .below-zero { font-size: 0.6rem; line-height: 1; }
   .tick small { display: none; }
   .tick span { font-size: 0.62rem; }
 }

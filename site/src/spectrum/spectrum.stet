@@ -47,11 +47,11 @@ pub view Spectrum() {
       on.pointermove={follow(event)}
       on.pointerleave={@pointer_x = none}
     >
-      <div class="plot">
+      <div class="plot" class.crowded={@visible.size > 90}>
         <Axis/>
         <Measured/>
         <Folds/>
-        for overtone in @visible key overtone.ratio.bits() {
+        for i, overtone in @visible key i {
           <div
             class="bar {overtone.origin().name}"
             class.pointed={is_pointed(overtone)}
@@ -101,7 +101,7 @@ view Folds() {
     .filter(overtone => overtone.origin() != :direct and @layout.x(-overtone.ratio) > 0.0)
     .sorted_by(overtone => -overtone.bar.folded.abs())
 
-  for rank, overtone in @folded key overtone.ratio.bits() {
+  for rank, overtone in @folded key rank {
     left = @layout.x(-overtone.ratio)
     <div
       class="fallen"
