@@ -87,3 +87,10 @@ test "a key that comes up while the help is open doesn't stick" {
   tab.press("escape")
   expect not tab.is_visible("Planets are heard.") and played() == "+C4 -C4"
 }
+
+test "a latched note moves with the octave" {
+  tab = open_tab("/")
+  tab.click("Hold the note")
+  tab.click("Octave down")
+  expect played() == "+C4 -C4 +C3" and tab.is_visible("Predicted for C3")
+}

@@ -3,12 +3,15 @@ import ../audio/patch { Patch }
 import ../audio/speaker { Speaker }
 import ../rules/notes
 import ../workbench
+import ./layout
 
 pub type Holder = computer_key(code: Text) | pointer(id: Int) | button | latch
 
 var held = Map<Holder, Int>()
 
 pub var lowest_note = 60
+
+// The note that the chart and the pitch finder are about. If any keys are down, it's one of them.
 pub var last_note = 60
 
 pub live down = Set.of(@held.values())
@@ -40,7 +43,9 @@ fn strike(note: Int) { Speaker.send(:press(notes.hertz(note), workbench.touch)) 
 // A note ends when the last thing that's holding it lets go.
 pub fn release(holder: Holder) {
   note = @held.swap_remove(holder) else return
-  if not @down.has(note) { Speaker.send(:release(notes.hertz(note))) }
+  if @down.has(note) { return }
+  Speaker.send(:release(notes.hertz(note)))
+  if note == @last_note { @last_note = @held.values().last() else note }
 }
 
 pub fn is_holding(holder: Holder) -> Bool { @held.has(holder) }
@@ -84,5 +89,12 @@ pub fn can_shift(octaves: Int) -> Bool { 36 <= @lowest_note + 12 * octaves <= 72
 
 pub fn shift(octaves: Int) {
   if not can_shift(octaves) { return }
+  is_on_piano = 0 <= @last_note - @lowest_note < layout.keys.size
   @lowest_note += 12 * octaves
+
+  // The last note moves with the piano, unless a finger is on it.
+  if is_on_piano and @held.all((holder, _) => holder == :latch) {
+    @last_note += 12 * octaves
+    if @is_latched { press(:latch, @last_note) }
+  }
 }

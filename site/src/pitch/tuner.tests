@@ -37,3 +37,12 @@ test "it names no pitch for a chord or a cluster, and stops listening after the 
   expect reading(tab) == "Play a key, and it listens to the real sound."
   expect tab.count(css(".measured")) == 0
 }
+
+test "when a chord thins to one key, the pitch is compared with that key" {
+  tab = open_tab("/")
+  tab.key_down("h")
+  tab.key_down("k")
+  tab.key_up("k")
+  wait(500ms)
+  expect reading(tab) == "A4 440.0 Hz, on the key"
+}
