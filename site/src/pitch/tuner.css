@@ -22,6 +22,8 @@ strong { color: var(--sun); font: 600 1.3rem / 1 var(--font-heading); }
   box-shadow: 0 0 12px var(--sun);
 }
 
+.unsure { border: 2px solid var(--dim); background: var(--panel); box-shadow: none; }
+
 @media (prefers-reduced-motion: no-preference) {
   .needle { transition: left 150ms ease-out; }
 }

@@ -1,6 +1,7 @@
 // Shows what the pitch finder hears, and how far that is from the key.
 import ../keys/player
 import ../rules/notes
+import ../workbench
 import ./listener
 import ./wording
 
@@ -13,12 +14,15 @@ fn across(octaves: F64) -> F64 {
 pub view Tuner() {
   live is_chord = player.down.size > 1
   live hertz = if listener.heard is :pitch(found) and not @is_chord { some(found) } else { none }
+  live is_cluster = workbench.tone is some(tone) and not tone.verdict.is_clear
   live key_hertz = notes.hertz(player.last_note)
 
   <section class="panel tuner" aria-labelledby="tuner-title">
     <h2 id="tuner-title">"Pitch finder"</h2>
     <p class="reading">
-      if @hertz is some(hertz) {
+      if @hertz is some(hertz) and @is_cluster {
+        "It repeats at {hertz.to_fixed(1)} Hz, but isn't a clear note."
+      } else if @hertz is some(hertz) {
         <strong>"{notes.name(notes.nearest(hertz).note)} "</strong>
         "{hertz.to_fixed(1)} Hz, {wording.distance_from_key(hertz / @key_hertz)}"
       } else if @is_chord {
@@ -36,7 +40,11 @@ pub view Tuner() {
         </span>
       }
       if @hertz is some(hertz) {
-        <div class="needle" style.left="{across((hertz / @key_hertz).log2())}%"></div>
+        <div
+          class="needle"
+          class.unsure={@is_cluster}
+          style.left="{across((hertz / @key_hertz).log2())}%"
+        ></div>
       }
     </div>
   </section>

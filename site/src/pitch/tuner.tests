@@ -46,3 +46,11 @@ test "when a chord thins to one key, the pitch is compared with that key" {
   wait(500ms)
   expect reading(tab) == "A4 440.0 Hz, on the key"
 }
+
+test "a bell isn't retuned, and its slow repeat isn't passed off as a note" {
+  tab = open_tab("/")
+  tab.type("Lesson", "8. Bell")
+  tab.click("Steady")
+  tab.key_down("h")
+  expect reading(tab) == "It repeats at 88.0 Hz, but isn't a clear note."
+}
