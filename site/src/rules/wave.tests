@@ -1,4 +1,4 @@
-// The wave that a system makes, written as plainly as its formula.
+// The wave that a system makes, written as plainly as its formula, to test the prediction against.
 import math { tau }
 import ./system { Body, System }
 
