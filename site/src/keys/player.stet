@@ -27,7 +27,7 @@ task follow_patch {
 
 pub fn press(holder: Holder, note: Int) {
   if @held.get(holder) == note { return }
-  if @is_latched { hold(:latch, note) }
+  if @is_latched and holder != :latch { hold(:latch, note) }
   hold(holder, note)
   @last_note = note
   strike(note)
