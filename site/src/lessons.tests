@@ -10,8 +10,8 @@ test "only the bell and the gong are clusters" {
 
 test "the lessons say what's true" {
   folding = sound_of(Lesson.folding.system()).bars
-  expect folding.any(bar => bar.folded != 0) and folding.all(bar => bar.parts == 1)
-  expect sound_of(Lesson.brass.system()).bars[..5].all(bar => bar.parts == 2)
+  expect folding.any(bar => bar.folded != 0) and folding.all(bar => bar.direct * bar.folded == 0)
+  expect sound_of(Lesson.brass.system()).bars[..5].all(bar => bar.direct * bar.folded != 0)
   expect not harmonics(Lesson.missing.system()).has(1)
   expect 200 <= harmonics(Lesson.gong.system()).size < 1000
 

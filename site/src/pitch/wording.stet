@@ -7,7 +7,9 @@ import ../rules/verdict { strong_low_harmonics }
 
 pub fn working(system: System, tone: Tone) -> Text {
   var speeds = List<Fraction>()
-  for body in system.sounding() { if not speeds.has(body.speed) { speeds.push(body.speed) } }
+  for body in system.sounding() {
+    if not speeds.has(body.speed) { speeds.push(body.speed) }
+  }
 
   shared = tone.fundamental.written()
   if speeds.size == 1 { return "One speed is its own fundamental, {shared}." }

@@ -6,8 +6,8 @@ import ./fraction { Positive }
 import ./sidebands { Sideband }
 
 // `direct` is the total of the sidebands that land on this harmonic, and `folded` is what's added
-// by those that fold back onto it. `parts` counts both kinds.
-pub data Bar { key harmonic: Positive, direct: Int = 0, folded: Int = 0, parts: Int = 0 }
+// by those that fold back onto it.
+pub data Bar { key harmonic: Positive, direct: Int = 0, folded: Int = 0 }
 
 pub fn Bar.amplitude(self) -> Int { (@direct + @folded).abs() }
 
@@ -47,8 +47,6 @@ pub fn merge(sidebands: [Sideband]) -> List<Bar> {
     } else {
       bar.folded -= sideband.amplitude
     }
-
-    bar.parts += 1
   }
 
   found.values().sorted_by(bar => bar.harmonic)

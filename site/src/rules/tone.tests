@@ -35,7 +35,7 @@ test "the distance is measured from the slowest planet that sounds" {
 
 test "two planets at one speed make one bar" {
   found = tone("azure-planet-3/2-10_rose-planet-1.5-20")
-  expect found.bars == [Bar { harmonic: 1, direct: 600_000, parts: 2 }]
+  expect found.bars == [Bar { harmonic: 1, direct: 600_000 }]
 }
 
 test "the most tangled system that can be built is still worked out" {

@@ -4,32 +4,45 @@ import extra/data_table { column }
 import widgets/dialog { Dialog }
 import ./chart { Chart }
 
-data Row { ratio: Text, hertz: Int, percent: F64, origin: Text, sidebands: Int }
+data Row { ratio: Text, hertz: Int, direct: F64, folded: F64, merged: F64 }
 Row is fields.Fields
 
 fn rows(layout: Chart) -> List<Row> {
   (layout.overtones + layout.too_high).map(overtone => Row {
     ratio: "×{layout.exact_ratio(overtone).written()}",
     hertz: (overtone.ratio * layout.key_hertz).round().to_int_clamped(),
-    percent: (100.0 * chart.share(overtone.bar.amplitude())).round_to(1),
-    origin: overtone.origin().label,
-    sidebands: overtone.bar.parts,
+    direct: chart.share(overtone.bar.direct),
+    folded: chart.share(overtone.bar.folded),
+    merged: chart.share(overtone.bar.amplitude()),
   })
+}
+
+fn percent_or_dash(share: F64) -> Text {
+  if share < 0.0005 { "–" } else { "{(100.0 * share).to_fixed(1)}%" }
 }
 
 pub view OvertoneTable(layout: Chart, on.close) {
   live columns = [
     column("ratio", "Times the key", sortable: false),
     column("hertz", "Hertz", numeric: true),
-    column("percent", "Amplitude, %", numeric: true),
-    column("origin", "Origin"),
-    column("sidebands", "Sidebands", numeric: true),
+    column("direct", "Direct", numeric: true),
+    column("folded", "Folded back", numeric: true),
+    column("merged", "Together", numeric: true),
   ]
   live table = data_table.table(rows(layout), row => row.ratio, @columns)
 
   <Dialog class="reference" aria-label="Overtones" on.close={on.close()}>
     <header><h2>"Overtones"</h2><button on.click={on.close()}>"Close"</button></header>
-    <data_table.Table table={@table} label="Overtones" empty="A silent system has no overtones."/>
+    <data_table.Table table={@table} label="Overtones" empty="A silent system has no overtones.">
+      view cell(row, field) {
+        match field {
+          "direct" => "{percent_or_dash(row.direct)}"
+          "folded" => "{percent_or_dash(row.folded)}"
+          "merged" => "{percent_or_dash(row.merged)}"
+          else => "{@table.cell_text(row, field)}"
+        }
+      }
+    </data_table.Table>
     <data_table.Footer table={@table}/>
   </Dialog>
 }

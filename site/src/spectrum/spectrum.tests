@@ -29,7 +29,6 @@ fn measured(tab: BrowserTab, marks: Str) -> List<Text> {
 
 test "a retuned note's bars stand on the key's harmonics, with ghosts below zero" {
   tab = with_one_moon("3/2")
-  tab.set_reduced_motion(true)
   expect measured(tab, ".bar.direct") == ["2.0 -2", "5.0 -7", "8.0 -19", "11.0 -34", "14.0 -52"]
   expect measured(tab, ".bar.folded") == ["1.0 -7", "4.0 -19", "7.0 -34", "10.0 -52"]
   expect measured(tab, ".fallen") == ["-1.0 -7", "-4.0 -19"]
@@ -71,7 +70,7 @@ test "the table lists a cluster's overtones as exact fractions" {
   tab.click("List them")
   expect tab.count(css("tbody tr")) == 9
   expect tab.texts(css("tbody tr"))[..3]
-    == ["×2/5 105 44 Folded back 1", "×1 262 76.5 Direct 1", "×9/5 471 11.5 Folded back 1"]
+    == ["×2/5 105 – 44.0% 44.0%", "×1 262 76.5% – 76.5%", "×9/5 471 – 11.5% 11.5%"]
   tab.click("Close")
   expect tab.count(css("tbody tr")) == 0
 }
