@@ -19,7 +19,13 @@ pub type Tone {
   // The slowest planet's speed is `distance` times the fundamental.
   claim @distance * @fundamental.top * @slowest_planet.bottom
     == @slowest_planet.top * @fundamental.bottom
-  claim if @verdict.is_clear { @distance <= 8 }
+
+  // A clear note's fundamental is within three octaves of it, and something sounds in that range.
+  claim if @verdict.is_clear {
+    @distance <= 8 and any bar in @bars { bar.harmonic <= 8 }
+  }
+
+  // No two bars share a frequency.
   claim every i in 1..@bars.size { @bars[i - 1].harmonic < @bars[i].harmonic }
 
 // Returns none if the system is silent.
@@ -29,6 +35,10 @@ fn tone_of(system: System, sounding: [Body]) -> Tone? {
   claim (result is none) == every body in sounding { body.rank != :planet }
   claim if result is some(tone) {
     fundamental.shared_by(sounding.map(body => body.speed)) == tone.fundamental
+  }
+
+  claim if result is some(tone) {
+    any body in sounding { body.rank == :planet and body.speed == tone.slowest_planet }
   }
 
   shared = try fundamental.shared_by(sounding.map(body => body.speed))

@@ -19,6 +19,13 @@ pub fn judge(distance: Positive, bars: [Bar]) -> Verdict {
   claim (result == :present) == (distance <= 4 and strong_low_harmonics(bars).has(1))
   claim if result == :implied { strong_low_harmonics(bars).size >= 3 }
 
+  // Whatever the rule, a pitch is never claimed without a strong, low harmonic to carry it.
+  claim if result.is_clear {
+    any bar in bars {
+      bar.harmonic <= 8 and every other in bars { other.amplitude() <= 10 * bar.amplitude() }
+    }
+  }
+
   if distance > low_harmonics { return :too_far }
   clues = strong_low_harmonics(bars)
   if distance <= 4 and clues.has(1) { return :present }

@@ -74,3 +74,14 @@ test "the table lists a cluster's overtones as exact fractions" {
   tab.click("Close")
   expect tab.count(css("tbody tr")) == 0
 }
+
+test "the most tangled system is drawn with few enough bars, and can be listed" {
+  set_time_limit(120s)
+  tab = open_tab(
+    "/?system=azure-planet-99/97-50_rose-moon-88/89-50_jade-moonlet-50/83-50"
+      + "_violet-moonlet-31/91-50_amber-planet-1599/100-50_pearl-moon-1583/99-50"
+  )
+  expect 400 < tab.count(css(".bar")) <= 801
+  tab.click("List them")
+  expect tab.count(css("tbody tr")) == 25
+}
