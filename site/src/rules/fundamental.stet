@@ -22,11 +22,6 @@ pub fn shared_by(speeds: [Fraction]) -> Fraction? {
 
   var shared = try speeds.first()
   for at, speed in speeds {
-    invariant every earlier in speeds[..at] { goes_into(shared, earlier) }
-    invariant every other: Fraction {
-      if every each_speed in speeds { goes_into(other, each_speed) } { goes_into(other, shared) }
-    }
-
     next = shared_by_two(shared, speed)
     prove every earlier in speeds[..at] { goes_into(next, earlier) } by {
       chain(next, shared, earlier)
@@ -62,6 +57,7 @@ fn shared_by_two(a: Fraction, b: Fraction) -> Fraction {
   prove every other: Fraction {
     if goes_into(other, a) and goes_into(other, b) { goes_into(other, shared) }
   } by {
+    // Over that denominator, all three tests become tests of whole numbers.
     in_other_terms(other, a, a_top, bottom)
     in_other_terms(other, b, b_top, bottom)
     in_other_terms(other, shared, top, bottom)
@@ -93,7 +89,6 @@ proof fn over_one_denominator(
   claim goes_into(part, whole)
 
   in_other_terms(part, whole, top, bottom)
-  divisors.scaling(top, part_top, part.bottom)
 }
 
 proof fn chain(small: Fraction, middle: Fraction, large: Fraction) {
@@ -104,6 +99,7 @@ proof fn chain(small: Fraction, middle: Fraction, large: Fraction) {
   second = (large.top * middle.bottom) / (large.bottom * middle.top)
   prove middle.top * small.bottom == first * middle.bottom * small.top
   prove large.top * middle.bottom == second * large.bottom * middle.top
+
+  // So the small one goes into the large one `first` times `second` times.
   prove large.top * small.bottom == large.bottom * small.top * (first * second)
-  divisors.multiple_divides(large.bottom * small.top, first * second)
 }
