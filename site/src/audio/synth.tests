@@ -68,3 +68,11 @@ test "a forearm on the keys doesn't clip, and the newest notes are kept" {
   expect peak(record(edit synth, 1.0)) < 1.0
   expect synth.voices.map(voice => voice.hertz) == List.filled_by(8, i => F64(209 + i))
 }
+
+test "a struck note mellows as it fades" {
+  var synth = playing("azure-planet-1-50_rose-moon-3-10", 200.0, touch: :struck)
+  early = record(edit synth, 0.1)
+  late = record(edit synth, 2.0)[90_000..]
+  expect amplitude_at(early, 800.0) / amplitude_at(early, 200.0) > 0.5
+  expect amplitude_at(late, 800.0) / amplitude_at(late, 200.0) < 0.1
+}

@@ -65,6 +65,8 @@ test "pulling a moon sizes its orbit, and winding it changes its speed" {
   point_at(tab, planet)
   expect settings(tab, "Rose") == "4/3 at 32" and settings(tab, "Azure") == "1 at 45"
 
+  wait(1s)
+  expect tab.address().contains("-32_jade")
   tab.click("Undo")
   expect settings(tab, "Rose") == "3/2 at 22" and tab.is_disabled("Undo")
 }

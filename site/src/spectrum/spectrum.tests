@@ -57,6 +57,8 @@ test "the chart follows the last key, and counts what's too high to hear" {
   expect tab.is_visible("Predicted for A4") and tab.texts(css(".tick"))[3] == "×8 3520 Hz"
   expect tab.texts(css(".readout"))
     == ["5 overtones, 2 with a folded part, and 4 more too high to hear"]
+  tab.click("List them")
+  expect tab.count(css("tbody tr")) == 9
 }
 
 test "a silent system has no bars" {
@@ -84,4 +86,12 @@ test "the most tangled system is drawn with few enough bars, and can be listed" 
   expect 400 < tab.count(css(".bar")) <= 801
   tab.click("List them")
   expect tab.count(css("tbody tr")) == 25
+}
+
+test "a merged bar is as high as its sum, and its ghost as high as the folded part" {
+  tab = with_one_moon("2")
+
+  // These are J0 + J1, J1 - J2, J2 + J3 and J3 - J4.
+  expect measured(tab, ".bar.both") == ["1.0 2", "3.0 -10", "5.0 -17", "7.0 -35"]
+  expect measured(tab, ".fallen") == ["-1.0 -7", "-3.0 -19", "-5.0 -34"]
 }
