@@ -38,6 +38,7 @@ test "a key that's held through a change of octave ends the note that it began" 
 
 test "the latch keeps the last note, and tolls it if it's struck" {
   tab = open_tab("/")
+  tab.set_frame_rate(4)
   tab.click("Hold the note")
   tab.press("s")
   wait(3s)

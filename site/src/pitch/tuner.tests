@@ -5,6 +5,7 @@ import ../audio/speaker { Speaker }
 with test_tabs, Speaker = FakeSpeaker()
 
 fn reading(tab: BrowserTab) -> Text {
+  tab.set_frame_rate(4)
   wait(500ms)
   tab.texts(css(".reading"))[0]
 }
