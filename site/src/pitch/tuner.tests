@@ -55,3 +55,38 @@ test "a bell isn't retuned, and its slow repeat isn't passed off as a note" {
   tab.key_down("h")
   expect reading(tab) == "It repeats at 88.0 Hz, but isn't a clear note."
 }
+
+// Holds C4, on a planet at speed 1 and 90% loudness with one moon.
+fn hold_with_moon(speed: Str) -> BrowserTab {
+  tab = open_tab("/?system=azure-planet-1-45_rose-moon-{speed}-0")
+  tab.key_down("a")
+  tab
+}
+
+// Returns the verdict, the retuning and the reading, once the moon has been pulled to an orbit.
+fn pull_to(tab: BrowserTab, orbit: Int) -> List<Text> {
+  tab.type("Rose's orbit", "{orbit}")
+  tab.texts(css(".verdict .name, .retuning")) + [reading(tab)]
+}
+
+test "a held note stays on its key while its moon is pulled past index 3.8" {
+  tab = hold_with_moon("5/4")
+  for orbit in 37..=40 {
+    expect pull_to(tab, orbit)
+      == ["A clear note", "Every speed is multiplied by 4.", "C4 261.6 Hz, on the key"]
+  }
+
+  tab.click("Retune clear notes to the keys")
+  expect pull_to(tab, 38) == [
+    "A clear note",
+    "It's 24 semitones below the key.",
+    "C2 65.4 Hz, 24 semitones below the key",
+  ]
+}
+
+test "a note is still clear at the index where its planet's own bar vanishes" {
+  tab = hold_with_moon("7")
+  expect pull_to(tab, 24) == ["A clear note", "It's already on the key.", "C4 261.6 Hz, on the key"]
+  tab.click("List them")
+  expect tab.texts(css("tbody tr"))[0] == "×1 262 0.2% – 0.2%"
+}
