@@ -74,3 +74,21 @@ pub fn Tone.tuning(self, may_retune: Bool) -> Fraction {
 
   if may_retune and @verdict.is_clear { @fundamental.inverse() } else { fraction.one }
 }
+
+spec fn is_wide_moon(body: Body) -> Bool { body.rank != :planet and body.orbit >= 15 }
+
+// Moving any moons between index 1.5 and 5.0 never changes the verdict or the tuning.
+pub proof fn wide_moons_keep_the_tuning(first: System, second: System, may_retune: Bool) {
+  require first.bodies.size == second.bodies.size
+  require every i, body in first.bodies {
+    moved = second.bodies[i]
+    moved == body
+      or (is_wide_moon(body)
+        and is_wide_moon(moved)
+        and moved == Body { ..body, orbit: moved.orbit })
+  }
+
+  claim if analyze(first) returns before and analyze(second) returns after {
+    before?.verdict == after?.verdict and before?.tuning(may_retune) == after?.tuning(may_retune)
+  }
+}

@@ -1,5 +1,6 @@
 import math { tau }
 import ./notation
+import ./speed
 import ./system { Name, Orbit }
 import ./wave
 
@@ -20,6 +21,28 @@ test "the classic ratios get the verdicts that textbooks give them" {
   expect found.verdict == expected
   expect found.tuning(true).written() == tuning
   expect found.tuning(false) == fraction.one
+}
+
+test "pulling a lone moon outward never turns a clear note into a cluster" {
+  planet = speed.stops[each(0..speed.stops.size)]
+  var clear_notes = 0
+  for moon in speed.stops {
+    for loudness in [1, 45] {
+      var system =
+        notation.known("azure-planet-{planet.written()}-{loudness}_rose-moon-{moon.written()}-0")
+      var was_clear = false
+      for orbit in 1..=50 {
+        system.set_orbit(:rose, orbit)
+        found = analyze(system) else panic("it should sound")
+        expect found.verdict.is_clear or not was_clear
+        was_clear = found.verdict.is_clear
+      }
+
+      if was_clear { clear_notes += 1 }
+    }
+  }
+
+  expect clear_notes > 0
 }
 
 test "a silent moon has no say in the fundamental, and nor does its own moon" {
