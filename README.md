@@ -39,19 +39,25 @@ and tested on systems with six large denominators.
   a Fourier analysis of the plain formula, and of the synthesizer's samples.
 
 **Only a fundamental that's heard as the pitch is retuned.** The brief doesn't say how close that
-is, so this page uses a rule of thumb. A harmonic is *strong* if it's at least a tenth of the tallest
-bar. A tone is a clear note if its fundamental is
+is, so this page uses a rule of thumb. It judges the same system with every moon's index counted as
+1.5 at most, and that goes for moons of moons too. The sound, the bars, the list and the drawn wave
+use the real indexes. A harmonic is *strong* if it's at least a tenth of the tallest bar. A tone is
+a clear note if, in the system that's judged, its fundamental is
 1. strong, and at most two octaves under the slowest planet, or
 2. at most three octaves under it, with three or more strong harmonics among the first eight, which
    don't all share a factor.
 
 Anything else is called a cluster, even two nearly equal planets that an ear would take for one
-beating note. Since strength counts, resizing an orbit can change the verdict, and so the tuning.
-- Proved: a cluster is never retuned. With the switch on, a clear note's tuning puts its fundamental
-  exactly on the key. A clear note has a strong harmonic among the first eight, and a planet at
-  most three octaves above its fundamental.
-- Only tested: the rest of the second case, picking the slowest planet, and that the sound is played
-  with that tuning, which the pitch finder confirms. The rule hasn't been tried on listeners.
+beating note. A planet's loudness, or an index under 1.5, can still change the verdict, and so the
+tuning.
+- Proved: moving any moon's index between 1.5 and 5.0 never changes the verdict or the tuning. A
+  cluster is never retuned. With the switch on, a clear note's tuning puts its fundamental exactly on
+  the key. A clear note has a planet at most three octaves above its fundamental and, in the system
+  that's judged, a strong harmonic among the first eight.
+- Only tested: with one planet and one sounding moon, pulling the moon outward never turns a clear
+  note into a cluster. That's tried at every index, for every pair of speeds on the dial.
+- Also only tested: the rest of the second case, picking the slowest planet, and that the sound is
+  played with that tuning, which the pitch finder confirms. The rule hasn't been tried on listeners.
 
 It's also proved that every moon has something to orbit. The synthesizer, the pitch finder, the
 gestures and all that's drawn are only tested. test/real_sound.mjs plays the built site through

@@ -87,6 +87,21 @@ pub fn System.sounding(self) -> List<Body> { @bodies.filter(body => @is_sounding
 // Several loud planets are turned down together, so that their sum stays within 1.
 pub fn System.gain(self) -> F64 { 1.0 / max(1.0, @planets().sum(planet => planet.strength())) }
 
+// Returns the same system, but with no moon or moonlet further out than `limit`.
+pub fn System.with_moons_within(self, limit: Orbit) -> System {
+  claim result.bodies.size == @bodies.size
+  claim every i, body in @bodies {
+    is_too_wide = body.rank != :planet and body.orbit > limit
+    result.bodies[i] == if is_too_wide { Body { ..body, orbit: limit } } else { body }
+  }
+
+  System {
+    bodies: @bodies.map(body => {
+      if body.rank == :planet { body } else { Body { ..body, orbit: min(body.orbit, limit) } }
+    }),
+  }
+}
+
 pub fn System.can_add_planet(self) -> Bool { @unused_name() is not none }
 
 pub fn System.can_add_moon(self, name: Name) -> Bool {

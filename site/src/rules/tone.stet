@@ -9,6 +9,11 @@ import ./verdict { Verdict }
 // A bar that's more than 60 dB below full loudness is left out.
 pub const faintest_bar = sidebands.full_amplitude / 1000
 
+// The verdict counts a moon's index as 1.5 at most. Further out, each overtone dips through nothing
+// in turn, and a verdict that followed them would throw a held note off its key and back.
+const widest_judged_orbit = 15
+
+// `bars` are those of the real sound, which aren't always the ones that `verdict` was given for.
 pub type Tone {
   pub readonly fundamental: Fraction,
   pub readonly slowest_planet: Fraction,
@@ -20,18 +25,32 @@ pub type Tone {
   claim @distance * @fundamental.top * @slowest_planet.bottom
     == @slowest_planet.top * @fundamental.bottom
 
-  // A clear note's fundamental is within three octaves of it, and something sounds in that range.
-  claim if @verdict.is_clear {
-    @distance <= 8 and any bar in @bars { bar.harmonic <= 8 }
-  }
+  // A clear note's fundamental is within three octaves of it.
+  claim if @verdict.is_clear { @distance <= 8 }
 
   // No two bars share a frequency.
   claim every i in 1..@bars.size { @bars[i - 1].harmonic < @bars[i].harmonic }
 
 // Returns none if the system is silent.
-pub fn analyze(system: System) -> Tone? { tone_of(system, system.sounding()) }
+pub fn analyze(system: System) -> Tone? {
+  // The verdict is that of the system with each index counted as 1.5 at most, and in that system a
+  // clear note has a strong, low harmonic.
+  claim if result is some(tone) {
+    counted = bars_of(system.with_moons_within(15), tone.fundamental)
+    tone.verdict == verdict.judge(tone.distance, counted)
+      and if tone.verdict.is_clear {
+        any bar in counted {
+          bar.harmonic <= 8 and every other in counted { other.amplitude() <= 10 * bar.amplitude() }
+        }
+      }
+  }
 
-fn tone_of(system: System, sounding: [Body]) -> Tone? {
+  judged = system.with_moons_within(widest_judged_orbit)
+  tone_of(system, judged, judged.sounding())
+}
+
+// The same bodies sound in `system`, which gives the bars, as in `judged`, which gives the verdict.
+fn tone_of(system: System, judged: System, sounding: [Body]) -> Tone? {
   claim (result is none) == every body in sounding { body.rank != :planet }
   claim if result is some(tone) {
     fundamental.shared_by(sounding.map(body => body.speed)) == tone.fundamental
@@ -46,15 +65,28 @@ fn tone_of(system: System, sounding: [Body]) -> Tone? {
     .filter(body => body.rank == :planet)
     .min_by(planet => fundamental.harmonic_number(planet.speed, shared))
   distance = fundamental.harmonic_number(slowest.speed, shared)
-  heard =
-    bars.merge(sidebands.predict(system, shared)).filter(bar => bar.amplitude() >= faintest_bar)
+  heard = bars_of(system, shared)
+
+  // A second prediction would slow a drag, so it's only made where it could change the verdict.
+  counted = if judged == system or distance > verdict.low_harmonics {
+    heard
+  } else {
+    bars_of(judged, shared)
+  }
+
   Tone {
     fundamental: shared,
     slowest_planet: slowest.speed,
     distance,
+    verdict: verdict.judge(distance, counted),
     bars: heard,
-    verdict: verdict.judge(distance, heard),
   }
+}
+
+fn bars_of(system: System, shared: Fraction) -> List<Bar> {
+  claim every i in 1..result.size { result[i - 1].harmonic < result[i].harmonic }
+
+  bars.merge(sidebands.predict(system, shared)).filter(bar => bar.amplitude() >= faintest_bar)
 }
 
 // Returns what every speed is multiplied by when a key is played.
@@ -91,4 +123,8 @@ pub proof fn wide_moons_keep_the_tuning(first: System, second: System, may_retun
   claim if analyze(first) returns before and analyze(second) returns after {
     before?.verdict == after?.verdict and before?.tuning(may_retune) == after?.tuning(may_retune)
   }
+
+  (one, other) = (first.with_moons_within(15), second.with_moons_within(15))
+  prove every i in 0..first.bodies.size { identical(one.bodies[i], other.bodies[i]) }
+  prove identical(one, other)
 }

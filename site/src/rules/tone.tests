@@ -45,6 +45,18 @@ test "pulling a lone moon outward never turns a clear note into a cluster" {
   expect clear_notes > 0
 }
 
+test "a moon at a simple ratio keeps its note on the key from index 0.3 to 5.0" {
+  (moon, tuning) = each(("5/4", 4), ("4/3", 3), ("5/3", 3), ("5/2", 2), ("1/6", 6))
+  found = tone("azure-planet-1-45_rose-moon-{moon}-{each(3..=50)}")
+  expect found.verdict.is_clear and found.tuning(true) == Fraction(tuning)
+}
+
+test "a bell is left alone at every index" {
+  moon = each("7/5", "7/2")
+  found = tone("azure-planet-1-45_rose-moon-{moon}-{each(1..=50)}")
+  expect not found.verdict.is_clear and found.tuning(true) == fraction.one
+}
+
 test "a silent moon has no say in the fundamental, and nor does its own moon" {
   found = tone("azure-planet-2-40_rose-moon-7/5-0_jade-moonlet-1/3-30")
   expect found.fundamental == Fraction(2)

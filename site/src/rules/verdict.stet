@@ -4,7 +4,7 @@
 import ./bars { Bar }
 import ./fraction { Positive }
 
-const low_harmonics = 8
+pub const low_harmonics = 8
 
 pub table Verdict | is_clear: Bool {
   present         | true   // The fundamental itself is strong, and within two octaves of a planet.
