@@ -59,6 +59,10 @@ tuning.
 - Also only tested: the rest of the second case, picking the slowest planet, and that the sound is
   played with that tuning, which the pitch finder confirms. The rule hasn't been tried on listeners.
 
+**The reason for a verdict agrees with the bars on screen.** It names only harmonics whose real bars
+are strong. If those bars alone would make a clear note a cluster, or a cluster a clear note, it says
+why the verdict stays. This is only tested.
+
 It's also proved that every moon has something to orbit. The synthesizer, the pitch finder, the
 gestures and all that's drawn are only tested. test/real_sound.mjs plays the built site through
 Chromium's real audio thread.

@@ -27,6 +27,13 @@ pub view Help(children: view(), on.close) {
       "put that fundamental on the key. Otherwise it's a cluster, like a bell, and is left alone."
     </p>
     <p>
+      <strong>"A wide orbit keeps its tuning. "</strong>
+      "As a moon is pulled far out, its overtones fade and return in turn. So the verdict counts "
+      "every moon's index as 1.5 at most, and that goes for moons of moons too. The sound, the bars "
+      "and the wave use the real indexes. A planet's loudness, or an index under 1.5, can still "
+      "change the verdict."
+    </p>
+    <p>
       <strong>"Use both hands. "</strong>
       "The row from A to ; plays the white keys, and the row above plays the black ones. Z and X "
       "change the octave, and Q holds the note. A body can be dragged by its ring too."

@@ -56,3 +56,35 @@ test "silent bodies drop out of the working" {
   tab.type("Azure's orbit", "0")
   expect card(tab)[0] == "Silence"
 }
+
+test "a clear note whose real bars have thinned says why it stays, and still lists those bars" {
+  tab = open_tab("/?system=azure-planet-1-45_rose-moon-5/4-38")
+  expect card(tab) == [
+    "A clear note",
+    "Speeds 1 and 5/4 are 4 and 5 times a shared fundamental of 1/4."
+      + " These bars alone would make a cluster. It stays a clear note"
+      + " because an index over 1.5 counts as 1.5, to keep the tuning steady.",
+    "Every speed is multiplied by 4.",
+  ]
+  tab.click("List them")
+  expect tab.texts(css("tbody tr"))[..3]
+    == ["×1 262 – 1.2% 1.2%", "×4 1047 36.2% – 36.2%", "×6 1570 – 36.8% 36.8%"]
+}
+
+test "a cluster whose real bars point to a pitch says why it stays" {
+  tab = open_tab("/?system=azure-planet-1-45_jade-planet-10-45_rose-moon-7/2-30")
+  expect card(tab) == [
+    "A bell-like cluster",
+    "Speeds 1, 10 and 7/2 are 2, 20 and 7 times a shared fundamental of 1/2."
+      + " These bars alone would make a clear note. It stays a cluster"
+      + " because an index over 1.5 counts as 1.5, to keep the tuning steady.",
+    "A cluster is left as it is.",
+  ]
+}
+
+test "a fundamental that fades is no longer said to sound strongly" {
+  tab = open_tab("/?system=azure-planet-1-45_rose-moon-3-15")
+  expect card(tab)[1].ends_with("of 1. It sounds strongly, so you hear it as the pitch.")
+  tab.type("Rose's orbit", "24")
+  expect card(tab)[1].ends_with("of 1. Harmonics 2, 4, 5, 7 and 8 lead your ear to it.")
+}

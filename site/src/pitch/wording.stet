@@ -3,7 +3,7 @@ import ../rules/fraction { Fraction }
 import ../rules/fundamental { harmonic_number }
 import ../rules/system { System }
 import ../rules/tone { Tone }
-import ../rules/verdict { strong_low_harmonics }
+import ../rules/verdict { Verdict, judge, strong_low_harmonics }
 
 pub fn working(system: System, tone: Tone) -> Text {
   var speeds = List<Fraction>()
@@ -19,8 +19,15 @@ pub fn working(system: System, tone: Tone) -> Text {
   "Speeds {written} are {harmonics} times a shared fundamental of {shared}."
 }
 
+// The learner sees the real bars, so this speaks of those, and not of the ones that were judged.
 pub fn reason(tone: Tone) -> Text {
-  match tone.verdict {
+  by_real_bars = judge(tone.distance, tone.bars)
+  if by_real_bars.is_clear != tone.verdict.is_clear {
+    return "These bars alone would make {kind(by_real_bars)}. It stays {kind(tone.verdict)} "
+      + "because an index over 1.5 counts as 1.5, to keep the tuning steady."
+  }
+
+  match by_real_bars {
     :present => "It sounds strongly, so you hear it as the pitch."
     :implied => {
       clues = listed(strong_low_harmonics(tone.bars).map(harmonic => "{harmonic}"))
@@ -46,6 +53,10 @@ pub fn distance_from_key(ratio: F64) -> Text {
   if semitones == 0.0 { return "on the key" }
   unit = if semitones == 1.0 { "semitone" } else { "semitones" }
   "{semitones} {unit} {if ratio < 1.0 { "below" } else { "above" }} the key"
+}
+
+fn kind(verdict: Verdict) -> Str {
+  if verdict.is_clear { "a clear note" } else { "a cluster" }
 }
 
 fn listed(words: [Text]) -> Text {
