@@ -90,3 +90,13 @@ test "a note is still clear at the index where its planet's own bar vanishes" {
   tab.click("List them")
   expect tab.texts(css("tbody tr"))[0] == "×1 262 0.2% – 0.2%"
 }
+
+test "a nearly pure tone isn't retuned until its fundamental is heard" {
+  tab = hold_with_moon("1/6")
+  for orbit in 1..=2 {
+    expect pull_to(tab, orbit)[1] == "A cluster is left as it is."
+  }
+
+  expect pull_to(tab, 3)
+    == ["A clear note", "Every speed is multiplied by 6.", "C4 261.6 Hz, on the key"]
+}
