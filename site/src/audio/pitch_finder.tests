@@ -46,6 +46,20 @@ test "each clear note on the dial is heard on its key once it's retuned" {
   expect clear_notes >= 10
 }
 
+// These ratios include every one where a lone moon can make a clear note below its planet.
+test "a note is heard on its key at the very first index where it's retuned" {
+  (planet, moon) = (each(2..=8), each(1..=16))
+  var system = notation.known("azure-planet-1-45_rose-moon-{moon}/{planet}-0")
+  for orbit in 1..=50 {
+    system.set_orbit(:rose, orbit)
+    predicted = tone.analyze(system) else panic("it sounds")
+    if not predicted.verdict.is_clear { continue }
+    heard = hear(Patch(system, predicted.tuning(true)), 60)
+    expect heard is some(pitch) and pitch.note == 60 and pitch.cents.abs() <= 2
+    break
+  }
+}
+
 test "without retuning, a moon at 3/2 is heard an octave low" {
   system = notation.known("azure-planet-1-40_rose-moon-3/2-20")
   predicted = tone.analyze(system) else panic("it sounds")

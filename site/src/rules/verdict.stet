@@ -34,6 +34,12 @@ pub fn judge(distance: Positive, bars: [Bar]) -> Verdict {
 
 // A strong bar is at least a tenth as high as the tallest.
 pub fn strong_low_harmonics(bars: [Bar]) -> List<Positive> {
+  claim every harmonic: Positive {
+    result.has(harmonic) == (harmonic <= 8 and any bar in bars {
+      bar.harmonic == harmonic and every other in bars { other.amplitude() <= 8 * bar.amplitude() }
+    })
+  }
+
   tallest = bars.map(bar => bar.amplitude()).max() else return []
   bars
     .filter(bar => bar.harmonic <= low_harmonics and bar.amplitude() * 10 >= tallest)
