@@ -41,7 +41,7 @@ and tested on systems with six large denominators.
 **Only a fundamental that's heard as the pitch is retuned.** The brief doesn't say how close that
 is, so this page uses a rule of thumb. It judges the same system with every moon's index counted as
 1.5 at most, and that goes for moons of moons too. The sound, the bars, the list and the drawn wave
-use the real indexes. A harmonic is *strong* if it's at least a tenth of the tallest bar. A tone is
+use the real indexes. A harmonic is *strong* if it's at least an eighth of the tallest bar. A tone is
 a clear note if, in the system that's judged, its fundamental is
 1. strong, and at most two octaves under the slowest planet, or
 2. at most three octaves under it, with three or more strong harmonics among the first eight, which

@@ -24,7 +24,9 @@ pub view Help(children: view(), on.close) {
       <strong>"Speeds share a fundamental. "</strong>
       "That's the largest fraction that goes into them all. If it's within three octaves of the "
       "slowest planet, and strong overtones point to it, the tone is a clear note, and is retuned to "
-      "put that fundamental on the key. Otherwise it's a cluster, like a bell, and is left alone."
+      "put that fundamental on the key. Otherwise it's a cluster, like a bell, and is left alone. "
+      "An overtone is strong if it's at least an eighth of the tallest bar, going by the percentages "
+      "in the list."
     </p>
     <p>
       <strong>"A wide orbit keeps its tuning. "</strong>

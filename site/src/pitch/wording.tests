@@ -4,7 +4,7 @@ import ../rules/tone { analyze }
 
 fn is_strong(found: Tone, harmonic: Int) -> Bool {
   bar = found.bars.first_where(it => it.harmonic == harmonic) else return false
-  found.bars.all(other => other.amplitude() <= 10 * bar.amplitude())
+  found.bars.all(other => other.amplitude() <= 8 * bar.amplitude())
 }
 
 // Reads back the harmonics that a reason says sound strongly, or lead the ear.

@@ -40,7 +40,7 @@ pub fn analyze(system: System) -> Tone? {
     tone.verdict == verdict.judge(tone.distance, counted)
       and if tone.verdict.is_clear {
         any bar in counted {
-          bar.harmonic <= 8 and every other in counted { other.amplitude() <= 10 * bar.amplitude() }
+          bar.harmonic <= 8 and every other in counted { other.amplitude() <= 8 * bar.amplitude() }
         }
       }
   }

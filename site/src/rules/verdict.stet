@@ -22,7 +22,7 @@ pub fn judge(distance: Positive, bars: [Bar]) -> Verdict {
   // Whatever the rule, a pitch is never claimed without a strong, low harmonic to carry it.
   claim if result.is_clear {
     any bar in bars {
-      bar.harmonic <= 8 and every other in bars { other.amplitude() <= 10 * bar.amplitude() }
+      bar.harmonic <= 8 and every other in bars { other.amplitude() <= 8 * bar.amplitude() }
     }
   }
 
@@ -32,17 +32,19 @@ pub fn judge(distance: Positive, bars: [Bar]) -> Verdict {
   if clues.size >= 3 and common_factor(clues) == 1 { :implied } else { :too_sparse }
 }
 
-// A strong bar is at least a tenth as high as the tallest.
+// A strong bar is at least an eighth as high as the tallest.
 pub fn strong_low_harmonics(bars: [Bar]) -> List<Positive> {
   claim every harmonic: Positive {
-    result.has(harmonic) == (harmonic <= 8 and any bar in bars {
-      bar.harmonic == harmonic and every other in bars { other.amplitude() <= 8 * bar.amplitude() }
-    })
+    result.has(harmonic)
+      == (harmonic <= 8 and any bar in bars {
+        bar.harmonic == harmonic
+          and every other in bars { other.amplitude() <= 8 * bar.amplitude() }
+      })
   }
 
   tallest = bars.map(bar => bar.amplitude()).max() else return []
   bars
-    .filter(bar => bar.harmonic <= low_harmonics and bar.amplitude() * 10 >= tallest)
+    .filter(bar => bar.harmonic <= low_harmonics and bar.amplitude() * 8 >= tallest)
     .map(bar => bar.harmonic)
 }
 

@@ -17,8 +17,8 @@ test "even harmonics alone don't point to the fundamental" {
   expect judge(2, equal_bars([2, 4, 6, 8])) == :too_sparse
 }
 
-test "a fundamental under a tenth of the tallest bar doesn't count" {
+test "a fundamental under an eighth of the tallest bar doesn't count" {
   planet = Bar { harmonic: 2, direct: -1000 }
-  expect judge(2, [Bar { harmonic: 1, folded: -100 }, planet]) == :present
-  expect judge(2, [Bar { harmonic: 1, direct: 599, folded: -500 }, planet]) == :too_sparse
+  expect judge(2, [Bar { harmonic: 1, folded: -125 }, planet]) == :present
+  expect judge(2, [Bar { harmonic: 1, direct: 624, folded: -500 }, planet]) == :too_sparse
 }
