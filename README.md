@@ -57,7 +57,8 @@ tuning.
 - Only tested: with one planet and one sounding moon, pulling the moon outward never turns a clear
   note into a cluster. That's tried at every index, for every pair of speeds on the dial.
 - Also only tested: the rest of the second case, picking the slowest planet, and that the sound is
-  played with that tuning, which the pitch finder confirms. The rule hasn't been tried on listeners.
+  played with that tuning, which the pitch finder confirms. It also listens to simple ratios at the
+  first index that's retuned. The rule hasn't been tried on listeners.
 
 **The reason for a verdict agrees with the bars on screen.** It names only harmonics whose real bars
 are strong. If those bars alone would make a clear note a cluster, or a cluster a clear note, it says

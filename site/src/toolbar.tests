@@ -42,3 +42,11 @@ test "a damaged link says so, and opens the first lesson" {
   expect tab.is_visible("That link's system couldn't be read, so this is the first lesson.")
   expect tab.value("Azure's speed") == "1"
 }
+
+test "the help gives the figures that a verdict goes by" {
+  tab = open_tab("/")
+  tab.click("How it works")
+  help = tab.texts(css(".reference p")).join(" ")
+  expect help.contains("at least an eighth of the tallest bar")
+  expect help.contains("counts every moon's index as 1.5 at most")
+}

@@ -124,6 +124,7 @@ pub proof fn wide_moons_keep_the_tuning(first: System, second: System, may_retun
     before?.verdict == after?.verdict and before?.tuning(may_retune) == after?.tuning(may_retune)
   }
 
+  // Both are judged as the very same system.
   (one, other) = (first.with_moons_within(15), second.with_moons_within(15))
   prove every i in 0..first.bodies.size { identical(one.bodies[i], other.bodies[i]) }
   prove identical(one, other)
