@@ -9,7 +9,12 @@ import ./sidebands { Sideband }
 // by those that fold back onto it.
 pub data Bar { key harmonic: Positive, direct: Int = 0, folded: Int = 0 }
 
-pub fn Bar.amplitude(self) -> Int { (@direct + @folded).abs() }
+pub fn Bar.amplitude(self) -> Int {
+  // Parts of opposite signs cancel, and a bar that's upside down is just as high.
+  claim result == max(@direct + @folded, -@direct - @folded)
+
+  (@direct + @folded).abs()
+}
 
 spec fn total_at(sidebands: [Sideband], harmonic: Int) -> Int {
   sidebands.sum(sideband => if sideband.harmonic == harmonic { sideband.amplitude } else { 0 })

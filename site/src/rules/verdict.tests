@@ -22,3 +22,12 @@ test "a fundamental under an eighth of the tallest bar doesn't count" {
   expect judge(2, [Bar { harmonic: 1, folded: -125 }, planet]) == :present
   expect judge(2, [Bar { harmonic: 1, direct: 624, folded: -500 }, planet]) == :too_sparse
 }
+
+test "a factor only counts if all the strong harmonics share it" {
+  expect judge(6, equal_bars([2, 3, 6])) == :implied
+  expect judge(6, equal_bars([2, 4, 6, 7])) == :implied
+  expect judge(6, equal_bars([2, 4, 6, 9])) == :too_sparse
+  expect judge(6, equal_bars([2, 4, 6]) + [Bar { harmonic: 7, direct: 124 }]) == :too_sparse
+}
+
+test "a tone with no bars is no note" { expect judge(1, []) == :too_sparse }
