@@ -40,6 +40,25 @@ pub type System { pub readonly bodies: List<Body> }
   claim @bodies.size >= 1 and @bodies[0].rank == :planet
   claim every i in 1..@bodies.size { @bodies[i].rank.depth <= @bodies[i - 1].rank.depth + 1 }
 
+  // No two bodies share a name, so a name always finds the right one.
+  claim every later in 0..@bodies.size {
+    every earlier in 0..later { @bodies[earlier].name != @bodies[later].name }
+  }
+
+// Whether the body at `inner` is the one at `outer`, or one of its moons, or a moon of one of
+// those.
+pub spec fn System.is_in_family(self, outer: Int, inner: Int) -> Bool {
+  0 <= outer <= inner < @bodies.size
+    and every i in outer + 1..=inner { @bodies[i].rank.depth > @bodies[outer].rank.depth }
+}
+
+// A body sounds unless its orbit is zero, or that of something that carries it is.
+pub spec fn System.sounds_at(self, at: Int) -> Bool {
+  every outer, body in @bodies {
+    if @is_in_family(outer, at) { body.orbit > 0 }
+  }
+}
+
 // One planet, which is a pure tone.
 pub fn System.new() -> System {
   System { bodies: [Body { name: :azure, rank: :planet, speed: Fraction(1), orbit: 40 }] }
@@ -66,6 +85,16 @@ pub fn System.body(self, name: Name) -> Body? { @bodies[try @position(name)] }
 
 // Returns what a body orbits, which is none for a planet.
 pub fn System.parent(self, name: Name) -> Body? {
+  claim every at, body in @bodies {
+    if body.name == name {
+      match result {
+        none => body.rank == :planet
+        some(parent) => parent.rank.depth + 1 == body.rank.depth
+          and any outer in 0..at { @bodies[outer] == parent and @is_in_family(outer, at) }
+      }
+    }
+  }
+
   at = try @position(name)
   @bodies[..at].last_where(body => body.rank.depth < @bodies[at].rank.depth)
 }
@@ -73,16 +102,34 @@ pub fn System.parent(self, name: Name) -> Body? {
 pub fn System.planets(self) -> List<Body> { @bodies.filter(body => body.rank == :planet) }
 
 pub fn System.moons(self, name: Name) -> List<Body> {
+  claim every body in result { @bodies.has(body) }
+  claim every outer, parent in @bodies {
+    if parent.name == name {
+      every at, body in @bodies {
+        result.has(body) == (@is_in_family(outer, at) and body.rank.depth == parent.rank.depth + 1)
+      }
+    }
+  }
+
   @bodies.filter(body => @parent(body.name)?.name == name)
 }
 
 // A body whose orbit has shrunk to nothing has no part in the sound, and nor have its moons.
 pub fn System.is_sounding(self, body: Body) -> Bool {
+  claim every at, other in @bodies {
+    if other == body { result == @sounds_at(at) }
+  }
+
   parent = @parent(body.name) else return body.orbit > 0
   body.orbit > 0 and @is_sounding(parent)
 }
 
-pub fn System.sounding(self) -> List<Body> { @bodies.filter(body => @is_sounding(body)) }
+pub fn System.sounding(self) -> List<Body> {
+  claim every body in result { @bodies.has(body) }
+  claim every at, body in @bodies { result.has(body) == @sounds_at(at) }
+
+  @bodies.filter(body => @is_sounding(body))
+}
 
 // Several loud planets are turned down together, so that their sum stays within 1.
 pub fn System.gain(self) -> F64 { 1.0 / max(1.0, @planets().sum(planet => planet.strength())) }

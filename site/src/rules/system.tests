@@ -38,6 +38,14 @@ test "an orbit of nothing silences a body and its moons" {
   expect system.bodies.map(body => system.is_sounding(body)) == [true, false, false, true]
 }
 
+test "a silent body doesn't silence the ones beside it" {
+  system = notation.known(
+    "azure-planet-1-40_rose-moon-2-0_jade-moon-3-1_violet-moonlet-4-1"
+      + "_amber-planet-5-0_pearl-moon-6-9"
+  )
+  expect system.sounding().map(body => body.name) == [:azure, :jade, :violet]
+}
+
 type Edit = add_planet | add_moon(Name) | remove(Name) | resize(Name, Orbit)
 
 test "whatever can be built can be written down and read back" (edits: List<Edit>) {
