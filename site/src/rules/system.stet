@@ -142,6 +142,10 @@ pub fn System.with_moons_within(self, limit: Orbit) -> System {
     result.bodies[i] == if is_too_wide { Body { ..body, orbit: limit } } else { body }
   }
 
+  claim if limit > 0 {
+    every at in 0..@bodies.size { result.sounds_at(at) == @sounds_at(at) }
+  }
+
   System {
     bodies: @bodies.map(body => {
       if body.rank == :planet { body } else { Body { ..body, orbit: min(body.orbit, limit) } }

@@ -31,8 +31,38 @@ pub type Tone {
   // No two bars share a frequency.
   claim every i in 1..@bars.size { @bars[i - 1].harmonic < @bars[i].harmonic }
 
+spec fn is_heard_planet(body: Body) -> Bool { body.rank == :planet and body.orbit > 0 }
+
+spec fn is_at_most(a: Fraction, b: Fraction) -> Bool { a.top * b.bottom <= b.top * a.bottom }
+
+spec fn goes_into_all(part: Fraction, system: System) -> Bool {
+  every at, body in system.bodies {
+    if system.sounds_at(at) { fundamental.goes_into(part, body.speed) }
+  }
+}
+
 // Returns none if the system is silent.
 pub fn analyze(system: System) -> Tone? {
+  claim (result is none) == every body in system.bodies { not is_heard_planet(body) }
+
+  // The fundamental is the largest fraction that goes into the speed of each body that sounds.
+  claim if result is some(tone) {
+    goes_into_all(tone.fundamental, system) and every other: Fraction {
+      if goes_into_all(other, system) { fundamental.goes_into(other, tone.fundamental) }
+    }
+  }
+
+  // The slowest planet is one that's heard, and no other that's heard is slower.
+  claim if result is some(tone) {
+    any body in system.bodies { is_heard_planet(body) and body.speed == tone.slowest_planet }
+  }
+
+  claim if result is some(tone) {
+    every body in system.bodies {
+      if is_heard_planet(body) { is_at_most(tone.slowest_planet, body.speed) }
+    }
+  }
+
   // The verdict is that of the system with each index counted as 1.5 at most, and in that system a
   // clear note has a strong, low harmonic.
   claim if result is some(tone) {
@@ -60,11 +90,15 @@ fn tone_of(system: System, judged: System, sounding: [Body]) -> Tone? {
     any body in sounding { body.rank == :planet and body.speed == tone.slowest_planet }
   }
 
+  claim if result is some(tone) {
+    every body in sounding {
+      if body.rank == :planet { is_at_most(tone.slowest_planet, body.speed) }
+    }
+  }
+
   shared = try fundamental.shared_by(sounding.map(body => body.speed))
-  slowest = try sounding
-    .filter(body => body.rank == :planet)
-    .min_by(planet => fundamental.harmonic_number(planet.speed, shared))
-  distance = fundamental.harmonic_number(slowest.speed, shared)
+  slowest = try slowest_planet_of(sounding, shared)
+  distance = fundamental.harmonic_number(slowest, shared)
   heard = bars_of(system, shared)
 
   // A second prediction would slow a drag, so it's only made where it could change the verdict.
@@ -76,11 +110,44 @@ fn tone_of(system: System, judged: System, sounding: [Body]) -> Tone? {
 
   Tone {
     fundamental: shared,
-    slowest_planet: slowest.speed,
+    slowest_planet: slowest,
     distance,
     verdict: verdict.judge(distance, counted),
     bars: heard,
   }
+}
+
+fn slowest_planet_of(bodies: [Body], shared: Fraction) -> Fraction? {
+  claim (result is none) == every body in bodies { body.rank != :planet }
+  claim if result is some(found) {
+    (any body in bodies { body.rank == :planet and body.speed == found }) and every body in bodies {
+      if body.rank == :planet { is_at_most(found, body.speed) }
+    }
+  }
+
+  planets = bodies.filter(body => body.rank == :planet)
+  slowest = try planets.min_by(planet => fundamental.harmonic_number(planet.speed, shared))
+  prove every planet in planets { is_at_most(slowest.speed, planet.speed) } by {
+    lower_harmonic_is_slower(
+      slowest.speed,
+      planet.speed,
+      shared,
+      fundamental.harmonic_number(slowest.speed, shared),
+      fundamental.harmonic_number(planet.speed, shared),
+    )
+  }
+
+  slowest.speed
+}
+
+proof fn lower_harmonic_is_slower(a: Fraction, b: Fraction, shared: Fraction, low: Int, high: Int) {
+  require low * shared.top * a.bottom == a.top * shared.bottom
+  require high * shared.top * b.bottom == b.top * shared.bottom
+  require low <= high
+  claim is_at_most(a, b)
+
+  prove low * (shared.top * a.bottom * b.bottom) <= high * (shared.top * a.bottom * b.bottom)
+  prove a.top * b.bottom * shared.bottom <= b.top * a.bottom * shared.bottom
 }
 
 fn bars_of(system: System, shared: Fraction) -> List<Bar> {
