@@ -16,7 +16,7 @@ pub fn Bar.amplitude(self) -> Int {
   (@direct + @folded).abs()
 }
 
-spec fn total_at(sidebands: [Sideband], harmonic: Int) -> Int {
+pub spec fn total_at(sidebands: [Sideband], harmonic: Int) -> Int {
   sidebands.sum(sideband => if sideband.harmonic == harmonic { sideband.amplitude } else { 0 })
 }
 
@@ -55,4 +55,9 @@ pub fn merge(sidebands: [Sideband]) -> List<Bar> {
   }
 
   found.values().sorted_by(bar => bar.harmonic)
+}
+
+pub proof fn nothing_lands(sidebands: [Sideband], harmonic: Int) {
+  require every sideband in sidebands { sideband.harmonic != harmonic }
+  claim total_at(sidebands, harmonic) == 0
 }

@@ -1,8 +1,8 @@
 // All that can be said about a system's sound before it's played, and how the keys are tuned to it.
-import ./bars { Bar }
+import ./bars { Bar, total_at }
 import ./fraction { Fraction, Positive }
 import ./fundamental
-import ./sidebands
+import ./sidebands { Sideband }
 import ./system { Body, System }
 import ./verdict { Verdict }
 
@@ -41,6 +41,22 @@ spec fn goes_into_all(part: Fraction, system: System) -> Bool {
   }
 }
 
+// Each bar is the sum of what lands on it, and a harmonic has one just when that sum is at least a
+// thousandth of full loudness.
+spec fn is_spectrum_of(shown: [Bar], predicted: [Sideband]) -> Bool {
+  are_sums = every bar in shown {
+    bar.direct == total_at(predicted, bar.harmonic)
+      and bar.folded == -total_at(predicted, -bar.harmonic)
+      and (bar.direct + bar.folded).abs() >= 1000
+  }
+
+  are_sums and every harmonic: Positive {
+    if (total_at(predicted, harmonic) - total_at(predicted, -harmonic)).abs() >= 1000 {
+      any bar in shown { bar.harmonic == harmonic }
+    }
+  }
+}
+
 // Returns none if the system is silent.
 pub fn analyze(system: System) -> Tone? {
   claim (result is none) == every body in system.bodies { not is_heard_planet(body) }
@@ -61,6 +77,11 @@ pub fn analyze(system: System) -> Tone? {
     every body in system.bodies {
       if is_heard_planet(body) { is_at_most(tone.slowest_planet, body.speed) }
     }
+  }
+
+  // The bars are those of the real indexes, however wide they are.
+  claim if result is some(tone) {
+    is_spectrum_of(tone.bars, sidebands.predict(system, tone.fundamental))
   }
 
   // The verdict is that of the system with each index counted as 1.5 at most, and in that system a
@@ -95,6 +116,8 @@ fn tone_of(system: System, judged: System, sounding: [Body]) -> Tone? {
       if body.rank == :planet { is_at_most(tone.slowest_planet, body.speed) }
     }
   }
+
+  claim if result is some(tone) { tone.bars == bars_of(system, tone.fundamental) }
 
   shared = try fundamental.shared_by(sounding.map(body => body.speed))
   slowest = try slowest_planet_of(sounding, shared)
@@ -152,8 +175,20 @@ proof fn lower_harmonic_is_slower(a: Fraction, b: Fraction, shared: Fraction, lo
 
 fn bars_of(system: System, shared: Fraction) -> List<Bar> {
   claim every i in 1..result.size { result[i - 1].harmonic < result[i].harmonic }
+  claim is_spectrum_of(result, sidebands.predict(system, shared))
 
-  bars.merge(sidebands.predict(system, shared)).filter(bar => bar.amplitude() >= faintest_bar)
+  predicted = sidebands.predict(system, shared)
+  merged = bars.merge(predicted)
+  prove every harmonic: Positive {
+    if every bar in merged { bar.harmonic != harmonic } {
+      total_at(predicted, harmonic) == 0 and total_at(predicted, -harmonic) == 0
+    }
+  } by {
+    bars.nothing_lands(predicted, harmonic)
+    bars.nothing_lands(predicted, -harmonic)
+  }
+
+  merged.filter(bar => bar.amplitude() >= faintest_bar)
 }
 
 // Returns what every speed is multiplied by when a key is played.

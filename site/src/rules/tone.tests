@@ -73,6 +73,17 @@ test "two planets at one speed make one bar" {
   expect found.bars == [Bar { harmonic: 1, direct: 600_000 }]
 }
 
+test "a bar is kept down to a thousandth of full loudness" {
+  // A planet at 2% has sidebands of 0.02 × J(1, index). That's 0.000999 at 0.1, and 0.00199 at 0.2.
+  expect tone("azure-planet-5-1_rose-moon-1-1").bars.map(bar => bar.harmonic) == [5]
+  expect tone("azure-planet-5-1_rose-moon-1-2").bars.map(bar => bar.harmonic) == [4, 5, 6]
+}
+
+test "sidebands that are each too faint can merge into a bar that's kept" {
+  found = tone("azure-planet-5-1_rose-moon-1-1_jade-planet-5-1_amber-moon-1-1")
+  expect found.bars.map(bar => (bar.harmonic, bar.direct)) == [(4, -1998), (5, 39_900), (6, 1998)]
+}
+
 test "the most tangled system that can be built is still worked out" {
   found = tone(
     "azure-planet-1551/97-50_rose-moon-1423/89-50_jade-moonlet-1327/83-50"
