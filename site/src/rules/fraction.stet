@@ -50,21 +50,64 @@ pub fn Fraction.written(self) -> Text {
 // Longer numbers are refused, so that the product of any two fits an Int.
 const max_digits = 9
 
+spec fn value(digits: [u8]) -> Int { value_of_digits(digits, 10) }
+
+spec fn is_positive_number(digits: [u8]) -> Bool {
+  digits.size <= 9 and value(digits) > 0 and every digit in digits { '0' <= digit <= '9' }
+}
+
+// It's two numbers with a slash between them, or one with up to eight decimal places.
+pub spec fn is_readable(text: [u8]) -> Bool {
+  if text.cut('/') is (top, some(bottom)) {
+    return is_positive_number(top.trim()) and is_positive_number(bottom.trim())
+  }
+
+  (whole, after_point) = text.trim().cut('.')
+  decimals = after_point else []
+  is_positive_number(whole + decimals) and decimals.size <= 8
+}
+
+// Whether a readable text has exactly this value.
+pub spec fn spells(text: [u8], number: Fraction) -> Bool {
+  if text.cut('/') is (top, some(bottom)) {
+    return number.top * value(bottom.trim()) == value(top.trim()) * number.bottom
+  }
+
+  (whole, after_point) = text.trim().cut('.')
+  decimals = after_point else []
+  scale = 10.power(decimals.size)
+  number.top * scale == (value(whole) * scale + value(decimals)) * number.bottom
+}
+
 // Reads "3", "7/5" or "1.41". A decimal is read exactly, so that one is 141/100.
 pub fn parse(text: Str) -> Fraction? {
+  claim (result is not none) == is_readable(text)
+  claim if result is some(found) { spells(text, found) }
+
   if text.cut('/') is (top, some(bottom)) {
     return Fraction(try parse_positive(top.trim()), try parse_positive(bottom.trim()))
   }
 
   (whole, after_point) = text.trim().cut('.')
   decimals = after_point else ""
-  Fraction(
-    try parse_positive(whole + decimals),
-    try parse_positive("1" + "0".repeat(decimals.size)),
-  )
+  if decimals.size >= max_digits { return none }
+  proof joining_digits(whole, decimals)
+  Fraction(try parse_positive(whole + decimals), 10.pow(decimals.size))
 }
 
 fn parse_positive(digits: Str) -> Positive? {
+  claim (result is not none) == is_positive_number(digits)
+  claim if result is some(number) { number == value(digits) }
+
   if digits.size > max_digits { return none }
   Positive.of(try digits.parse_digits(10))
+}
+
+proof fn joining_digits(front: [u8], back: [u8]) {
+  claim value(front + back) == value(front) * 10.power(back.size) + value(back)
+
+  if back.size > 0 {
+    joining_digits(front, back[..back.size - 1])
+    prove (front + back)[..front.size + back.size - 1] == front + back[..back.size - 1]
+  }
 }

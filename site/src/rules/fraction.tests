@@ -23,6 +23,12 @@ test "anything else is refused" {
   expect parse(text) is none
 }
 
+test "a number has up to nine digits, and up to eight of them after its point" {
+  expect parse("1.00000001") == Fraction(100_000_001, 100_000_000)
+  expect parse("999999999/333333333") == Fraction(3)
+  expect parse(each("10.00000001", ".000000001", "1/1000000000")) is none
+}
+
 test "what's written reads back" (top: u16, bottom: u16) {
   fraction = Fraction(Int(top) + 1, Int(bottom) + 1)
   expect parse(fraction.written()) == fraction

@@ -16,7 +16,18 @@ fn read_stops(text: Str) -> List<Speed> {
   text.words().list().map(word => parse(word) else panic("each stop is a speed"))
 }
 
-pub fn parse(text: Str) -> Speed? { Speed.of(try fraction.parse(text)) }
+pub fn parse(text: Str) -> Speed? {
+  // A speed that's too fine or too far out is refused, and never rounded to one that fits.
+  claim if result is some(found) { fraction.is_readable(text) and fraction.spells(text, found) }
+
+  // No other is refused.
+  claim if fraction.parse(text) is some(typed) {
+    (result is not none)
+      == (typed.bottom <= 100 and typed.top <= 16 * typed.bottom and typed.bottom <= 8 * typed.top)
+  }
+
+  Speed.of(try fraction.parse(text))
+}
 
 // Returns the stop that's `count` stops faster, or slower if that's negative. It halts at the ends.
 pub fn stepped(from: Speed, count: Int) -> Speed {

@@ -8,6 +8,14 @@ test "a speed is from 1/8 to 16, and no finer than hundredths" {
   expect parse(each("1/9", "16.01", "1.414", "102/101")) is none
 }
 
+test "every speed reads back as its field shows it" {
+  for bottom in 1..=100 {
+    for top in bottom.ceil_div(8)..=16 * bottom {
+      expect parse(Fraction(top, bottom).written()) == Fraction(top, bottom)
+    }
+  }
+}
+
 test "stepping moves along the stops and halts at the ends" {
   expect stepped(Fraction(1), 2) == Fraction(5, 4)
   expect stepped(Fraction(1), -2) == Fraction(3, 4)

@@ -197,11 +197,17 @@ pub fn System.remove(edit self, name: Name) {
 }
 
 pub fn System.set_speed(edit self, name: Name, speed: Speed) {
+  claim @bodies
+    == (old @bodies).map(body => if body.name == name { Body { ..body, speed } } else { body })
+
   at = @position(name) else return
   @bodies[at].speed = speed
 }
 
 pub fn System.set_orbit(edit self, name: Name, orbit: Orbit) {
+  claim @bodies
+    == (old @bodies).map(body => if body.name == name { Body { ..body, orbit } } else { body })
+
   at = @position(name) else return
   @bodies[at].orbit = orbit
 }
