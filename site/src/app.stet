@@ -4,12 +4,17 @@ import ./body_list { BodyList }
 import ./keys/piano { Piano }
 import ./pitch/tuner { Tuner }
 import ./pitch/verdict_card { VerdictCard }
+import ./rules/instrument { Instrument }
 import ./sky/sky { Sky }
 import ./spectrum/spectrum { Spectrum }
 import ./toolbar { Toolbar }
 import ./tour { Tour }
+import ./workbench
 
 with Speaker = WebAudio {}
+
+// The page has one instrument, so the keys and the chart can't be given different ones.
+claim never uses Instrument.new except [workbench.instrument_for]
 
 view Page() {
   <main

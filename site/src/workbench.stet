@@ -4,10 +4,9 @@ import widgets/toasts
 import ./address
 import ./audio/envelope { Touch }
 import ./lessons { Lesson }
-import ./rules/fraction
+import ./rules/instrument { Instrument }
 import ./rules/speed { Speed }
-import ./rules/system { Name, Orbit }
-import ./rules/tone { analyze }
+import ./rules/system { Name, Orbit, System }
 import ./setup { Setup }
 
 // The two differ only in the middle of a drag.
@@ -20,12 +19,15 @@ pub live touch = @current.touch
 pub live may_retune = @current.may_retune
 pub live lesson = @current.lesson
 
-// This is none while the system is silent.
-pub live tone = analyze(@system)
-pub live tuning = @tone?.tuning(@may_retune) else fraction.one
+pub live instrument = instrument_for(@system, @may_retune)
 
 pub live can_undo = @history.can_undo() or @current != @settled
 pub live can_redo = @history.can_redo() and @current == @settled
+
+// A claim in app.stet lets no other code make one.
+fn instrument_for(built: System, is_retuning: Bool) -> Instrument {
+  Instrument(built, may_retune: is_retuning)
+}
 
 task report_damaged_link {
   if address.is_damaged() {

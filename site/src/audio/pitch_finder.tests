@@ -1,4 +1,5 @@
 import random
+import ../rules/instrument { Instrument }
 import ../rules/notation
 import ../rules/notes
 import ../rules/speed
@@ -39,7 +40,7 @@ test "each clear note on the dial is heard on its key once it's retuned" {
     predicted = tone.analyze(system) else panic("it sounds")
     if not predicted.verdict.is_clear { continue }
     clear_notes += 1
-    heard = hear(Patch(system, predicted.tuning(true)), note)
+    heard = hear(Patch(Instrument(system)), note)
     expect heard is some(pitch) and pitch.note == note and pitch.cents.abs() <= 2
   }
 
@@ -54,7 +55,7 @@ test "a note is heard on its key at the very first index where it's retuned" {
     system.set_orbit(:rose, orbit)
     predicted = tone.analyze(system) else panic("it sounds")
     if not predicted.verdict.is_clear { continue }
-    heard = hear(Patch(system, predicted.tuning(true)), 60)
+    heard = hear(Patch(Instrument(system)), 60)
     expect heard is some(pitch) and pitch.note == 60 and pitch.cents.abs() <= 2
     break
   }
@@ -62,6 +63,6 @@ test "a note is heard on its key at the very first index where it's retuned" {
 
 test "without retuning, a moon at 3/2 is heard an octave low" {
   system = notation.known("azure-planet-1-40_rose-moon-3/2-20")
-  predicted = tone.analyze(system) else panic("it sounds")
-  expect hear(Patch(system, predicted.tuning(false)), 69) == notes.Pitch { note: 57, cents: 0 }
+  expect hear(Patch(Instrument(system, may_retune: false)), 69)
+    == notes.Pitch { note: 57, cents: 0 }
 }

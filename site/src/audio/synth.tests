@@ -1,9 +1,10 @@
-import ../rules/fraction
+import ../rules/instrument { Instrument }
 import ../rules/notation
-import ../rules/tone
 import ./recording { amplitude_at, peak, record, sample_rate }
 
-fn load(text: Str) -> Message { :load(Patch(notation.known(text), fraction.one)) }
+fn load(text: Str) -> Message {
+  :load(Patch(Instrument(notation.known(text), may_retune: false)))
+}
 
 fn playing(text: Str, hertz: F64, touch: Touch = :steady) -> Synth {
   var synth = Synth(sample_rate)
@@ -20,16 +21,17 @@ test "every predicted bar is in the sound, even when the system changes under a 
       "azure-planet-1-50_rose-moon-3/2-20_jade-moonlet-1/2-15_amber-moon-2-8_pearl-planet-2-30",
     )
   )
-  predicted = tone.analyze(system) else panic("it sounds")
-  tuning = predicted.tuning(true)
+  played = Instrument(system)
+  predicted = played.tone else panic("it sounds")
 
   var synth = playing("azure-planet-1-10_rose-moon-7/5-5", 220.0)
   _ = record(edit synth, 0.037)
-  synth.receive(:load(Patch(system, tuning)))
+  synth.receive(:load(Patch(played)))
   _ = record(edit synth, 0.3)
   sound = record(edit synth, 0.25)
   for bar in predicted.bars {
-    hertz = 220.0 * predicted.fundamental.times(tuning).to_float() * F64(bar.harmonic)
+    hertz =
+      220.0 * predicted.fundamental.times(predicted.tuning(true)).to_float() * F64(bar.harmonic)
     expect (amplitude_at(sound, hertz) / note_height).is_near(F64(bar.amplitude()) / 1e6, 0.001)
   }
 }

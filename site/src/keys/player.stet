@@ -17,7 +17,7 @@ pub var last_note = 60
 pub live down = Set.of(@held.values())
 pub live is_latched = @held.has(:latch)
 
-live patch = Patch(workbench.system, workbench.tuning)
+live patch = Patch(workbench.instrument)
 
 task follow_patch {
   restart on @patch

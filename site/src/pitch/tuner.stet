@@ -14,7 +14,7 @@ fn across(octaves: F64) -> F64 {
 pub view Tuner() {
   live is_chord = player.down.size > 1
   live hertz = if listener.heard is :pitch(found) and not @is_chord { some(found) } else { none }
-  live is_cluster = workbench.tone is some(tone) and not tone.verdict.is_clear
+  live is_cluster = workbench.instrument.tone is some(tone) and not tone.verdict.is_clear
   live key_hertz = notes.hertz(player.last_note)
 
   <section class="panel tuner" aria-labelledby="tuner-title">

@@ -5,13 +5,13 @@ import ./coil
 import ./wording
 
 pub view VerdictCard() {
-  live is_clear = workbench.tone?.verdict.is_clear else false
+  live is_clear = workbench.instrument.tone?.verdict.is_clear else false
 
   <section class="panel verdict" class.clear={@is_clear} aria-label="Verdict">
-    if workbench.tone is some(tone) {
+    if workbench.instrument.tone is some(tone) {
       <header>
         <svg viewBox="-100 -100 200 200" role="img" aria-label="The wave, wound round a ring">
-          <polyline class="coil" points={svg_points(coil.wind(tone, workbench.tuning))}/>
+          <polyline class="coil" points={svg_points(coil.wind(tone, workbench.instrument.tuning))}/>
         </svg>
         <div>
           <p class="name" role="status">
@@ -37,8 +37,8 @@ pub view VerdictCard() {
         />
         "Retune clear notes to the keys"
       </label>
-      if workbench.tone is some(tone) {
-        <p class="retuning">{wording.retuning(tone, workbench.tuning)}</p>
+      if workbench.instrument.tone is some(tone) {
+        <p class="retuning">{wording.retuning(tone, workbench.instrument.tuning)}</p>
       }
     </footer>
   </section>

@@ -2,8 +2,9 @@
 // percentages of the chart's size.
 import ../rules/bars { Bar }
 import ../rules/fraction { Fraction }
+import ../rules/instrument { Instrument }
 import ../rules/sidebands { full_amplitude }
-import ../rules/tone { Tone, faintest_bar }
+import ../rules/tone { faintest_bar }
 import ../sky/point { Point }
 
 const highest_hertz = 20_000.0
@@ -41,17 +42,31 @@ pub data Chart {
   span: Int = 8,
 }
 
-pub fn Chart.new(tone: Tone, tuning: Fraction, key_hertz: F64) -> Chart {
-  fundamental = tone.fundamental.times(tuning)
+pub fn Chart.new(instrument: Instrument, key_hertz: F64) -> Chart {
+  // Each of the tone's bars is listed once, at its multiple of the tuned fundamental.
+  spec listed = result.overtones + result.too_high
+  claim listed.map(overtone => overtone.bar) == (instrument.tone?.bars else [])
+  claim every overtone in listed {
+    identical(overtone.ratio, F64(overtone.bar.harmonic) * result.fundamental.to_float())
+  }
+
+  claim if instrument.tone is some(tone) {
+    result.fundamental.top * (tone.fundamental.bottom * instrument.tuning.bottom)
+      == (tone.fundamental.top * instrument.tuning.top) * result.fundamental.bottom
+  }
+
+  tone = instrument.tone else return Chart { key_hertz }
+  fundamental = instrument.tuned(tone.fundamental)
   all = tone.bars.map(bar => Overtone { bar, ratio: F64(bar.harmonic) * fundamental.to_float() })
-  overtones = all.filter(overtone => overtone.ratio * key_hertz <= highest_hertz)
+  audible = all.count(overtone => overtone.ratio * key_hertz <= highest_hertz)
+  overtones = all[..audible]
 
   // The scale only ever doubles, so that it seldom moves during a drag.
   highest = overtones.last()?.ratio else 0.0
   var span = 8
   while F64(span) < highest { span *= 2 }
 
-  Chart { key_hertz, fundamental, too_high: all[overtones.size..], overtones, span }
+  Chart { key_hertz, fundamental, too_high: all[audible..], overtones, span }
 }
 
 pub fn Chart.x(self, ratio: F64) -> F64 { zero_at + 72.0 * ratio / F64(@span) }

@@ -10,12 +10,7 @@ import ./overtone_table { OvertoneTable }
 const arcs_shown = 10
 
 live key_hertz = notes.hertz(player.last_note)
-
-live layout = match workbench.tone {
-  some(tone) => Chart(tone, workbench.tuning, @key_hertz)
-  none => Chart { key_hertz: @key_hertz }
-}
-
+live layout = Chart(workbench.instrument, @key_hertz)
 live visible = @layout.visible()
 
 var pointer_x: F64? = none
@@ -126,7 +121,7 @@ view Planets() {
   for planet in workbench.system.planets() if planet.orbit > 0 {
     <div
       class="carrier"
-      style.left="{@layout.x(planet.speed.times(workbench.tuning).to_float())}%"
+      style.left="{@layout.x(workbench.instrument.tuned(planet.speed).to_float())}%"
       style.background-color={planet.name.color}
     ></div>
   }
