@@ -66,3 +66,21 @@ test "without retuning, a moon at 3/2 is heard an octave low" {
   expect hear(Patch(Instrument(system, may_retune: false)), 69)
     == notes.Pitch { note: 57, cents: 0 }
 }
+
+test "a bright note isn't heard below its key" {
+  (written, note) = each(
+    ("azure-planet-7/3-50_rose-moon-1/3-16", 87),
+    ("azure-planet-12-28_rose-moon-10-39", 88),
+    ("azure-planet-5/2-41_jade-moon-1/2-12_rose-planet-7/4-26", 88),
+    ("azure-planet-1-34_rose-moon-1/6-38_jade-moon-5-23", 81),
+    ("azure-planet-1/8-22_rose-moon-6-24_jade-moonlet-1/2-27", 64),
+  )
+  heard = hear(Patch(Instrument(notation.known(written))), note)
+  expect heard is some(pitch) and pitch.note == note and pitch.cents.abs() <= 2
+}
+
+test "a pure tone is heard to the cent, from just over 55 Hz to the top key" {
+  note = each(34..=88)
+  pure = Instrument(notation.known("azure-planet-1-40"))
+  expect hear(Patch(pure), note) == notes.Pitch { note, cents: 0 }
+}
