@@ -1,0 +1,86 @@
+// Has the pitch finder listen to whole systems, on every key that the piano can reach.
+import math { tau }
+import random
+import ../lessons { Lesson }
+import ../rules/instrument { Instrument }
+import ../rules/notes
+import ../rules/random_system
+import ../rules/system { System }
+import ./patch { Patch }
+import ./pitch_finder { listen, window_size }
+import ./recording { amplitude_at, record, sample_rate }
+import ./synth { Synth }
+
+fn play(played: Instrument, hertz: F64, rate: F64) -> List<F64> {
+  var synth = Synth(rate)
+  synth.receive(:load(Patch(played)))
+  synth.receive(:press(hertz, :steady))
+  _ = record(edit synth, 0.02)
+  record(edit synth, 0.09)[..window_size]
+}
+
+fn is_in_tune(heard: F64, key_hertz: F64) -> Bool {
+  (1200.0 * (heard / key_hertz).log2()).abs() <= 2.0
+}
+
+test "each lesson that's a clear note is heard on every key, at both usual sample rates" {
+  (note, rate) = (each(36..=88), each(44_100.0, 48_000.0))
+  for lesson in Lesson.all.filter(it => it is not :bell | :gong) {
+    sound = play(Instrument(lesson.system()), notes.hertz(note), rate)
+    expect listen(sound, rate) is :pitch(heard) and is_in_tune(heard, notes.hertz(note))
+  }
+}
+
+fn draw_clear_note(edit dice: random.Rng, size: Int) -> Instrument {
+  loop {
+    drawn = Instrument(random_system.draw(edit dice, size))
+    if drawn.tone is some(tone) and tone.verdict.is_clear { return drawn }
+  }
+}
+
+// Overtones past 155 kHz come back as stray tones, as README.md's Limits say. So such a system is
+// played a few cents off its key, where they land on its own harmonics.
+fn without_strays(key_hertz: F64, played: System) -> F64 {
+  // A quiet planet's strays count too, though they're too faint to have bars.
+  var loud = copy played
+  for planet in played.planets() { loud.set_orbit(planet.name, 50) }
+  highest = Instrument(loud).tone?.bars.last()?.harmonic else panic("it sounds")
+  if F64(highest) * key_hertz <= 155_000.0 { return key_hertz }
+  192_000.0 / (192_000.0 / key_hertz).round()
+}
+
+// How nearly a note repeats at a frequency, from -1 to 1. This goes by its spectrum, where the
+// pitch finder goes by its samples, and it plays down what's above 1.5 kHz in the same way.
+fn likeness_at(hertz: F64, sound: [F64], key_hertz: F64) -> F64 {
+  var alike = 0.0, total = 0.0
+  for harmonic in 1..=(20_000.0 / key_hertz).to_int_clamped() {
+    overtone = F64(harmonic) * key_hertz
+    power = (amplitude_at(sound, overtone) / (1.0 + (overtone / 1500.0).pow(2.0))).pow(2.0)
+    alike += power * (tau * overtone / hertz).cos()
+    total += power
+  }
+
+  alike / total
+}
+
+test "a clear note of any shape is heard on its key, unless its wave all but repeats sooner" {
+  set_time_limit(120s)
+  size = each(2..=6)
+  var dice = random.new(u64(size)), on_key = 0, above_key = 0
+  for note in 36..=88 {
+    for _ in 0..6 {
+      played = draw_clear_note(edit dice, size)
+      key_hertz = without_strays(notes.hertz(note), played.system)
+      sound = play(played, key_hertz, sample_rate)
+      :pitch(heard) = listen(sound, sample_rate) else panic("a clear note has no pitch")
+      if is_in_tune(heard, key_hertz) {
+        on_key += 1
+      } else {
+        expect heard > 1.1 * key_hertz and likeness_at(heard, sound, key_hertz) > 0.97
+        above_key += 1
+      }
+    }
+  }
+
+  expect on_key >= 30 * above_key
+}

@@ -1,0 +1,20 @@
+// Systems of every shape, for tests that sweep through many.
+import random
+import ./speed
+import ./system { System }
+
+// Returns a system of `size` bodies that all sound, with speeds from the dial.
+pub fn draw(edit dice: random.Rng, size: Int) -> System {
+  var drawn = System()
+  while drawn.bodies.size < size {
+    parent = drawn.bodies[dice.below(drawn.bodies.size)].name
+    _ = if dice.below(3) == 0 { drawn.add_planet() } else { drawn.add_moon(parent) }
+  }
+
+  for body in copy drawn.bodies {
+    drawn.set_speed(body.name, speed.stops[dice.below(speed.stops.size)])
+    drawn.set_orbit(body.name, 1 + dice.below(50))
+  }
+
+  drawn
+}
