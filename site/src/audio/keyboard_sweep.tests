@@ -31,13 +31,6 @@ test "each lesson that's a clear note is heard on every key, at both usual sampl
   }
 }
 
-fn draw_clear_note(edit dice: random.Rng, size: Int) -> Instrument {
-  loop {
-    drawn = Instrument(random_system.draw(edit dice, size))
-    if drawn.tone is some(tone) and tone.verdict.is_clear { return drawn }
-  }
-}
-
 // Overtones past 155 kHz come back as stray tones, as README.md's Limits say. So such a system is
 // played a few cents off its key, where they land on its own harmonics.
 fn without_strays(key_hertz: F64, played: System) -> F64 {
@@ -69,7 +62,7 @@ test "a clear note of any shape is heard on its key, unless its wave all but rep
   var dice = random.new(u64(size)), on_key = 0, above_key = 0
   for note in 36..=88 {
     for _ in 0..6 {
-      played = draw_clear_note(edit dice, size)
+      played = random_system.draw_clear_note(edit dice, size)
       key_hertz = without_strays(notes.hertz(note), played.system)
       sound = play(played, key_hertz, sample_rate)
       :pitch(heard) = listen(sound, sample_rate) else panic("a clear note has no pitch")

@@ -1,5 +1,7 @@
+import random
 import ../rules/instrument { Instrument }
 import ../rules/notation
+import ../rules/random_system
 import ./recording { amplitude_at, peak, record, sample_rate }
 
 fn load(text: Str) -> Message {
@@ -33,6 +35,34 @@ test "every predicted bar is in the sound, even when the system changes under a 
     hertz =
       220.0 * predicted.fundamental.times(predicted.tuning(true)).to_float() * F64(bar.harmonic)
     expect (amplitude_at(sound, hertz) / note_height).is_near(F64(bar.amplitude()) / 1e6, 0.001)
+  }
+}
+
+test "a system of any shape sounds its predicted bars, and nothing else" {
+  set_time_limit(120s)
+  size = each(2..=6)
+  var dice = random.new(size)
+  for _ in 0..8 {
+    played = random_system.draw_clear_note(edit dice, size)
+    bars = played.tone?.bars else panic("it sounds")
+
+    // It's played low enough for every bar to be heard, and with a whole number of samples a
+    // period.
+    period = max(4 * bars[bars.size - 1].harmonic, 1000)
+    key_hertz = sample_rate / F64(period)
+    var synth = Synth(sample_rate)
+    synth.receive(:load(Patch(played)))
+    synth.receive(:press(key_hertz, :steady))
+    _ = record(edit synth, 0.02)
+    sound = record(edit synth, 2.1 / key_hertz)[..2 * period].map(sample => sample / note_height)
+
+    for bar in dice.sample(bars, min(bars.size, 40)) {
+      heard = amplitude_at(sound, F64(bar.harmonic) * key_hertz)
+      expect heard.is_near(F64(bar.amplitude()) / 1e6, 0.001)
+    }
+
+    power = 2.0 * sound.sum(sample => sample * sample) / F64(sound.size)
+    expect power.is_near(bars.sum(bar => (F64(bar.amplitude()) / 1e6).pow(2.0)), 0.001)
   }
 }
 

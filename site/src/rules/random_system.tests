@@ -1,5 +1,6 @@
 // Systems of every shape, for tests that sweep through many.
 import random
+import ./instrument { Instrument }
 import ./speed
 import ./system { System }
 
@@ -17,4 +18,11 @@ pub fn draw(edit dice: random.Rng, size: Int) -> System {
   }
 
   drawn
+}
+
+pub fn draw_clear_note(edit dice: random.Rng, size: Int) -> Instrument {
+  loop {
+    drawn = Instrument(draw(edit dice, size))
+    if drawn.tone is some(tone) and tone.verdict.is_clear { return drawn }
+  }
 }

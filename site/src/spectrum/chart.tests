@@ -1,3 +1,7 @@
+import random
+import ../audio/patch { Patch }
+import ../rules/random_system
+
 test "what's measured is drawn on the same scales as the bars" {
   var amplitudes = List.filled(200, 0.0)
   amplitudes[40] = 0.1
@@ -11,4 +15,25 @@ test "of bars too close to tell apart, the tallest is drawn" {
     ((harmonic, direct, ratio)) => Overtone { bar: Bar { harmonic, direct }, ratio }
   )
   expect Chart { key_hertz: 100.0, overtones }.visible().map(it => it.bar.harmonic) == [2, 4]
+}
+
+test "no arithmetic overflows, with the largest denominators that share no factor" {
+  set_time_limit(120s)
+  var dice = random.new(each(0..24))
+  var system = random_system.draw(edit dice, 6), bottoms = [100, 99, 97, 91, 89, 83]
+  dice.shuffle(edit bottoms)
+  for i, body in copy system.bodies {
+    // Each speed is just under 1 or just under 16.
+    top = [1, 16][dice.below(2)] * bottoms[i] - 1
+    system.set_speed(body.name, Fraction(top, bottoms[i]))
+    system.set_orbit(body.name, 50)
+  }
+
+  played = Instrument(system)
+  expect Patch(played).operators.all(operator => 0.98 < operator.ratio < 16.0)
+  charted = Chart(played, 440.0)
+  expect charted.fundamental == Fraction(1, 100 * 99 * 97 * 91 * 89 * 83)
+  for overtone in charted.overtones + charted.too_high {
+    expect charted.exact_ratio(overtone).to_float().is_near(overtone.ratio, 1e-9)
+  }
 }
