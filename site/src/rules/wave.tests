@@ -1,13 +1,28 @@
 // The wave that a system makes, written as plainly as its formula, to test the prediction against.
+// It calls none of System's methods, so that a mistake in one isn't made on both sides.
 import math { tau }
 import ./system { Body, System }
 
 // Returns the wave's height once a body of speed 1 has made this many turns.
 pub fn height(system: System, turns: F64) -> F64 {
-  system.gain() * system.planets().sum(planet => swing(system, planet, turns))
+  var total = 0.0, loudness = 0.0
+  for at, body in system.bodies {
+    if body.rank != :planet { continue }
+    total += F64(body.orbit) / 50.0 * swing(system.bodies, at, turns)
+    loudness += F64(body.orbit) / 50.0
+  }
+
+  if loudness > 1.0 { total / loudness } else { total }
 }
 
-fn swing(system: System, body: Body, turns: F64) -> F64 {
-  wobble = system.moons(body.name).sum(moon => swing(system, moon, turns))
-  body.strength() * (tau * body.speed.to_float() * turns + wobble).sin()
+fn swing(bodies: [Body], at: Int, turns: F64) -> F64 {
+  body = bodies[at]
+  var wobble = 0.0
+  for next in at + 1..bodies.size {
+    levels_down = bodies[next].rank.depth - body.rank.depth
+    if levels_down <= 0 { break }
+    if levels_down == 1 { wobble += F64(bodies[next].orbit) / 10.0 * swing(bodies, next, turns) }
+  }
+
+  (tau * turns * F64(body.speed.top) / F64(body.speed.bottom) + wobble).sin()
 }
