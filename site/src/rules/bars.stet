@@ -56,8 +56,3 @@ pub fn merge(sidebands: [Sideband]) -> List<Bar> {
 
   found.values().sorted_by(bar => bar.harmonic)
 }
-
-pub proof fn nothing_lands(sidebands: [Sideband], harmonic: Int) {
-  require every sideband in sidebands { sideband.harmonic != harmonic }
-  claim total_at(sidebands, harmonic) == 0
-}

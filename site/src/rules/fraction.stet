@@ -106,8 +106,5 @@ fn parse_positive(digits: Str) -> Positive? {
 proof fn joining_digits(front: [u8], back: [u8]) {
   claim value(front + back) == value(front) * 10.power(back.size) + value(back)
 
-  if back.size > 0 {
-    joining_digits(front, back[..back.size - 1])
-    prove (front + back)[..front.size + back.size - 1] == front + back[..back.size - 1]
-  }
+  if back.size > 0 { joining_digits(front, back[..back.size - 1]) }
 }

@@ -97,7 +97,15 @@ pub fn analyze(system: System) -> Tone? {
   }
 
   judged = system.with_moons_within(widest_judged_orbit)
-  tone_of(system, judged, judged.sounding())
+  sounding = judged.sounding()
+
+  // Pulling the moons in changes no speed, and silences nothing.
+  prove every part: Fraction {
+    goes_into_all(part, system)
+      == every body in sounding { fundamental.goes_into(part, body.speed) }
+  }
+
+  tone_of(system, judged, sounding)
 }
 
 // The same bodies sound in `system`, which gives the bars, as in `judged`, which gives the verdict.
@@ -168,9 +176,6 @@ proof fn lower_harmonic_is_slower(a: Fraction, b: Fraction, shared: Fraction, lo
   require high * shared.top * b.bottom == b.top * shared.bottom
   require low <= high
   claim is_at_most(a, b)
-
-  prove low * (shared.top * a.bottom * b.bottom) <= high * (shared.top * a.bottom * b.bottom)
-  prove a.top * b.bottom * shared.bottom <= b.top * a.bottom * shared.bottom
 }
 
 fn bars_of(system: System, shared: Fraction) -> List<Bar> {
@@ -183,9 +188,6 @@ fn bars_of(system: System, shared: Fraction) -> List<Bar> {
     if every bar in merged { bar.harmonic != harmonic } {
       total_at(predicted, harmonic) == 0 and total_at(predicted, -harmonic) == 0
     }
-  } by {
-    bars.nothing_lands(predicted, harmonic)
-    bars.nothing_lands(predicted, -harmonic)
   }
 
   merged.filter(bar => bar.amplitude() >= faintest_bar)

@@ -66,7 +66,6 @@ pub fn judge(distance: Positive, bars: [Bar]) -> Verdict {
   if clues.size < 3 { return :too_sparse }
 
   factor = common_factor(clues)
-  prove 1 <= factor <= clues[0] <= 8
   prove every other in 2..=8 {
     divides_all_strong(bars, other) == every clue in clues { clue % other == 0 }
   }
@@ -111,9 +110,4 @@ proof fn counting_clues(bars: [Bar], clues: [Positive]) {
 
   require every i in 1..clues.size { clues[i - 1] < clues[i] }
   claim has_three_strong(bars) == (clues.size >= 3)
-
-  if clues.size >= 3 {
-    prove clues[0] < clues[1] < clues[2] <= 8
-    prove is_strong(bars, clues[0]) and is_strong(bars, clues[1]) and is_strong(bars, clues[2])
-  }
 }

@@ -21,7 +21,9 @@ fn swing(bodies: [Body], at: Int, turns: F64) -> F64 {
   for next in at + 1..bodies.size {
     levels_down = bodies[next].rank.depth - body.rank.depth
     if levels_down <= 0 { break }
-    if levels_down == 1 { wobble += F64(bodies[next].orbit) / 10.0 * swing(bodies, next, turns) }
+    if levels_down == 1 {
+      wobble += F64(bodies[next].orbit) / 10.0 * swing(bodies, next, turns)
+    }
   }
 
   (tau * turns * F64(body.speed.top) / F64(body.speed.bottom) + wobble).sin()

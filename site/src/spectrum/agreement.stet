@@ -54,10 +54,6 @@ proof fn tuning_keeps_harmonics(
 
   // Multiplied by `scale`, each side comes to the same thing.
   scale = speed.bottom * fundamental.bottom * tuning.bottom
-  common = tuning.top * new_speed.bottom * new_fundamental.bottom
-  prove new_speed.top * new_fundamental.bottom * scale == speed.top * fundamental.bottom * common
-  prove harmonic * new_fundamental.top * new_speed.bottom * scale
-    == harmonic * fundamental.top * speed.bottom * common
   prove new_speed.top * new_fundamental.bottom * scale
     == harmonic * new_fundamental.top * new_speed.bottom * scale
 }
