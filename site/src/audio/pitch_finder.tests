@@ -84,3 +84,12 @@ test "a pure tone is heard to the cent, from just over 55 Hz to the top key" {
   pure = Instrument(notation.known("azure-planet-1-40"))
   expect hear(Patch(pure), note) == notes.Pitch { note, cents: 0 }
 }
+
+test "a note whose overtones go far past hearing is still heard on its key" {
+  (written, note) = each(
+    ("azure-planet-1/4-45_rose-moon-12-50", 76),
+    ("azure-planet-1-45_rose-moon-3/2-50_jade-moonlet-12-40", 69),
+    ("azure-planet-1-45_rose-moon-3/2-50_jade-moonlet-16-40", 69),
+  )
+  expect hear(Patch(Instrument(notation.known(written))), note) == notes.Pitch { note, cents: 0 }
+}
