@@ -31,14 +31,14 @@ test "each lesson that's a clear note is heard on every key, at both usual sampl
   }
 }
 
-// Overtones past 155 kHz come back as stray tones, as README.md's Limits say. So such a system is
+// Overtones past 1.5 MHz come back as stray tones, as README.md's Limits say. So such a system is
 // played a few cents off its key, where they land on its own harmonics.
 fn without_strays(key_hertz: F64, played: System) -> F64 {
   // A quiet planet's strays count too, though they're too faint to have bars.
   var loud = copy played
   for planet in played.planets() { loud.set_orbit(planet.name, 50) }
   highest = Instrument(loud).tone?.bars.last()?.harmonic else panic("it sounds")
-  if F64(highest) * key_hertz <= 155_000.0 { return key_hertz }
+  if F64(highest) * key_hertz <= 1_500_000.0 { return key_hertz }
   192_000.0 / (192_000.0 / key_hertz).round()
 }
 
