@@ -6,6 +6,7 @@ import ../rules/instrument { Instrument }
 import ../rules/notes
 import ../rules/random_system
 import ../rules/system { System }
+import ../rules/verdict
 import ./patch { Patch }
 import ./pitch_finder { listen, window_size }
 import ./recording { amplitude_at, record, sample_rate }
@@ -56,24 +57,31 @@ fn likeness_at(hertz: F64, sound: [F64], key_hertz: F64) -> F64 {
   alike / total
 }
 
+// A note may only be read above its key, and only if it's one that stays clear because an index
+// counts as 1.5 at most.
+fn is_heard_on_key(played: Instrument, key_hertz: F64) -> Bool {
+  sound = play(played, key_hertz, sample_rate)
+  :pitch(heard) = listen(sound, sample_rate) else panic("a clear note has no pitch")
+  if is_in_tune(heard, key_hertz) { return true }
+
+  expect heard > 1.1 * key_hertz and likeness_at(heard, sound, key_hertz) > 0.97
+  expect played.tone is some(tone) and not verdict.judge(tone.distance, tone.bars).is_clear
+  false
+}
+
 test "a clear note of any shape is heard on its key, unless its wave all but repeats sooner" {
-  set_time_limit(120s)
-  size = each(2..=6)
-  var dice = random.new(u64(size)), on_key = 0, above_key = 0
-  for note in 36..=88 {
-    for _ in 0..6 {
-      played = random_system.draw_clear_note(edit dice, size)
-      key_hertz = without_strays(notes.hertz(note), played.system)
-      sound = play(played, key_hertz, sample_rate)
-      :pitch(heard) = listen(sound, sample_rate) else panic("a clear note has no pitch")
-      if is_in_tune(heard, key_hertz) {
-        on_key += 1
-      } else {
-        expect heard > 1.1 * key_hertz and likeness_at(heard, sound, key_hertz) > 0.97
-        above_key += 1
+  set_time_limit(240s)
+  var on_key = 0, above_key = 0
+  for size in 2..=6 {
+    var dice = random.new(u64(size))
+    for note in 36..=88 {
+      for _ in 0..6 {
+        played = random_system.draw_clear_note(edit dice, size)
+        key_hertz = without_strays(notes.hertz(note), played.system)
+        if is_heard_on_key(played, key_hertz) { on_key += 1 } else { above_key += 1 }
       }
     }
   }
 
-  expect on_key >= 30 * above_key
+  expect on_key >= 50 * above_key
 }

@@ -1,12 +1,13 @@
 // A system in the form that the audio thread plays.
 import math { tau }
 import ../rules/instrument { Instrument }
-import ../rules/system { Rank }
+import ../rules/system { Body, Rank, System }
 
 // `ratio` is its frequency over the key's. A moon's strength is in turns, as phases are.
 pub data Operator { rank: Rank, ratio: F64, strength: F64 }
 
-pub data Patch { operators: List<Operator> = [] }
+// `reach` is a multiple of the key's frequency that no overtone's bar is above.
+pub data Patch { operators: List<Operator> = [], reach: F64 = 0.0 }
 
 pub fn Patch.new(instrument: Instrument) -> Patch {
   claim result.operators.size == instrument.system.bodies.size
@@ -16,13 +17,25 @@ pub fn Patch.new(instrument: Instrument) -> Patch {
   }
 
   system = instrument.system
+  var reach = 0.0
+  for planet in system.planets() { reach = max(reach, reach_of(system, planet)) }
+
   Patch {
+    reach: reach * instrument.tuning.to_float(),
     operators: system.bodies.map(body => Operator {
       rank: body.rank,
       ratio: instrument.tuned(body.speed).to_float(),
       strength: body.strength() * if body.rank == :planet { system.gain() } else { 1.0 / tau },
     }),
   }
+}
+
+// A moon's sidebands have faded out by the order that's 3 more than one and a half times its index.
+// That's a generous form of Carson's rule.
+fn reach_of(system: System, body: Body) -> F64 {
+  if not system.is_sounding(body) { return 0.0 }
+  body.speed.to_float()
+    + system.moons(body.name).sum(moon => (3.0 + 1.5 * moon.strength()) * reach_of(system, moon))
 }
 
 pub fn Patch.has_same_speeds(self, other: Patch) -> Bool {

@@ -32,8 +32,8 @@ test "on every key, a clear note of any shape sounds its predicted bars and no s
     key_hertz = sample_rate * F64(periods) / F64(length)
     bars = played.tone?.bars else panic("it sounds")
 
-    // This is the limit that README.md gives for one note.
-    if F64(bars[bars.size - 1].harmonic) * key_hertz > 1_500_000.0 { continue }
+    // README.md's limit is 1.5 MHz, and overtones too faint for bars go on past the highest one.
+    if F64(bars[bars.size - 1].harmonic) * key_hertz > 1_300_000.0 { continue }
     tried += 1
 
     var synth = Synth(sample_rate)

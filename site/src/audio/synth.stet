@@ -1,10 +1,13 @@
 // The synthesizer, which lives on the audio thread and is played by messages.
-import ./decimator { Decimator, oversampling }
+import ./decimator { Decimator, oversamplings, stop_band }
 import ./envelope { Envelope, Touch }
 import ./patch { Patch }
 import ./voice { Mix, Voice }
 
 const max_voices = 8
+
+// The voices share this much oversampling between them, so that the audio thread keeps up.
+const oversampling_budget = 32
 
 // The height of one note's wave at full volume. The rest is left for chords.
 pub const note_height = 0.3
@@ -69,10 +72,29 @@ fn Synth.drop_oldest(edit self) {
   @voices[oldest].is_leaving = true
 }
 
+// Returns the least oversampling at which no overtone comes back down through the filter, or else
+// the most that the budget allows.
+fn Synth.oversampling(self) -> Int {
+  var highest_hertz = 0.0
+  for voice in @voices {
+    highest_hertz = max(highest_hertz, voice.hertz * voice.patch.reach)
+  }
+
+  needed = highest_hertz / @sample_rate + stop_band
+  oversamplings.first_where(it => F64(it) >= needed and @can_afford(it))
+    else oversamplings.last_where(it => @can_afford(it))
+    else oversamplings[0]
+}
+
+fn Synth.can_afford(self, oversampling: Int) -> Bool {
+  oversampling * @voices.size <= oversampling_budget
+}
+
 pub fn Synth.fill(edit self, edit block: [F32]) {
   for edit voice in @voices { voice.advance(F64(block.size) / @sample_rate) }
   volume = min(note_height, chord_height / max(@voices.sum(voice => voice.loudness()), 1.0))
 
+  oversampling = @oversampling()
   @mix.reset(block.size * oversampling)
   for edit voice in @voices {
     voice.render(edit @mix, @sample_rate * F64(oversampling), volume)

@@ -108,3 +108,38 @@ test "a struck note mellows as it fades" {
   expect amplitude_at(early, 800.0) / amplitude_at(early, 200.0) > 0.5
   expect amplitude_at(late, 800.0) / amplitude_at(late, 200.0) < 0.1
 }
+
+test "a patch reaches at least as high as its highest bar" {
+  set_time_limit(120s)
+  size = each(1..=6)
+  var dice = random.new(size)
+  for _ in 0..100 {
+    played = Instrument(random_system.draw(edit dice, size))
+    tone = played.tone else panic("it sounds")
+    highest = F64(tone.bars.last()?.harmonic else 0) * played.tuned(tone.fundamental).to_float()
+    expect highest <= Patch(played).reach * 1.000001
+  }
+}
+
+test "only a bright note is made at a higher rate, and a chord shares the work" {
+  expect playing("azure-planet-1-45_rose-moon-1-50", 1000.0).oversampling() == 4
+
+  var synth = playing("azure-planet-1-45_rose-moon-16-50_jade-moonlet-16-50", 1000.0)
+  var chosen: List<Int> = [synth.oversampling()]
+  for i in 1..8 {
+    synth.receive(:press(1000.0 + F64(i), :steady))
+    chosen.push(synth.oversampling())
+  }
+
+  expect chosen == [32, 16, 8, 8, 4, 4, 4, 4]
+}
+
+test "a change of oversampling doesn't click" {
+  var plain = playing("azure-planet-1-45_rose-moon-2-20", 440.0)
+  var changing = copy plain
+  for reach in [1.0, 2000.0, 1.0, 500.0, 2000.0, 1000.0, 1.0] {
+    changing.voices[0].patch.reach = reach
+    (expected, found) = (record(edit plain, 0.01), record(edit changing, 0.01))
+    for i, sample in found { expect sample.is_near(expected[i], 0.001) }
+  }
+}

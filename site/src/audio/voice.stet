@@ -71,7 +71,9 @@ pub fn Voice.render(edit self, edit mix: Mix, sample_rate: F64, volume: F64) {
 
 // Adds a wobbled sine wave to `output`, and clears `wobble` for the next body of this rank.
 fn Oscillator.run(edit self, step: F64, scale: F64, edit wobble: [F64], edit output: [F64]) {
-  var phase = @phase, gain = @gain
+  // Each sample is taken in the middle of its step, so that blocks of different rates join
+  // smoothly.
+  var phase = @phase + step / 2.0, gain = @gain
   ramp = (@strength * scale - gain) / F64(output.size)
   for i in 0..output.size {
     gain += ramp
@@ -80,7 +82,7 @@ fn Oscillator.run(edit self, step: F64, scale: F64, edit wobble: [F64], edit out
     phase += step
   }
 
-  (@phase, @gain) = (phase - phase.floor(), gain)
+  (@phase, @gain) = ((phase - step / 2.0).floor_mod(1.0), gain)
 }
 
 // The sine of an angle in turns, by Taylor's series. It's right to a few millionths, and quicker
