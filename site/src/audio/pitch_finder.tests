@@ -93,3 +93,8 @@ test "a note whose overtones go far past hearing is still heard on its key" {
   )
   expect hear(Patch(Instrument(notation.known(written))), note) == notes.Pitch { note, cents: 0 }
 }
+
+test "a whistle at the top of hearing isn't read as a low note" {
+  whistle = Instrument(notation.known("azure-planet-15-40"), may_retune: false)
+  expect hear(Patch(whistle), 87) is none
+}

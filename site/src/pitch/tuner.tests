@@ -100,3 +100,11 @@ test "a nearly pure tone isn't retuned until its fundamental is heard" {
   expect pull_to(tab, 3)
     == ["A clear note", "Every speed is multiplied by 6.", "C4 261.6 Hz, on the key"]
 }
+
+test "the lesson on a missing pitch is heard to drop when retuning is switched off, as it says" {
+  tab = open_tab("/")
+  tab.type("Lesson", "7. A pitch that isn't there")
+  tab.click("Retune clear notes to the keys")
+  tab.key_down("a")
+  expect reading(tab) == "F1 43.6 Hz, 31 semitones below the key"
+}
