@@ -1,4 +1,5 @@
 import random
+import ../lessons { Lesson }
 import ../rules/instrument { Instrument }
 import ../rules/notation
 import ../rules/notes
@@ -97,4 +98,30 @@ test "a note whose overtones go far past hearing is still heard on its key" {
 test "a whistle at the top of hearing isn't read as a low note" {
   whistle = Instrument(notation.known("azure-planet-15-40"), may_retune: false)
   expect hear(Patch(whistle), 87) is none
+}
+
+test "a pure tone that can be played is heard as it is, and only has no pitch outside the range" {
+  set_time_limit(120s)
+  planet = each("1/8", "1/3", "3", "13", "15", "16")
+  pure = Instrument(notation.known("azure-planet-{planet}-40"), may_retune: false)
+  for note in 36..=88 {
+    hertz = notes.hertz(note) * pure.system.bodies[0].speed.to_float()
+    if hear(Patch(pure), note) is some(pitch) {
+      played = notes.nearest(hertz)
+      expect (100 * (pitch.note - played.note) + pitch.cents - played.cents).abs() <= 2
+    } else {
+      expect not (27.5 <= hertz <= 12_000.0)
+    }
+  }
+}
+
+test "with the switch off, each lesson that would be retuned is heard at its fundamental, down to A0" {
+  set_time_limit(120s)
+  lesson = each(Lesson.welcome, Lesson.missing)
+  played = Instrument(lesson.system(), may_retune: false)
+  fundamental = played.tone?.fundamental else panic("it sounds")
+  for note in 36..=88 {
+    hertz = notes.hertz(note) * fundamental.to_float()
+    if hertz >= 27.5 { expect hear(Patch(played), note) == notes.nearest(hertz) }
+  }
 }
