@@ -4,7 +4,9 @@ import math { tau }
 
 pub const window_size = 4096
 
-const lowest_hertz = 55.0
+// This is just under a piano's lowest A.
+const lowest_hertz = 27.0
+
 const quietest = 0.0005
 
 // A likeness of 1 is a perfect repeat.
@@ -24,7 +26,12 @@ pub fn listen(samples: [F64], sample_rate: F64) -> Heard {
 
   wave = smoothed(samples, sample_rate)
   longest_lag = min((sample_rate / lowest_hertz).to_int_clamped() + reach, wave.size / 2)
-  found = peaks(in_finer_steps(likeness_by_lag(wave, longest_lag)))
+  likenesses = likeness_by_lag(wave, longest_lag)
+
+  // A tone that makes over a third of a turn in one sample can't be traced between samples.
+  if likenesses[1] < (tau / 3.0).cos() { return :no_pitch }
+
+  found = peaks(in_finer_steps(likenesses))
   best = found.max_by(peak => peak.likeness) else return :no_pitch
   if best.likeness < least_likeness { return :no_pitch }
 

@@ -80,8 +80,8 @@ test "a bright note isn't heard below its key" {
   expect heard is some(pitch) and pitch.note == note and pitch.cents.abs() <= 2
 }
 
-test "a pure tone is heard to the cent, from just over 55 Hz to the top key" {
-  note = each(34..=88)
+test "a pure tone is heard to the cent, from the lowest A to the top key" {
+  note = each(21..=88)
   pure = Instrument(notation.known("azure-planet-1-40"))
   expect hear(Patch(pure), note) == notes.Pitch { note, cents: 0 }
 }
@@ -110,7 +110,7 @@ test "a pure tone that can be played is heard as it is, and only has no pitch ou
       played = notes.nearest(hertz)
       expect (100 * (pitch.note - played.note) + pitch.cents - played.cents).abs() <= 2
     } else {
-      expect not (27.5 <= hertz <= 12_000.0)
+      expect not (27.5 <= hertz <= 15_900.0)
     }
   }
 }
