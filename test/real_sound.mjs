@@ -70,13 +70,15 @@ const flags = ["--headless", "--mute-audio", "--remote-debugging-pipe", `--user-
 
 // Chromium's own sandbox can't be used by root, which is who runs tests in a container.
 if (process.getuid?.() === 0) flags.push("--no-sandbox")
-const browser = spawn(chromium, flags, { stdio: ["ignore", "ignore", "ignore", "pipe", "pipe"] })
+const stdio = ["ignore", "ignore", "ignore", "pipe", "pipe"]
+const browser = spawn(chromium, flags, { stdio, detached: true })
 const exited = once(browser, "exit")
 try {
   const timeLimit = sleep(50_000, null, { ref: false }).then(() => { throw Error("It timed out.") })
   await Promise.race([play(connect(browser), await serve(process.env.SITE)), timeLimit])
 } finally {
-  browser.kill()
+  // Its helpers are ended with it, or they could still be writing to the profile.
+  process.kill(-browser.pid, "SIGKILL")
   await exited
   rmSync(profile, { recursive: true, force: true, maxRetries: 10 })
 }
