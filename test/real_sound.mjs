@@ -45,11 +45,17 @@ function connect(browser) {
   })
 }
 
-async function play(send, url) {
+// A context that doesn't ask for a sample rate gets the device's. This pretends that's another.
+const onDeviceAt = rate => `AudioContext = class extends AudioContext {
+  constructor(options) { super({ ...options, sampleRate: options?.sampleRate ?? ${rate} }) }
+}`
+
+async function play(send, url, deviceRate) {
   const { targetId } = await send("Target.createTarget", { url })
   const { sessionId } = await send("Target.attachToTarget", { targetId, flatten: true })
   const run = expression => send("Runtime.evaluate", { expression }, sessionId)
-  const key = type => send("Input.dispatchKeyEvent", { type, key: "h", code: "KeyH" }, sessionId)
+  const key = (type, key) =>
+    send("Input.dispatchKeyEvent", { type, key, code: `Key${key.toUpperCase()}` }, sessionId)
   async function awaitReading(expected) {
     console.log(`Waiting for "${expected}"`)
     const question = "document.querySelector('.reading')?.textContent"
@@ -57,12 +63,17 @@ async function play(send, url) {
   }
 
   await awaitReading("Play a key, and it listens to the real sound.")
-  await key("keyDown")
+  await run(onDeviceAt(deviceRate))
+  await key("keyDown", "h")
   await awaitReading("A4 440.0 Hz, on the key")
   await run("document.querySelector('[role=switch]').click()")
   await awaitReading("A3 220.0 Hz, 12 semitones below the key")
-  await key("keyUp")
+  await key("keyUp", "h")
+  for (const letter of "zza") await key("keyDown", letter)
+  await awaitReading("C1 32.7 Hz, 12 semitones below the key")
+  await key("keyUp", "a")
   await awaitReading("Play a key, and it listens to the real sound.")
+  await send("Target.closeTarget", { targetId })
 }
 
 const profile = mkdtempSync(join(tmpdir(), "orbits-"))
@@ -75,7 +86,8 @@ const browser = spawn(chromium, flags, { stdio, detached: true })
 const exited = once(browser, "exit")
 try {
   const timeLimit = sleep(50_000, null, { ref: false }).then(() => { throw Error("It timed out.") })
-  await Promise.race([play(connect(browser), await serve(process.env.SITE)), timeLimit])
+  const [send, url] = [connect(browser), await serve(process.env.SITE)]
+  for (const rate of [44_100, 192_000]) await Promise.race([play(send, url, rate), timeLimit])
 } finally {
   // Its helpers are ended with it, or they could still be writing to the profile.
   process.kill(-browser.pid, "SIGKILL")
