@@ -4,6 +4,10 @@ import sound
 import ./pitch_finder { window_size }
 import ./synth { Message, Synth }
 
+// The pitch finder's range and the synthesizer's work both depend on the rate, so it isn't left to
+// the device.
+const wanted_sample_rate = 48_000
+
 pub data Sound { samples: List<F64>, sample_rate: F64 }
 
 // The measured spectrum. As for a bar, 1 is a lone planet at its loudest.
@@ -52,7 +56,11 @@ fn read_levels() -> Levels? {
 fn post(message: Message) {
   // A browser allows sound only after a click or a key press, so it's started by the first note.
   if @context is none and message is :press(_, _) {
-    if window.supports("AudioContext") { @context = AudioContext() } else { @has_failed = true }
+    if window.supports("AudioContext") {
+      @context = AudioContext(sample_rate: wanted_sample_rate)
+    } else {
+      @has_failed = true
+    }
   }
 
   if @context is some(context) and not @has_failed {
