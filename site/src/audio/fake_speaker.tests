@@ -4,16 +4,30 @@ import ./recording { record, sample_rate }
 import ./speaker { Levels, Sound, Speaker }
 import ./synth { Message, Synth }
 
-pub shared type FakeSpeaker { synth: Synth }
+// `played_until` is the time on the test's clock that the sound has reached.
+pub shared type FakeSpeaker { synth: Synth, played_until: Moment }
 
-pub fn FakeSpeaker.new() -> FakeSpeaker { FakeSpeaker { synth: Synth(sample_rate) } }
+pub fn FakeSpeaker.new() -> FakeSpeaker {
+  FakeSpeaker { synth: Synth(sample_rate), played_until: Clock.now() }
+}
+
+// Plays the sound on until it's level with the clock, and for at least `seconds`.
+fn FakeSpeaker.play_on(edit self, seconds: F64) -> List<F64> {
+  passed = F64((Clock.now() - @played_until).ms()) / 1000.0
+  @played_until = Clock.now()
+  record(edit @synth, max(passed, seconds))
+}
 
 pub FakeSpeaker is Speaker {
-  fn send(edit self, message: Message) { @synth.receive(message) }
+  fn send(edit self, message: Message) {
+    _ = @play_on(0.0)
+    @synth.receive(message)
+  }
+
   fn levels(self) -> Levels? { Levels { hertz_per_bin: 10.0, amplitudes: [0.0] } }
 
-  // The sound moves on by one window each time that it's asked for.
   fn recent_sound(edit self) -> Sound? {
-    Sound { samples: record(edit @synth, F64(window_size) / sample_rate), sample_rate }
+    samples = @play_on(F64(window_size) / sample_rate)
+    Sound { samples: samples[samples.size - window_size..], sample_rate }
   }
 }

@@ -108,3 +108,15 @@ test "the lesson on a missing pitch is heard to drop when retuning is switched o
   tab.key_down("a")
   expect reading(tab) == "F1 43.6 Hz, 31 semitones below the key"
 }
+
+test "a struck note isn't misread while the one before it rings on" {
+  tab = open_tab("/")
+  tab.type("Lesson", "9. Electric piano")
+  tab.key_down("a")
+  expect reading(tab) == "C4 261.6 Hz, on the key"
+  tab.key_up("a")
+  tab.key_down("f")
+  expect reading(tab) == "More than one note is still ringing."
+  wait(2.5s)
+  expect reading(tab) == "F4 349.2 Hz, on the key"
+}
