@@ -1,3 +1,4 @@
+import random
 import test_tabs { BrowserTab, css, open_tab, wait }
 import ../audio/fake_speaker { FakeSpeaker }
 import ../audio/speaker { Speaker }
@@ -119,4 +120,35 @@ test "a struck note isn't misread while the one before it rings on" {
   expect reading(tab) == "More than one note is still ringing."
   wait(2.5s)
   expect reading(tab) == "F4 349.2 Hz, on the key"
+}
+
+test "whatever is played on an instrument that's in tune, no note is said to be off its key" {
+  set_time_limit(120s)
+  tab = open_tab("/")
+  tab.type("Lesson", "9. Electric piano")
+  tab.set_frame_rate(4)
+  tab.click(each("Steady", "Blown", "Struck"))
+  var dice = random.new(1), down = Set<Text>(), notes_named = 0
+  for _ in 0..20 {
+    key = ["a", "f", "k", "z", "x", "rest"][dice.below(6)]
+    if key == "rest" {
+      wait(2.5s)
+    } else if key is "z" | "x" {
+      tab.press(key)
+    } else {
+      for other in replace(edit down, Set()) { tab.key_up(other) }
+      tab.key_down(key)
+      wait(200ms)
+      if dice.below(2) == 0 { tab.key_up(key) } else { _ = down.add(key) }
+    }
+
+    said = reading(tab)
+    if said.contains(" Hz") {
+      // A low note that's dying away quickly can be measured a few cents out.
+      expect said.ends_with("on the key") or (down.is_empty() and said.contains(" 0.1 semitones"))
+      notes_named += 1
+    }
+  }
+
+  expect notes_named >= 3
 }
