@@ -9,6 +9,14 @@ pub table Touch | label: Str | attack: F64 | decay: F64 | release: F64 {
   struck        | "Struck"   | 0.002       | 0.9        | 2.2
 }
 
+// A note that has faded to this level is over.
+const faintest_level = 0.001
+
+// The longest that a note goes on after its key comes up.
+pub fn Touch.ring_time(self) -> Duration {
+  Duration.from_ms((-1000.0 * faintest_level.ln() / @release).ceil().to_int_clamped())
+}
+
 type Stage = rising | held | released
 
 pub type Envelope { touch: Touch, stage: Stage = :rising, pub readonly level: F64 = 0.0 }
@@ -33,4 +41,4 @@ pub fn Envelope.advance(edit self, seconds: F64) {
 }
 
 pub fn Envelope.is_released(self) -> Bool { @stage == :released }
-pub fn Envelope.is_over(self) -> Bool { @stage != :rising and @level < 0.001 }
+pub fn Envelope.is_over(self) -> Bool { @stage != :rising and @level < faintest_level }

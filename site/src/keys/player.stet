@@ -1,4 +1,5 @@
 // Which notes are down, and what's holding each of them.
+import ../audio/envelope { Touch }
 import ../audio/patch { Patch }
 import ../audio/speaker { Speaker }
 import ../rules/notes
@@ -9,12 +10,16 @@ pub type Holder = computer_key(code: Text) | pointer(id: Int) | button | latch
 
 var held = Map<Holder, Int>()
 
+// Struck notes that have been let go, and can still be heard. Any other note stops almost at once.
+var ringing = List<Int>()
+
 pub var lowest_note = 60
 
-// The note that the chart and the pitch finder are about. If any keys are down, it's one of them.
+// The note that the chart is about. If any keys are down, it's one of them.
 pub var last_note = 60
 
 pub live down = Set.of(@held.values())
+pub live sounding = @held.values() + @ringing
 pub live is_latched = @held.has(:latch)
 
 live patch = Patch(workbench.instrument)
@@ -46,6 +51,17 @@ pub fn release(holder: Holder) {
   if @down.has(note) { return }
   Speaker.send(:release(notes.hertz(note)))
   if note == @last_note { @last_note = @held.values().last() else note }
+  if workbench.touch == :struck { ring_on(note) }
+}
+
+action ring_on(note: Int) {
+  overlap if running
+
+  @ringing.push(note)
+  await sleep(Touch.struck.ring_time())
+
+  // They all ring for as long, so this one is now the oldest.
+  _ = @ringing.remove(0)
 }
 
 pub fn is_holding(holder: Holder) -> Bool { @held.has(holder) }

@@ -12,10 +12,11 @@ fn across(octaves: F64) -> F64 {
 }
 
 pub view Tuner() {
-  live is_chord = player.down.size > 1
-  live hertz = if listener.heard is :pitch(found) and not @is_chord { some(found) } else { none }
+  live note = player.sounding.first() else player.last_note
+  live is_mixed = player.sounding.any(other => other != @note)
+  live hertz = if listener.heard is :pitch(found) and not @is_mixed { some(found) } else { none }
   live is_cluster = workbench.instrument.tone is some(tone) and not tone.verdict.is_clear
-  live key_hertz = notes.hertz(player.last_note)
+  live key_hertz = notes.hertz(@note)
 
   <section class="panel tuner" aria-labelledby="tuner-title">
     <h2 id="tuner-title">"Pitch finder"</h2>
@@ -25,8 +26,10 @@ pub view Tuner() {
       } else if @hertz is some(hertz) {
         <strong>"{notes.name(notes.nearest(hertz).note)} "</strong>
         "{hertz.to_fixed(1)} Hz, {wording.distance_from_key(hertz / @key_hertz)}"
-      } else if @is_chord {
+      } else if player.down.size > 1 {
         "That's a chord. Play one key at a time."
+      } else if @is_mixed and listener.heard != :silence {
+        "More than one note is still ringing."
       } else if listener.heard == :no_pitch {
         "No steady pitch in this sound."
       } else {

@@ -128,7 +128,7 @@ test "whatever is played on an instrument that's in tune, no note is said to be 
   tab.type("Lesson", "9. Electric piano")
   tab.set_frame_rate(4)
   tab.click(each("Steady", "Blown", "Struck"))
-  var dice = random.new(1), down = Set<Text>(), notes_named = 0
+  var dice = random.new(1), down = Set<Text>()
   for _ in 0..20 {
     key = ["a", "f", "k", "z", "x", "rest"][dice.below(6)]
     if key == "rest" {
@@ -146,9 +146,12 @@ test "whatever is played on an instrument that's in tune, no note is said to be 
     if said.contains(" Hz") {
       // A low note that's dying away quickly can be measured a few cents out.
       expect said.ends_with("on the key") or (down.is_empty() and said.contains(" 0.1 semitones"))
-      notes_named += 1
     }
   }
 
-  expect notes_named >= 3
+  // Once the tune has died away, the next note is named.
+  for key in down { tab.key_up(key) }
+  wait(3s)
+  tab.key_down("h")
+  expect reading(tab).ends_with("on the key")
 }
