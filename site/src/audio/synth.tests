@@ -143,3 +143,9 @@ test "a change of oversampling doesn't click" {
     for i, sample in found { expect sample.is_near(expected[i], 0.001) }
   }
 }
+
+test "a key that's up again before the synthesizer hears of it still sounds" {
+  var synth = playing("azure-planet-1-50", 440.0)
+  synth.receive(:release(440.0))
+  expect peak(record(edit synth, 0.1)) > 0.9 * note_height
+}
