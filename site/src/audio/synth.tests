@@ -149,3 +149,12 @@ test "a key that's up again before the synthesizer hears of it still sounds" {
   synth.receive(:release(440.0))
   expect peak(record(edit synth, 0.1)) > 0.9 * note_height
 }
+
+test "with any touch, a note is heard and then ends, however soon its key comes up" {
+  touch = Touch.all[each(0..Touch.all.size)]
+  var synth = playing("azure-planet-1-50", 440.0, touch: touch)
+  var sound = record(edit synth, F64(each(0, 1, 2, 5, 10, 20, 50, 200)) / 1000.0)
+  synth.receive(:release(440.0))
+  sound += record(edit synth, F64(touch.ring_time().ms()) / 1000.0)
+  expect peak(sound) > 0.2 * note_height and synth.voices.is_empty()
+}
