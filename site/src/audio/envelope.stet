@@ -9,6 +9,9 @@ pub table Touch | label: Str | attack: F64 | decay: F64 | release: F64 {
   struck        | "Struck"   | 0.002       | 0.9        | 2.2
 }
 
+// A key counts as having been down for at least this many seconds.
+const shortest_press = 0.03
+
 // A note that has faded to this level is over.
 const faintest_level = 0.001
 
@@ -24,8 +27,8 @@ pub type Envelope { touch: Touch, stage: Stage = :rising, pub readonly level: F6
 pub fn Envelope.new(touch: Touch) -> Envelope { Envelope { touch } }
 
 pub fn Envelope.release(edit self) {
-  // A key can come up before its first block of sound, and a strike should still be heard.
-  if @stage == :rising and @touch == :struck { @level = 1.0 }
+  // A key can come up before its first block of sound, and should still be heard.
+  if @stage == :rising { @level = max(@level, min(shortest_press / @touch.attack, 1.0)) }
   @stage = :released
 }
 
