@@ -76,3 +76,55 @@ test "a slide that's interrupted is kept, and is a step of its own for Undo" {
   tab.click("Undo")
   expect tab.value("Rose's orbit") == orbit
 }
+
+// All that decides the sound, as it's shown.
+fn shown(tab: BrowserTab) -> List<Text> {
+  tab.texts(css(".body h3, .amount, .orbiter text, .segmented [aria-pressed=true]"))
+    + ["{tab.is_checked("Retune clear notes to the keys")}"]
+}
+
+fn make_edit(tab: BrowserTab, kind: Int) {
+  match kind {
+    0 => tab.click("Add a planet")
+    1 => tab.click("Remove Jade")
+    2 => tab.click("Speed Rose up")
+    3 => tab.press_in("Rose's orbit", "right")
+    4 => slide_until_interrupted(tab, "Azure's orbit", 20.0)
+    5 => tab.click("Struck")
+    6 => tab.click("Retune clear notes to the keys")
+    7 => tab.click("Next lesson")
+    else => tab.click("Undo")
+  }
+}
+
+test "the moment that any edit is made, a link and a reload both give what's on the screen" {
+  set_time_limit(120s)
+  tab = open_tab("/")
+  tab.set_frame_rate(4)
+  tab.click("Slow Jade down")
+  before = shown(tab)
+  make_edit(tab, each(0..=8))
+  after = shown(tab)
+  expect after != before
+
+  if each(true, false) {
+    tab.reload()
+  } else {
+    tab.click("Copy a link")
+    tab.visit("/?{tab.copied()?.cut('?').1 else panic("the link has a query")}")
+  }
+
+  expect shown(tab) == after
+}
+
+test "a link is right even while the browser is holding back changes of address" {
+  set_time_limit(120s)
+  tab = open_tab("/")
+  tab.set_frame_rate(4)
+  for i in 0..70 {
+    tab.press_in("Rose's orbit", if i < 22 { "left" } else { "right" })
+  }
+
+  tab.click("Copy a link")
+  expect tab.copied() is some(link) and link.contains("-{tab.value("Rose's orbit")}_jade")
+}
