@@ -1,6 +1,8 @@
 #!/usr/bin/env node
 // A page test has no audio thread. So this plays the built site in Chromium, and reads what the
-// pitch finder hears from the real Web Audio output.
+// pitch finder hears from the real Web Audio output. Nor does a page test limit how often the
+// address changes, so this also copies a link after a burst of edits.
+import assert from "node:assert"
 import { spawn, spawnSync } from "node:child_process"
 import { once } from "node:events"
 import { mkdtempSync, readFile, rmSync, writeFileSync } from "node:fs"
@@ -50,10 +52,10 @@ const onDeviceAt = rate => `AudioContext = class extends AudioContext {
   constructor(options) { super({ ...options, sampleRate: options?.sampleRate ?? ${rate} }) }
 }`
 
-async function play(send, url, deviceRate) {
+async function open(send, url) {
   const { targetId } = await send("Target.createTarget", { url })
   const { sessionId } = await send("Target.attachToTarget", { targetId, flatten: true })
-  const run = expression => send("Runtime.evaluate", { expression }, sessionId)
+  const run = expression => send("Runtime.evaluate", { expression, awaitPromise: true }, sessionId)
   const key = (type, key) =>
     send("Input.dispatchKeyEvent", { type, key, code: `Key${key.toUpperCase()}` }, sessionId)
   async function awaitReading(expected) {
@@ -63,6 +65,10 @@ async function play(send, url, deviceRate) {
   }
 
   await awaitReading("Play a key, and it listens to the real sound.")
+  return { run, key, awaitReading, close: () => send("Target.closeTarget", { targetId }) }
+}
+
+async function play({ run, key, awaitReading, close }, deviceRate) {
   await run(onDeviceAt(deviceRate))
   await key("keyDown", "h")
   await awaitReading("A4 440.0 Hz, on the key")
@@ -73,7 +79,19 @@ async function play(send, url, deviceRate) {
   await awaitReading("C1 32.7 Hz, 12 semitones below the key")
   await key("keyUp", "a")
   await awaitReading("Play a key, and it listens to the real sound.")
-  await send("Target.closeTarget", { targetId })
+  await close()
+}
+
+async function copyAfterBurst({ run }) {
+  const copied = await run(`new Promise(async resolve => {
+    navigator.clipboard.writeText = async text => resolve(text)
+    const labels = [...Array(40).fill(["Speed Rose up", "Undo"]).flat(), "Slow Rose down", "Copy a link"]
+    for (const label of labels) {
+      document.querySelector(\`[aria-label="\${label}"]\`).click()
+      await new Promise(next => setTimeout(next, 10))
+    }
+  })`)
+  assert.match(copied.result.value, /rose-moon-7%2F5-22/)
 }
 
 const profile = mkdtempSync(join(tmpdir(), "orbits-"))
@@ -87,7 +105,9 @@ const exited = once(browser, "exit")
 try {
   const timeLimit = sleep(50_000, null, { ref: false }).then(() => { throw Error("It timed out.") })
   const [send, url] = [connect(browser), await serve(process.env.SITE)]
-  for (const rate of [44_100, 192_000]) await Promise.race([play(send, url, rate), timeLimit])
+  const inTab = steps => Promise.race([open(send, url).then(steps), timeLimit])
+  for (const rate of [44_100, 192_000]) await inTab(tab => play(tab, rate))
+  await inTab(copyAfterBurst)
 } finally {
   // Its helpers are ended with it, or they could still be writing to the profile.
   process.kill(-browser.pid, "SIGKILL")

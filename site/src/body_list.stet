@@ -143,6 +143,7 @@ view OrbitSlider(body: Body) {
     value={body.orbit}
     on.input={if Orbit.of(value) is some(orbit) { workbench.slide_orbit(body.name, orbit) }}
     on.change={workbench.settle()}
+    on.pointercancel={workbench.settle()}
   />
   <span class="amount">{@amount}<small>{orbit_meaning(body.rank)}</small></span>
 }

@@ -1,6 +1,7 @@
 // The buttons at the top right, and their shortcuts.
 import browser
 import icons { Icon }
+import router
 import widgets/shortcuts { Command }
 import widgets/toasts { ToastList }
 import widgets/tooltips { Tooltips }
@@ -31,8 +32,9 @@ pub fn key_down(event: KeyEvent) {
 action copy_link() {
   skip if running
 
+  // After a burst of edits the address bar lags a little, but the router's own address doesn't.
   address.save(workbench.settled)
-  if await Clipboard.write(window.location.href) {
+  if await Clipboard.write("{window.origin}{router.url}") {
     toasts.show("Copied a link to this sound.", kind: :success)
   } else {
     toasts.show("This browser wouldn't copy it, but the address bar has the link.", kind: :warning)

@@ -116,15 +116,3 @@ test "the moment that any edit is made, a link and a reload both give what's on 
 
   expect shown(tab) == after
 }
-
-test "a link is right even while the browser is holding back changes of address" {
-  set_time_limit(120s)
-  tab = open_tab("/")
-  tab.set_frame_rate(4)
-  for i in 0..70 {
-    tab.press_in("Rose's orbit", if i < 22 { "left" } else { "right" })
-  }
-
-  tab.click("Copy a link")
-  expect tab.copied() is some(link) and link.contains("-{tab.value("Rose's orbit")}_jade")
-}

@@ -39,8 +39,6 @@ task keep_in_address {
   run while @can_undo or @can_redo
   restart on @settled
 
-  // Browsers limit how often a page may change its address.
-  await sleep(350ms)
   address.save(@settled)
 }
 

@@ -28,7 +28,10 @@ pub fn Envelope.new(touch: Touch) -> Envelope { Envelope { touch } }
 
 pub fn Envelope.release(edit self) {
   // A key can come up before its first block of sound, and should still be heard.
-  if @stage == :rising { @level = max(@level, min(shortest_press / @touch.attack, 1.0)) }
+  if @stage == :rising {
+    @level = max(@level, min(shortest_press / @touch.attack, 1.0))
+  }
+
   @stage = :released
 }
 
