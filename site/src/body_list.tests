@@ -45,3 +45,10 @@ test "an orbit is a planet's loudness and a moon's index" {
   expect tab.texts(css(".amount")) == ["24% loudness", "0.0 index", "0.8 index"]
   expect tab.texts(css(".silent text")) == ["×3/2", "×3"]
 }
+
+test "an arrow key steps from the speed that's been typed" {
+  tab = open_tab("/")
+  tab.type("Azure's speed", "5")
+  tab.press("up")
+  expect tab.value("Azure's speed") == "11/2"
+}
