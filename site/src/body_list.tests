@@ -52,3 +52,18 @@ test "an arrow key steps from the speed that's been typed" {
   tab.press("up")
   expect tab.value("Azure's speed") == "11/2"
 }
+
+test "whatever is in a speed's field, its arrow keys and its buttons take the same step" {
+  (before, typed, up, down) = each(
+    ("1", "1.41", "3/2", "7/5"),
+    ("3/2", "7/5", "3/2", "4/3"),
+    ("1", "3/0", "9/8", "8/9"),
+    ("16", "17", "16", "15"),
+  )
+  (key, button, expected) = each(("up", "Speed Azure up", up), ("down", "Slow Azure down", down))
+  tab = open_tab("/?system=azure-planet-{before}-40")
+  tab.type("Azure's speed", typed)
+  if each(true, false) { tab.press(key) } else { tab.click(button) }
+  expect tab.value("Azure's speed") == expected and tab.count(role(:alert)) == 0
+  expect tab.texts(css(".orbiter text")) == ["×{expected}"]
+}
