@@ -93,7 +93,9 @@ view SpeedField(body: Body) {
   }
 
   fn step(count: Int) {
-    workbench.set_speed(body.name, speed.stepped(body.speed, count))
+    from = speed.parse(@draft else "") else body.speed
+    workbench.set_speed(body.name, speed.stepped(from, count))
+    forget_draft()
   }
 
   <div class="stepper">
