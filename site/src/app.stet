@@ -13,7 +13,7 @@ import ./workbench
 
 with Speaker = WebAudio {}
 
-// The page has one instrument, so the keys and the chart can't be given different ones.
+// Only the workbench makes an instrument. That the keys and the chart both use it is tested.
 claim never uses Instrument.new except [workbench.instrument_for]
 
 view Page() {

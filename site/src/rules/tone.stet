@@ -202,8 +202,8 @@ pub fn Tone.tuning(self, may_retune: Bool) -> Fraction {
     result.top == result.bottom
   }
 
-  // Retuning never makes a shriek or a rumble. If it moves anything, the slowest planet ends up
-  // between the key and three octaves above it.
+  // If retuning moves anything, the slowest planet ends up between the key and three octaves above
+  // it. A faster planet can end up much higher, and even past hearing.
   spec top = result.top * @slowest_planet.top
   spec bottom = result.bottom * @slowest_planet.bottom
   claim result.top == result.bottom or bottom <= top <= 8 * bottom
