@@ -11,6 +11,24 @@ It's written in Stet, whose pages are experimental, and it has only been tried i
     stet prove --thorough
     stet test --thorough --scripts
 
+## Questions for the owner
+
+1. **Should a struck note stay on its key as it fades?** Its moons fade with it, so a note whose pitch
+   comes from its overtones ends on its planet's pitch. With Struck, lesson 7 goes up 31 semitones
+   after about 1.5 seconds. Such notes could keep their indexes, but then they wouldn't mellow.
+2. **Should a note stay clear when its real wave all but repeats sooner?** Counting an index as 1.5 at
+   most keeps about one random clear note in 70 retuned while the pitch finder reads it above the key.
+   Judging the real bars would bring back the leaps in tuning, so the rule is kept.
+3. **Should a quiet planet decide the tuning?** Any planet that sounds counts in full. One at 7/5 and
+   2% turns a retuned note into a cluster. One at 1/8 and 12% has a loud one at 16 retuned past
+   hearing. Planets under some loudness could be left out, though the fundamental would then not be
+   shared by all.
+4. **Are the last stray tones worth another synthesizer?** They're described under Limits. Adding up
+   the predicted bars would make none, but the sound would no longer be a check on the prediction.
+5. **Should your own system outlast a lesson and a reload?** Opening a lesson replaces it in the
+   address, and Undo only brings it back until the page is reloaded. Each lesson could be a step that
+   Back undoes.
+
 ## Playing it
 
 - **Play** with the row from A to ; and the row above it, or on the piano. Z and X change the
@@ -73,17 +91,20 @@ tuning.
 - Only tested: all that follows those exact fractions, which is rounding them to floats, a key's
   frequency, sending each new patch to the synthesizer, and the sound itself. A page test listens for
   each listed overtone while the tuning changes under a held key.
-- Only tested: the pitch finder hears a retuned note on its key, with the exceptions under Limits. It
-  listens on all 53 keys, to the lessons and to 1,590 random clear notes of two to six bodies. Those
-  that would make stray tones are played a few cents off the key, where they don't. It also listens
-  to simple ratios at the first index that's retuned.
+- Only tested: on all 53 keys, a random clear note sounds its bars and no stray tone, within the limit
+  below.
+- Only tested: the pitch finder hears a steady, retuned note on its key, with the exceptions under
+  Limits. It listens on all 53 keys, to the lessons and to 1,590 random clear notes of two to six
+  bodies. The few with overtones past 1.5 MHz are played a few cents off the key, which hides their
+  stray tones. It also listens to simple ratios at the first index that's retuned, to notes that
+  aren't retuned, and to random tunes with each touch.
 
 **The reason for a verdict agrees with the bars on screen.** It names only harmonics whose real bars
 are strong. If those bars alone would make a clear note a cluster, or a cluster a clear note, it says
 why the verdict stays. This is only tested.
 
 It's also proved that every moon has something to orbit, and that no two bodies share a name. The
-synthesizer, the pitch finder, the gestures and all that's drawn are only tested.
+synthesizer, the pitch finder, the gestures, Undo, the address and all that's drawn are only tested.
 test/real_sound.mjs plays the built site through Chromium's real audio thread.
 
 ## Limits
@@ -93,13 +114,17 @@ test/real_sound.mjs plays the built site through Chromium's real audio thread.
   has up to nine digits, and up to eight after its point.
 - Overtones under a thousandth of full loudness are left out. Those above 20 kHz, or hidden by a
   taller one within about a pixel, are listed but not drawn.
-- The bars are for a note at its peak. A blown note swells up to them, and a struck one mellows.
-- Eight notes sound at once. The sound is made at four times the sample rate, so an extreme system
-  with overtones past about 155 kHz can make stray tones that aren't predicted. They can make the
-  pitch finder read below the key, or find no pitch.
-- The pitch finder follows one note at a time, down to 55 Hz. It reads above the key if a clear
-  note's wave all but repeats sooner, as when a wide moon leaves mostly even harmonics. That's about
-  one random clear note in 75.
+- The bars are for a note at its peak. A blown note swells up to them, and a struck one mellows
+  toward its planets' own pitches. A key counts as down for at least 30 ms.
+- Eight notes sound at once, at 48 kHz. A bright sound is made at up to 32 times that rate, and notes
+  that overlap share the work. Overtones make stray tones, which aren't predicted, if they're past
+  1.5 MHz in one note, 740 kHz in two, 350 kHz in three or four, or 160 kHz in more. Played alone,
+  about 1 in 400 random clear notes of six bodies goes that high on C4, and 1 in 10 on E6. Strays can
+  make the pitch finder read below the key, or find no pitch.
+- The pitch finder follows one note at a time, from 27 Hz to 16 kHz. It names no pitch while struck
+  notes overlap, and each rings for about three seconds after its key comes up. It reads above the
+  key if a clear note's wave all but repeats sooner, as when a wide moon leaves mostly even harmonics.
+- After some fifty edits in quick succession, the address can lag by half a second.
 
 ## The code
 
