@@ -155,3 +155,41 @@ test "whatever is played on an instrument that's in tune, no note is said to be 
   tab.key_down("h")
   expect reading(tab).ends_with("on the key")
 }
+
+// Returns what's read every half second, for four seconds.
+fn readings(tab: BrowserTab) -> List<Text> { List.filled_by(8, _ => reading(tab)) }
+
+test "a struck lesson stays on its key while it's held" {
+  set_time_limit(120s)
+  tab = open_tab("/")
+  tab.type(
+    "Lesson",
+    each("1. Welcome", "3. The first moon", "6. Clarinet", "7. A pitch that isn't there"),
+  )
+  tab.click("Struck")
+  tab.key_down("a")
+  for said in readings(tab) { expect said == "C4 261.6 Hz, on the key" }
+}
+
+test "a struck note that's tapped stays on its key until it's gone" {
+  tab = open_tab("/")
+  tab.click("Struck")
+  tab.press("a")
+  expect readings(tab)
+    == List<Text>.filled(5, "C4 261.6 Hz, on the key")
+      + List<Text>.filled(3, "Play a key, and it listens to the real sound.")
+}
+
+test "a struck note keeps the pitch that a faint moon gives it, whether or not it's retuned" {
+  (retune, expected) =
+    each(("on", "C4 261.6 Hz, on the key"), ("off", "F1 43.6 Hz, 31 semitones below the key"))
+  tab = open_tab("/?system=azure-planet-1-35_rose-moon-1/6-3&touch=struck&retune={retune}")
+  tab.key_down("a")
+  for said in readings(tab) { expect said == expected }
+}
+
+test "a struck note stays on its key when its planets alone are a cluster with that fundamental" {
+  tab = open_tab("/?system=azure-planet-1-2_rose-planet-4-45_jade-moon-1-20&touch=struck")
+  tab.key_down("a")
+  for said in readings(tab) { expect said == "C4 261.6 Hz, on the key" }
+}
