@@ -10,7 +10,7 @@ import ../rules/verdict
 import ./patch { Patch }
 import ./pitch_finder { listen, window_size }
 import ./recording { amplitude_at, record, sample_rate }
-import ./synth { Synth }
+import ./synth { Synth, skip }
 
 fn play(played: Instrument, hertz: F64, rate: F64) -> List<F64> {
   var synth = Synth(rate)
@@ -84,4 +84,51 @@ test "a clear note of any shape is heard on its key, unless its wave all but rep
   }
 
   expect on_key >= 50 * above_key
+}
+
+// Listens to a struck note at each second until it's gone, and returns whether it was on its key.
+fn follow_struck(played: Instrument, key_hertz: F64, is_held: Bool) -> List<Bool> {
+  var synth = Synth(sample_rate), readings = List<Bool>()
+  synth.receive(:load(Patch(played)))
+  synth.receive(:press(key_hertz, :struck))
+  _ = record(edit synth, 0.02)
+  if not is_held { synth.receive(:release(key_hertz)) }
+
+  loop {
+    sound = record(edit synth, 0.09)[..window_size]
+    match listen(sound, sample_rate) {
+      :silence => return readings
+      :pitch(heard) if is_in_tune(heard, key_hertz) => readings.push(true)
+      :pitch(heard) => {
+        expect heard > 1.1 * key_hertz and likeness_at(heard, sound, key_hertz) > 0.97
+        readings.push(false)
+      }
+      :no_pitch => {
+        // This takes a wide index that's falling quickly, which is only so just after a tap.
+        expect not is_held and readings.is_empty()
+        readings.push(false)
+      }
+    }
+
+    skip(edit synth, 0.9)
+  }
+}
+
+test "a struck clear note of any shape is on its key to the end, as often as a steady one is" {
+  set_time_limit(240s)
+  var readings = List<Bool>(), endings = List<Bool>()
+  for size in 2..=6 {
+    var dice = random.new(u64(size))
+    for note in 36..=88 {
+      played = random_system.draw_clear_note(edit dice, size)
+      key_hertz = without_strays(notes.hertz(note), played.system)
+      followed = follow_struck(played, key_hertz, dice.below(2) == 0)
+      readings.extend(followed)
+      endings.push(followed.last() else panic("a struck note is heard"))
+    }
+  }
+
+  for heard in [endings, readings] {
+    expect heard.count(is_on_key => is_on_key) >= 50 * heard.count(is_on_key => not is_on_key)
+  }
 }

@@ -15,6 +15,12 @@ fn playing(text: Str, hertz: F64, touch: Touch = :steady) -> Synth {
   synth
 }
 
+// Lets time pass without the work of making its sound.
+pub fn skip(edit synth: Synth, seconds: F64) {
+  for edit voice in synth.voices { voice.advance(seconds) }
+  _ = record(edit synth, 0.005)
+}
+
 test "every predicted bar is in the sound, even when the system changes under a held key" {
   system = notation.known(
     each(
