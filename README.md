@@ -13,19 +13,16 @@ It's written in Stet, whose pages are experimental, and it has only been tried i
 
 ## Questions for the owner
 
-1. **Should a struck note stay on its key as it fades?** Its moons fade with it, so a note whose pitch
-   comes from its overtones ends on its planet's pitch. With Struck, lesson 7 goes up 31 semitones
-   after about 1.5 seconds. Such notes could keep their indexes, but then they wouldn't mellow.
-2. **Should a note stay clear when its real wave all but repeats sooner?** Counting an index as 1.5 at
+1. **Should a note stay clear when its real wave all but repeats sooner?** Counting an index as 1.5 at
    most keeps about one random clear note in 70 retuned while the pitch finder reads it above the key.
    Judging the real bars would bring back the leaps in tuning, so the rule is kept.
-3. **Should a quiet planet decide the tuning?** Any planet that sounds counts in full. One at 7/5 and
+2. **Should a quiet planet decide the tuning?** Any planet that sounds counts in full. One at 7/5 and
    2% turns a retuned note into a cluster. One at 1/8 and 12% has a loud one at 16 retuned past
    hearing. Planets under some loudness could be left out, though the fundamental would then not be
    shared by all.
-4. **Are the last stray tones worth another synthesizer?** They're described under Limits. Adding up
+3. **Are the last stray tones worth another synthesizer?** They're described under Limits. Adding up
    the predicted bars would make none, but the sound would no longer be a check on the prediction.
-5. **Should your own system outlast a lesson and a reload?** Opening a lesson replaces it in the
+4. **Should your own system outlast a lesson and a reload?** Opening a lesson replaces it in the
    address, and Undo only brings it back until the page is reloaded. Each lesson could be a step that
    Back undoes.
 
@@ -99,6 +96,18 @@ tuning.
   stray tones. It also listens to simple ratios at the first index that's retuned, to notes that
   aren't retuned, and to random tunes with each touch.
 
+**A struck clear note keeps its pitch.** A struck note's indexes fade with its loudness, so it mellows
+toward its planets alone. But a clear note *leans on its moons* unless its planets alone would be a
+clear note with the same fundamental. In a note that leans on its moons, each index stops fading at
+1.5, and one of 1.5 or less doesn't fade, so the note ends as the system that was judged. That goes
+for moons of moons too, with the key down or up, and with retuning on or off. An edit brings a ringing
+note under the rule for the edited system. Fading never changes the verdict, the tuning or the bars.
+- Proved: the system that a struck clear note fades toward is a clear note with the same fundamental.
+- Only tested: which notes lean on their moons, and the fading itself. With each touch, the samples of
+  random systems are compared with the plain formula. An edit under a ringing note doesn't click.
+- Only tested: the pitch finder hears a struck note on its key until it's gone, with the exceptions
+  under Limits. It follows 265 random clear notes, held or tapped, over all 53 keys.
+
 **The reason for a verdict agrees with the bars on screen.** It names only harmonics whose real bars
 are strong. If those bars alone would make a clear note a cluster, or a cluster a clear note, it says
 why the verdict stays. This is only tested.
@@ -114,8 +123,8 @@ test/real_sound.mjs plays the built site through Chromium's real audio thread.
   has up to nine digits, and up to eight after its point.
 - Overtones under a thousandth of full loudness are left out. Those above 20 kHz, or hidden by a
   taller one within about a pixel, are listed but not drawn.
-- The bars are for a note at its peak. A blown note swells up to them, and a struck one mellows
-  toward its planets' own pitches. A key counts as down for at least 30 ms.
+- The bars are for a note at its peak. A blown note swells up to them, and a struck one fades
+  from them. A key counts as down for at least 30 ms.
 - Eight notes sound at once, at 48 kHz. A bright sound is made at up to 32 times that rate, and notes
   that overlap share the work. Overtones make stray tones, which aren't predicted, if they're past
   1.5 MHz in one note, 740 kHz in two, 350 kHz in three or four, or 160 kHz in more. Played alone,
@@ -124,6 +133,8 @@ test/real_sound.mjs plays the built site through Chromium's real audio thread.
 - The pitch finder follows one note at a time, from 27 Hz to 16 kHz. It names no pitch while struck
   notes overlap, and each rings for about three seconds after its key comes up. It reads above the
   key if a clear note's wave all but repeats sooner, as when a wide moon leaves mostly even harmonics.
+  A struck note can fade through such a wave, and then reads high, or has no pitch, for a moment.
+  About 1 random clear note in 250 ends on one.
 - After some fifty edits in quick succession, the address can lag by half a second.
 
 ## The code

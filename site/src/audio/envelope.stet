@@ -1,5 +1,6 @@
 // How a note rises and dies away. The moons' pull follows the envelope as the loudness does, so a
-// note grows mellower as it fades, like a real instrument.
+// note grows mellower as it fades, like a real instrument. A struck note's pull stops at the floor
+// that its patch gives each moon.
 
 // A note rises for `attack` seconds. It then loses `decay` nepers a second while its key is down,
 // and `release` after that.
@@ -22,7 +23,11 @@ pub fn Touch.ring_time(self) -> Duration {
 
 type Stage = rising | held | released
 
-pub type Envelope { touch: Touch, stage: Stage = :rising, pub readonly level: F64 = 0.0 }
+pub type Envelope {
+  pub readonly touch: Touch,
+  stage: Stage = :rising,
+  pub readonly level: F64 = 0.0,
+}
 
 pub fn Envelope.new(touch: Touch) -> Envelope { Envelope { touch } }
 

@@ -3,8 +3,9 @@ import math { tau }
 import ../rules/instrument { Instrument }
 import ../rules/system { Body, Rank, System }
 
-// `ratio` is its frequency over the key's. A moon's strength is in turns, as phases are.
-pub data Operator { rank: Rank, ratio: F64, strength: F64 }
+// `ratio` is its frequency over the key's. A moon's strength is in turns, as phases are, and in a
+// struck note it fades no further than `floor`.
+pub data Operator { rank: Rank, ratio: F64, strength: F64, floor: F64 }
 
 // `reach` is a multiple of the key's frequency that no overtone's bar is above.
 pub data Patch { operators: List<Operator> = [], reach: F64 = 0.0 }
@@ -16,16 +17,20 @@ pub fn Patch.new(instrument: Instrument) -> Patch {
       and identical(result.operators[at].ratio, instrument.tuned(body.speed).to_float())
   }
 
-  system = instrument.system
+  (system, faded) = (instrument.system, instrument.faded())
   var reach = 0.0
   for planet in system.planets() { reach = max(reach, reach_of(system, planet)) }
 
   Patch {
     reach: reach * instrument.tuning.to_float(),
-    operators: system.bodies.map(body => Operator {
-      rank: body.rank,
-      ratio: instrument.tuned(body.speed).to_float(),
-      strength: body.strength() * if body.rank == :planet { system.gain() } else { 1.0 / tau },
+    operators: List.filled_by(system.bodies.size, at => {
+      body = system.bodies[at]
+      Operator {
+        rank: body.rank,
+        ratio: instrument.tuned(body.speed).to_float(),
+        strength: body.strength() * if body.rank == :planet { system.gain() } else { 1.0 / tau },
+        floor: if body.rank == :planet { 0.0 } else { faded.bodies[at].strength() / tau },
+      }
     }),
   }
 }

@@ -5,8 +5,9 @@ import ./patch { Patch }
 
 const fade_seconds = 0.02
 
-// `strength` glides toward the operator's, and `gain` is where the last block's ramp ended.
-data Oscillator { phase: F64 = 0.0, strength: F64, gain: F64 = 0.0 }
+// `strength` and `floor` glide toward the operator's, and `gain` is where the last block's ramp
+// ended.
+data Oscillator { phase: F64 = 0.0, strength: F64, floor: F64, gain: F64 = 0.0 }
 
 pub type Voice {
   pub readonly hertz: F64,
@@ -36,7 +37,7 @@ pub fn Mix.reset(edit self, size: Size) {
 
 // A voice that takes over an envelope partway through fades in, so that it doesn't click.
 pub fn Voice.new(hertz: F64, take envelope: Envelope, take patch: Patch) -> Voice {
-  oscillators = patch.operators.map(operator => Oscillator { strength: operator.strength })
+  oscillators = patch.operators.map(it => Oscillator { strength: it.strength, floor: it.floor })
   Voice { hertz, fade: if envelope.level > 0.0 { 0.0 } else { 1.0 }, envelope, patch, oscillators }
 }
 
@@ -49,32 +50,38 @@ pub fn Voice.advance(edit self, seconds: F64) {
   step = min(seconds / fade_seconds, 1.0)
   @fade = (@fade + if @is_leaving { -step } else { step }).clamp(0.0, 1.0)
   for i, operator in @patch.operators {
-    @oscillators[i].strength += (operator.strength - @oscillators[i].strength) * step
+    edit oscillator = @oscillators[i]
+    oscillator.strength += (operator.strength - oscillator.strength) * step
+    oscillator.floor += (operator.floor - oscillator.floor) * step
   }
 }
 
 // Adds one block to `mix.planets`.
 pub fn Voice.render(edit self, edit mix: Mix, sample_rate: F64, volume: F64) {
-  (loudness, pull) = (@loudness() * volume, @envelope.level)
+  loudness = @loudness() * volume
 
   // Going backward through the outline reaches each body just after all of its moons.
   for i, operator in reverse @patch.operators {
     step = operator.ratio * @hertz / sample_rate
     edit oscillator = @oscillators[i]
+    floor = if @envelope.touch == :struck { oscillator.floor } else { 0.0 }
+    pull = max(oscillator.strength * @envelope.level, floor)
     match operator.rank {
       :moonlet => oscillator.run(step, pull, edit mix.nothing, edit mix.moonlets)
       :moon => oscillator.run(step, pull, edit mix.moonlets, edit mix.moons)
-      :planet => oscillator.run(step, loudness, edit mix.moons, edit mix.planets)
+      :planet =>
+        oscillator.run(step, oscillator.strength * loudness, edit mix.moons, edit mix.planets)
     }
   }
 }
 
-// Adds a wobbled sine wave to `output`, and clears `wobble` for the next body of this rank.
-fn Oscillator.run(edit self, step: F64, scale: F64, edit wobble: [F64], edit output: [F64]) {
+// Adds a wobbled sine wave to `output`, and clears `wobble` for the next body of this rank. The
+// wave reaches `height` by the end of the block.
+fn Oscillator.run(edit self, step: F64, height: F64, edit wobble: [F64], edit output: [F64]) {
   // Each sample is taken in the middle of its step, so that blocks of different rates join
   // smoothly.
   var phase = @phase + step / 2.0, gain = @gain
-  ramp = (@strength * scale - gain) / F64(output.size)
+  ramp = (height - gain) / F64(output.size)
   for i in 0..output.size {
     gain += ramp
     output[i] += gain * sine(phase + wobble[i])

@@ -2,7 +2,7 @@
 // so neither can be handed a tuning that belongs to something else.
 import ./fraction { Fraction }
 import ./system { System }
-import ./tone { Tone, analyze }
+import ./tone { Tone, analyze, judged_system_keeps_the_pitch, widest_judged_orbit }
 
 // `tone` is none if the system is silent.
 pub type Instrument {
@@ -37,4 +37,27 @@ pub fn Instrument.tuned(self, speed: Fraction) -> Fraction {
   claim result.top * (speed.bottom * @tuning.bottom) == (speed.top * @tuning.top) * result.bottom
 
   speed.times(@tuning)
+}
+
+// A clear note leans on its moons unless its planets alone would be a clear note with the same
+// fundamental.
+pub fn Instrument.leans_on_moons(self) -> Bool {
+  whole = @tone else return false
+  if not whole.verdict.is_clear { return false }
+  planets =
+    analyze(@system.with_moons_within(0)) else panic("a clear note has a planet that sounds")
+  not planets.verdict.is_clear or planets.fundamental != whole.fundamental
+}
+
+// Returns the system that a struck note fades toward.
+pub fn Instrument.faded(self) -> System {
+  // A clear note ends as a clear note, with the fundamental that it began with.
+  claim if analyze(@system) returns some(whole)
+      and whole.verdict.is_clear
+      and analyze(result) returns found {
+    found is some(ending) and ending.verdict.is_clear and ending.fundamental == whole.fundamental
+  }
+
+  proof judged_system_keeps_the_pitch(@system)
+  @system.with_moons_within(if @leans_on_moons() { widest_judged_orbit } else { 0 })
 }

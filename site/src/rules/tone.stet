@@ -11,7 +11,7 @@ pub const faintest_bar = sidebands.full_amplitude / 1000
 
 // The verdict counts a moon's index as 1.5 at most. Further out, each overtone dips through nothing
 // in turn, and a verdict that followed them would throw a held note off its key and back.
-const widest_judged_orbit = 15
+pub const widest_judged_orbit = 15
 
 // `bars` are those of the real sound, which aren't always the ones that `verdict` was given for.
 pub type Tone {
@@ -232,4 +232,17 @@ pub proof fn wide_moons_keep_the_tuning(first: System, second: System, may_retun
   (one, other) = (first.with_moons_within(15), second.with_moons_within(15))
   prove every i in 0..first.bodies.size { identical(one.bodies[i], other.bodies[i]) }
   prove identical(one, other)
+}
+
+// With its moons pulled in to index 1.5, a system keeps its verdict and its fundamental.
+pub proof fn judged_system_keeps_the_pitch(system: System) {
+  claim if analyze(system) returns whole and analyze(system.with_moons_within(15)) returns judged {
+    whole?.verdict == judged?.verdict and whole?.fundamental == judged?.fundamental
+  }
+
+  // Pulling them in a second time changes nothing, so both are judged as the very same system.
+  once = system.with_moons_within(15)
+  twice = once.with_moons_within(15)
+  prove every i in 0..system.bodies.size { identical(once.bodies[i], twice.bodies[i]) }
+  prove identical(once, twice)
 }

@@ -4,25 +4,28 @@ import math { tau }
 import ./system { Body, System }
 
 // Returns the wave's height once a body of speed 1 has made this many turns.
-pub fn height(system: System, turns: F64) -> F64 {
+pub fn height(system: System, turns: F64) -> F64 { height_with(system, turns, index => index) }
+
+// `faded` gives what each moon's index has become.
+pub fn height_with(system: System, turns: F64, faded: fn(F64) -> F64) -> F64 {
   var total = 0.0, loudness = 0.0
   for at, body in system.bodies {
     if body.rank != :planet { continue }
-    total += F64(body.orbit) / 50.0 * swing(system.bodies, at, turns)
+    total += F64(body.orbit) / 50.0 * swing(system.bodies, at, turns, faded)
     loudness += F64(body.orbit) / 50.0
   }
 
   if loudness > 1.0 { total / loudness } else { total }
 }
 
-fn swing(bodies: [Body], at: Int, turns: F64) -> F64 {
+fn swing(bodies: [Body], at: Int, turns: F64, faded: fn(F64) -> F64) -> F64 {
   body = bodies[at]
   var wobble = 0.0
   for next in at + 1..bodies.size {
     levels_down = bodies[next].rank.depth - body.rank.depth
     if levels_down <= 0 { break }
     if levels_down == 1 {
-      wobble += F64(bodies[next].orbit) / 10.0 * swing(bodies, next, turns)
+      wobble += faded(F64(bodies[next].orbit) / 10.0) * swing(bodies, next, turns, faded)
     }
   }
 

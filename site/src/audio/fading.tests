@@ -1,0 +1,140 @@
+// Listens to how the moons' indexes fade with a note.
+import random
+import ../lessons { Lesson }
+import ../rules/instrument { Instrument }
+import ../rules/notation
+import ../rules/random_system
+import ../rules/system { System }
+import ../rules/tone { analyze }
+import ../rules/wave
+import ./envelope { Touch }
+import ./patch { Patch }
+import ./recording { amplitude_at, peak, record, sample_rate }
+import ./synth { Synth, note_height }
+
+fn playing(played: Instrument, hertz: F64, touch: Touch) -> Synth {
+  var synth = Synth(sample_rate)
+  synth.receive(:load(Patch(played)))
+  synth.receive(:press(hertz, touch))
+  synth
+}
+
+// The synthesizer works in blocks of this many seconds, and its filter delays the sound a little.
+const block = 128.0 / sample_rate
+const delay = 11.0 / sample_rate
+
+// Plays a note, lets it go, and compares the samples with the plain formula before and after. No
+// index should fade below `lowest_index`.
+fn expect_fade(played: Instrument, touch: Touch, lowest_index: F64) {
+  (decay, release, tail) = match touch {
+    :steady => (0.0, 25.0, 0.1)
+    :blown => (0.0, 14.0, 0.1)
+    :struck => (0.9, 2.2, 0.5)
+  }
+
+  // It's played low enough for the filter to pass all of it.
+  hertz = min(200.0, 12_000.0 / Patch(played).reach)
+  var synth = playing(played, hertz, touch)
+  var sound = record(edit synth, 0.3)
+  held = F64(sound.size) / sample_rate
+  synth.receive(:release(hertz))
+  sound += record(edit synth, tail)
+
+  for i in 6000..sound.size by 37 {
+    time = F64(i) / sample_rate - delay
+    level = (-decay * (min(time, held) - block) - release * max(time - held, 0.0)).exp()
+    turns = time * hertz * played.tuning.to_float()
+    height = wave.height_with(played.system, turns, index => {
+      if index <= lowest_index { index } else { max(index * level, lowest_index) }
+    })
+
+    expect (sound[i] / note_height).is_near(level * height, 0.01)
+  }
+}
+
+fn leans_on_moons(system: System) -> Bool {
+  var bare = copy system
+  for body in system.bodies {
+    if body.rank != :planet { bare.set_orbit(body.name, 0) }
+  }
+
+  (some(whole), some(planets)) = (analyze(system), analyze(bare)) else panic("it sounds")
+  whole.verdict.is_clear
+    and not (planets.verdict.is_clear and planets.fundamental == whole.fundamental)
+}
+
+test "an index stops at 1.5 in a struck note that leans on its moons, and in no other" {
+  set_time_limit(120s)
+  size = each(2..=6)
+  var dice = random.new(size), kinds = Set<(Bool, Bool)>()
+  for round in 0..24 {
+    system = if round % 3 == 0 {
+      random_system.draw(edit dice, size)
+    } else {
+      random_system.draw_clear_note(edit dice, size).system
+    }
+
+    played = Instrument(system, may_retune: dice.below(2) == 0)
+    expect_fade(played, :struck, if leans_on_moons(system) { 1.5 } else { 0.0 })
+    expect_fade(played, if round % 2 == 0 { :steady } else { :blown }, 0.0)
+    _ = kinds.add((played.tone?.verdict.is_clear == true, leans_on_moons(system)))
+  }
+
+  // There were clusters, and clear notes of both kinds.
+  expect kinds.size == 3
+}
+
+test "the brass, the bell, the electric piano and the gong mellow all the way" {
+  lesson = each(Lesson.brass, Lesson.bell, Lesson.piano, Lesson.gong)
+  expect_fade(Instrument(lesson.system()), :struck, 0.0)
+}
+
+test "a struck clarinet settles on the overtones of index 1.5" {
+  var synth = playing(Instrument(Lesson.clarinet.system()), 260.0, :struck)
+  sound = record(edit synth, 3.1)
+  for seconds in [0.34, 1.0, 3.0] {
+    window = sound[(seconds * sample_rate).to_int_clamped()..][..4096]
+    first = amplitude_at(window, 260.0)
+    expect (amplitude_at(window, 3.0 * 260.0) / first).is_near(0.73, 0.01)
+    expect (amplitude_at(window, 5.0 * 260.0) / first).is_near(0.69, 0.01)
+  }
+}
+
+// Returns two systems in either order, of which only one leans on its moon. With Azure at 4% the
+// planets alone are a cluster, and at 20% they're a clear note.
+fn edit_across_the_rule(moon: Str, is_toward_leaning: Bool) -> (Instrument, Instrument) {
+  leaning = Instrument(notation.known("azure-planet-1-2_rose-planet-4-40_jade-moon-{moon}-20"))
+  mellowing = Instrument(notation.known("azure-planet-1-10_rose-planet-4-40_jade-moon-1-20"))
+  expect leaning.leans_on_moons() and not mellowing.leans_on_moons()
+  if is_toward_leaning { (mellowing, leaning) } else { (leaning, mellowing) }
+}
+
+test "an edit under a ringing note brings it under the rule for the edited system" {
+  (before, after) = edit_across_the_rule(each("1", "3"), each(true, false))
+
+  // A period is one block, so a change of speed leaves the two in phase.
+  hertz = 1.0 / block
+  var edited = playing(before, hertz, :struck), unedited = playing(after, hertz, :struck)
+  if each(true, false) {
+    edited.receive(:release(hertz))
+    unedited.receive(:release(hertz))
+  }
+
+  _ = (record(edit edited, 1.0), record(edit unedited, 1.0))
+  edited.receive(:load(Patch(after)))
+  (sound, expected) = (record(edit edited, 0.3), record(edit unedited, 0.3))
+  for i in 10_000..sound.size { expect sound[i].is_near(expected[i], 1e-5) }
+}
+
+test "an edit that changes whether a ringing note leans on its moons doesn't click" {
+  (before, after) = edit_across_the_rule(each("1", "3"), each(true, false))
+  var synth = playing(before, 20.0, :struck)
+  _ = record(edit synth, 2.0)
+  var sound = record(edit synth, F64(each(1..=10)) * 0.005)
+  synth.receive(:load(Patch(after)))
+  sound += record(edit synth, 0.1)
+
+  // A click is a sudden bend in the wave.
+  bends = List.filled_by(sound.size - 2, i => sound[i] - 2.0 * sound[i + 1] + sound[i + 2])
+  expect peak(bends) < 0.0001
+}
