@@ -102,6 +102,7 @@ clear note with the same fundamental. In a note that leans on its moons, each in
 1.5, and one of 1.5 or less doesn't fade, so the note ends as the system that was judged. That goes
 for moons of moons too, with the key down or up, and with retuning on or off. An edit brings a ringing
 note under the rule for the edited system. Fading never changes the verdict, the tuning or the bars.
+The line under the touches says whether the note on screen mellows, keeps its moons, or has none.
 - Proved: the system that a struck clear note fades toward is a clear note with the same fundamental.
 - Only tested: which notes lean on their moons, and the fading itself. With each touch, the samples of
   random systems are compared with the plain formula. An edit under a ringing note doesn't click.

@@ -2,6 +2,7 @@
 import icons { Icon }
 import ../audio/envelope { Touch }
 import ../audio/speaker
+import ../rules/instrument { Instrument }
 import ../rules/notes
 import ../workbench
 import ./layout { Key }
@@ -85,16 +86,22 @@ pub view Piano() {
           "This browser won't make the sound. It needs Web Audio and an https address."
         </p>
       } else {
-        <p>{describe(workbench.touch)}</p>
+        <p>{describe(workbench.touch, workbench.instrument)}</p>
       }
     </div>
   </section>
 }
 
-table describe(touch: Touch) -> Str {
-  :steady => "The note holds still, just as the bars predict."
-  :blown  => "The overtones swell up to the bars as the note speaks."
-  :struck => "The overtones start at the bars, and mellow as they fade."
+fn describe(touch: Touch, played: Instrument) -> Literal {
+  match touch {
+    :steady => "The note holds still, just as the bars predict."
+    :blown => "The overtones swell up to the bars as the note speaks."
+    :struck if played.leans_on_moons() =>
+      "The moons fade little or not at all, so as to keep the pitch."
+    :struck if played.system.sounding().all(body => body.rank == :planet) =>
+      "No moon sounds, so there's nothing to mellow as it fades."
+    :struck => "The overtones start at the bars, and mellow as they fade."
+  }
 }
 
 view OctaveButton(octaves: Int, label: Str, letter: Str) {

@@ -95,3 +95,44 @@ test "a latched note moves with the octave" {
   tab.click("Octave down")
   expect played() == "+C4 -C4 +C3" and tab.is_visible("Predicted for C3")
 }
+
+const mellows = "The overtones start at the bars, and mellow as they fade."
+const keeps_its_moons = "The moons fade little or not at all, so as to keep the pitch."
+const has_no_moon = "No moon sounds, so there's nothing to mellow as it fades."
+
+test "the line under the touches says how each lesson fades when it's struck" {
+  tab = open_tab("/")
+  for lesson, expected in [
+    keeps_its_moons, has_no_moon, keeps_its_moons, mellows, mellows,
+    keeps_its_moons, keeps_its_moons, mellows, mellows, mellows,
+  ] {
+    if lesson > 0 { tab.click("Next lesson") }
+    tab.click("Struck")
+    expect tab.texts(css(".side p")) == [expected]
+  }
+}
+
+test "the line under the touches follows an edit, and not the retuning switch" {
+  tab = open_tab("/?system=azure-planet-1-2_rose-planet-4-45_jade-moon-1-20&touch=struck")
+  tab.click("Retune clear notes to the keys")
+  expect tab.is_visible(keeps_its_moons)
+  tab.type("Azure's orbit", "10")
+  expect tab.is_visible(mellows)
+  tab.type("Rose's orbit", "0")
+  expect tab.is_visible(has_no_moon)
+}
+
+test "fading changes neither the verdict, the tuning nor the bars" {
+  tab = open_tab("/")
+  tab.set_frame_rate(4)
+  tab.type("Lesson", "6. Clarinet")
+  tab.click("List them")
+  predicted = tab.texts(css(".verdict p, tbody tr"))
+  tab.press("escape")
+  tab.click("Struck")
+  tab.key_down("a")
+  wait(3s)
+  tab.click("List them")
+  expect tab.texts(css(".verdict p, tbody tr")) == predicted
+  expect tab.value("Rose's orbit") == "20" and predicted.size > 5
+}
