@@ -22,9 +22,6 @@ It's written in Stet, whose pages are experimental, and it has only been tried i
    shared by all.
 3. **Are the last stray tones worth another synthesizer?** They're described under Limits. Adding up
    the predicted bars would make none, but the sound would no longer be a check on the prediction.
-4. **Should your own system outlast a lesson and a reload?** Opening a lesson replaces it in the
-   address, and Undo only brings it back until the page is reloaded. Each lesson could be a step that
-   Back undoes.
 
 ## Playing it
 
@@ -34,7 +31,7 @@ It's written in Stet, whose pages are experimental, and it has only been tried i
   modulation index. **Wind** it round to change its speed, or type one, such as 7/5 or 1.41.
 - **Point** at a bar to see what it's made of, or list them all.
 - The tour has ten lessons, from a pure tone to a gong. Edits can be undone, and the address keeps
-  the sound, so it can be shared.
+  the sound, so it can be shared. The browser's Back returns from a lesson to what it replaced.
 
 ## The rules that it keeps
 
@@ -113,6 +110,13 @@ The line under the touches says whether the note on screen mellows, keeps its mo
 are strong. If those bars alone would make a clear note a cluster, or a cluster a clear note, it says
 why the verdict stays. This is only tested.
 
+**A lesson never loses your own sound.** Opening one is one step in the browser's history, and no other
+edit is. Back restores the system, touch, retuning switch and place on the tour that it replaced, and
+Forward returns to the lesson as it was left, even after a reload. Each is one more edit for Undo, and
+a held note takes on the restored sound. The screen, the sound and the address then agree. A link or a
+reload only gives the sound, so there an edited lesson is called "Your own system". This is only
+tested, with random runs of edits, lessons, Back, Forward, reloads and Undo.
+
 It's also proved that every moon has something to orbit, and that no two bodies share a name. The
 synthesizer, the pitch finder, the gestures, Undo, the address and all that's drawn are only tested.
 test/real_sound.mjs plays the built site through Chromium's real audio thread.
@@ -136,7 +140,8 @@ test/real_sound.mjs plays the built site through Chromium's real audio thread.
   key if a clear note's wave all but repeats sooner, as when a wide moon leaves mostly even harmonics.
   A struck note can fade through such a wave, and then reads high, or has no pitch, for a moment.
   About 1 random clear note in 250 ends on one.
-- After some fifty edits in quick succession, the address can lag by half a second.
+- After some fifty edits in quick succession, the address can lag by half a second. Back in that time
+  misses the latest edits, though Undo has them, and lessons opened in that time share one step.
 
 ## The code
 

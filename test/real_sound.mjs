@@ -1,7 +1,7 @@
 #!/usr/bin/env node
 // A page test has no audio thread. So this plays the built site in Chromium, and reads what the
 // pitch finder hears from the real Web Audio output. Nor does a page test limit how often the
-// address changes, so this also copies a link after a burst of edits.
+// address changes, so this also copies a link, and goes Back from a lesson, after a burst of edits.
 import assert from "node:assert"
 import { spawn, spawnSync } from "node:child_process"
 import { once } from "node:events"
@@ -58,14 +58,22 @@ async function open(send, url) {
   const run = expression => send("Runtime.evaluate", { expression, awaitPromise: true }, sessionId)
   const key = (type, key) =>
     send("Input.dispatchKeyEvent", { type, key, code: `Key${key.toUpperCase()}` }, sessionId)
-  async function awaitReading(expected) {
-    console.log(`Waiting for "${expected}"`)
-    const question = "document.querySelector('.reading')?.textContent"
-    while ((await run(question))?.result.value !== expected) await sleep(100, null, { ref: false })
+  async function pressIn(label, key, windowsVirtualKeyCode) {
+    await run(`document.querySelector(\`[aria-label="${label}"]\`).focus()`)
+    for (const type of ["keyDown", "keyUp"]) {
+      await send("Input.dispatchKeyEvent", { type, key, windowsVirtualKeyCode }, sessionId)
+    }
   }
 
+  async function awaitAnswer(question, expected) {
+    console.log(`Waiting for "${expected}"`)
+    while ((await run(question))?.result?.value !== expected) await sleep(100, null, { ref: false })
+  }
+
+  const awaitReading = text => awaitAnswer("document.querySelector('.reading')?.textContent", text)
   await awaitReading("Play a key, and it listens to the real sound.")
-  return { run, key, awaitReading, close: () => send("Target.closeTarget", { targetId }) }
+  const close = () => send("Target.closeTarget", { targetId })
+  return { run, key, pressIn, awaitAnswer, awaitReading, close }
 }
 
 async function play({ run, key, awaitReading, close }, deviceRate) {
@@ -94,6 +102,28 @@ async function copyAfterBurst({ run }) {
   assert.match(copied.result.value, /rose-moon-7%2F5-22/)
 }
 
+// The last edit hasn't reached the address bar yet when the lesson is opened.
+async function goBackAfterBurst({ run, pressIn, awaitAnswer }) {
+  const state = `[
+    document.querySelector("select").value,
+    document.querySelector("[type=range]").value,
+    new URLSearchParams(location.search).get("system").split("_")[0],
+    history.length,
+  ].join(" ")`
+  for (let i = 0; i < 30; i++) {
+    await pressIn("Azure's orbit", "ArrowLeft", 37)
+    await pressIn("Azure's orbit", "ArrowRight", 39)
+  }
+
+  await pressIn("Azure's orbit", "ArrowRight", 39)
+  await pressIn("Lesson", "ArrowDown", 40)
+  await awaitAnswer(state, "planet 40 azure-planet-1-40 2")
+  await run("history.back()")
+  await awaitAnswer(state, "welcome 46 azure-planet-1-46 2")
+  await run("history.forward()")
+  await awaitAnswer(state, "planet 40 azure-planet-1-40 2")
+}
+
 const profile = mkdtempSync(join(tmpdir(), "orbits-"))
 const flags = ["--headless", "--mute-audio", "--remote-debugging-pipe", `--user-data-dir=${profile}`]
 
@@ -108,6 +138,7 @@ try {
   const inTab = steps => Promise.race([open(send, url).then(steps), timeLimit])
   for (const rate of [44_100, 192_000]) await inTab(tab => play(tab, rate))
   await inTab(copyAfterBurst)
+  await inTab(goBackAfterBurst)
 } finally {
   // Its helpers are ended with it, or they could still be writing to the profile.
   process.kill(-browser.pid, "SIGKILL")

@@ -1,4 +1,5 @@
-import test_tabs { BrowserTab, css, open_tab }
+import random
+import test_tabs { BrowserTab, css, open_tab, wait }
 import ./audio/fake_speaker { FakeSpeaker }
 import ./audio/patch { Patch }
 import ./audio/speaker { Speaker }
@@ -48,6 +49,59 @@ test "each lesson is one step in the history, and no other edit is" {
   expect tab.texts(css(".orbiter text")) == ["×7"]
 }
 
+test "Back returns to an edited lesson's place on the tour, and to a bare or a damaged address" {
+  tab = open_tab(each("/", "/?system=azure-planet-2-40_rose-mo"))
+  tab.type("Lesson", "8. Bell")
+  tab.click("Speed Rose up")
+  tab.click("Previous lesson")
+  tab.reload()
+  tab.back()
+  tab.click("Next lesson")
+  expect tab.value("Lesson") == "piano"
+  tab.back()
+  tab.back()
+  expect tab.value("Lesson") == "welcome"
+  expect_sound_and_address_to_agree(tab)
+}
+
+test "a held note takes on the sound that Back or Forward restores" {
+  tab = open_tab("/?system=azure-planet-2-40&touch=blown&retune=off")
+  tab.set_frame_rate(4)
+  tab.key_down("h")
+  tab.type("Lesson", "9. Electric piano")
+  tab.back()
+  wait(500ms)
+  expect tab.texts(css(".reading")) == ["A5 880.0 Hz, 12 semitones above the key"]
+  expect Speaker.send.calls.any(call => call.args.message == :press(440.0, :struck))
+  expect Speaker.send.calls.count(call => call.args.message == :press(440.0, :blown)) == 2
+  tab.forward()
+  wait(500ms)
+  expect tab.texts(css(".reading")) == ["A4 440.0 Hz, on the key"]
+}
+
+test "Back clears a speed that was only typed" {
+  tab = open_tab("/")
+  tab.click("Next lesson")
+  tab.type("Azure's speed", "99")
+  if each(true, false) { tab.press("enter") }
+  tab.back()
+  expect tab.value("Azure's speed") == "1" and tab.count(css(".body [role=alert]")) == 0
+}
+
+test "Back in the middle of a slide restores the earlier step, and Undo has the slide" {
+  tab = open_tab("/")
+  tab.click("Next lesson")
+  tab.finger_down("Azure's orbit", 48.0, 8.0)
+  tab.finger_move("Azure's orbit", 20.0, 8.0)
+  slid = tab.value("Azure's orbit")
+  tab.back()
+  expect slid != "40" and tab.value("Azure's orbit") == "45"
+  expect_sound_and_address_to_agree(tab)
+  tab.cancel_touch()
+  tab.click("Undo")
+  expect tab.count(css(".body")) == 1 and tab.value("Azure's orbit") == slid
+}
+
 // All that decides the sound, as it's shown.
 data Shown { system: Text, touch: Text, may_retune: Bool }
 
@@ -83,6 +137,23 @@ fn expect_sound_and_address_to_agree(tab: BrowserTab) {
 type Step = change(Change) | pick(Lesson) | arrow | back | forward | reload | undo
 type Change = speed | orbit | planet | touch | retuning
 
+fn draw_step(edit dice: random.Rng) -> Step {
+  change = Change.all[dice.below(Change.all.size)]
+  lesson = Lesson.all[dice.below(Lesson.all.size)]
+  steps: List<Step> = [
+    :change(change),
+    :pick(lesson),
+    :arrow,
+    :back,
+    :back,
+    :forward,
+    :forward,
+    :reload,
+    :undo,
+  ]
+  steps[dice.below(steps.size)]
+}
+
 fn make(tab: BrowserTab, change: Change) {
   match change {
     :speed => tab.click("Speed Azure up")
@@ -93,7 +164,7 @@ fn make(tab: BrowserTab, change: Change) {
   }
 }
 
-test "nothing that a lesson replaced is lost, whatever comes between" (steps: [Step; 24]) {
+test "nothing that a lesson replaced is lost, whatever comes between" {
   set_time_limit(120s)
   tab = open_tab("/")
   tab.set_frame_rate(1)
@@ -102,7 +173,9 @@ test "nothing that a lesson replaced is lost, whatever comes between" (steps: [S
 
   // These are the browser's history and Undo's, as plain lists.
   var entries: List<Shown> = [shown(tab)], at = 0, undoable = List<Shown>()
-  for step in steps {
+  var dice = random.new(each(1..=4))
+  for _ in 0..30 {
+    step = draw_step(edit dice)
     (before, lesson_before) = (shown(tab), tab.value("Lesson"))
     match step {
       :change(change) => {

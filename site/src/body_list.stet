@@ -77,7 +77,7 @@ view SpeedField(body: Body) {
   }
 
   task follow_speed {
-    restart on body.speed
+    restart on body.speed, workbench.restorations
 
     forget_draft()
   }

@@ -1,5 +1,6 @@
 // The setup that's being worked on, and the edits that can be made to it.
 import extra/undo { History }
+import router
 import widgets/toasts
 import ./address
 import ./audio/envelope { Touch }
@@ -10,9 +11,12 @@ import ./rules/system { Name, Orbit, System }
 import ./setup { Setup }
 
 // The two differ only in the middle of a drag.
-pub var settled = address.load() else Setup.for_lesson(:welcome)
+pub var settled = setup_in_address()
 var current = @settled
 var history = History<Setup>.new()
+
+// How many times Back or Forward has restored a setup.
+pub var restorations = 0
 
 pub live system = @current.system
 pub live touch = @current.touch
@@ -29,17 +33,23 @@ fn instrument_for(built: System, is_retuning: Bool) -> Instrument {
   Instrument(built, may_retune: is_retuning)
 }
 
+fn setup_in_address() -> Setup { address.load() else Setup.for_lesson(:welcome) }
+
 task report_damaged_link {
   if address.is_damaged() {
     toasts.show("That link's system couldn't be read, so this is the first lesson.", kind: :warning)
   }
 }
 
-task keep_in_address {
-  run while @can_undo or @can_redo
-  restart on @settled
+// Back or Forward is one more edit for Undo, but the address already has it.
+task follow_back_and_forward {
+  run while router.arrival == :back_forward
+  restart on router.url
 
-  address.save(@settled)
+  record()
+  @current = setup_in_address()
+  record()
+  @restorations += 1
 }
 
 // A drag makes many of these changes, and then calls `settle` to make them one step for Undo.
@@ -47,9 +57,15 @@ pub fn slide_speed(name: Name, speed: Speed) { @current.system.set_speed(name, s
 pub fn slide_orbit(name: Name, orbit: Orbit) { @current.system.set_orbit(name, orbit) }
 
 pub fn settle() {
-  if @current == @settled { return }
+  if record() { address.save(@settled) }
+}
+
+// Makes any change a step for Undo, and returns whether there was one.
+fn record() -> ignorable Bool {
+  if @current == @settled { return false }
   @history.record(@settled)
   @settled = @current
+  true
 }
 
 fn change(make: fn(edit Setup)) {
@@ -63,16 +79,24 @@ pub fn add_moon(parent: Name) { change(it => _ = it.system.add_moon(parent)) }
 pub fn remove(name: Name) { change(it => it.system.remove(name)) }
 pub fn set_touch(chosen: Touch) { change(it => it.touch = chosen) }
 pub fn allow_retuning(is_allowed: Bool) { change(it => it.may_retune = is_allowed) }
-pub fn open_lesson(chosen: Lesson) { change(it => it = Setup.for_lesson(chosen)) }
+
+pub fn open_lesson(chosen: Lesson) {
+  // The step that's left gets what's on screen, even if it was a bare or a damaged address.
+  record()
+  address.save(@settled)
+
+  @current = Setup.for_lesson(chosen)
+  if record() { address.step_to(@settled) }
+}
 
 pub fn undo() {
   settle()
-  @history.undo(edit @settled)
+  if @history.undo(edit @settled) { address.save(@settled) }
   @current = @settled
 }
 
 pub fn redo() {
   settle()
-  @history.redo(edit @settled)
+  if @history.redo(edit @settled) { address.save(@settled) }
   @current = @settled
 }
