@@ -136,3 +136,28 @@ test "fading changes neither the verdict, the tuning nor the bars" {
   expect tab.texts(css(".verdict p, tbody tr")) == predicted
   expect tab.value("Rose's orbit") == "20" and predicted.size > 5
 }
+
+test "Enter strikes a focused key each time, and lets go 0.6 seconds after the last" {
+  tab = open_tab("/")
+  for _ in 0..3 {
+    tab.press_in("G4", "enter")
+    wait(300ms)
+  }
+
+  wait(290ms)
+  expect played() == "+G4 -G4 +G4 -G4 +G4"
+  wait(20ms)
+  expect played() == "+G4 -G4 +G4 -G4 +G4 -G4"
+}
+
+test "Enter strikes once, for 0.6 seconds, however long it's held" {
+  tab = open_tab("/")
+  tab.focus("G4")
+  tab.key_down("enter")
+  for _ in 0..20 {
+    wait(100ms)
+    tab.key_repeat("enter")
+  }
+
+  expect played() == "+G4 -G4"
+}
