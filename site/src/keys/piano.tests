@@ -1,4 +1,5 @@
-import test_tabs { css, open_tab, wait }
+import random
+import test_tabs { BrowserTab, css, open_tab, wait }
 import ../audio/fake_speaker { FakeSpeaker }
 import ../audio/speaker { Speaker }
 
@@ -160,4 +161,35 @@ test "Enter strikes once, for 0.6 seconds, however long it's held" {
   }
 
   expect played() == "+G4 -G4"
+}
+
+type Way = letter | pointer | enter | space | screen_reader
+
+fn play(tab: BrowserTab, way: Way, note: Str, letter: Str) {
+  match way {
+    :letter => tab.press(letter)
+    :pointer => tab.click(note)
+    :enter => tab.press_in(note, "enter")
+    :space => tab.press_in(note, "space")
+    :screen_reader => tab.fire_event(note, "click")
+  }
+}
+
+test "however a key is played, and however soon again, each press strikes it once" {
+  set_time_limit(120s)
+  tab = open_tab("/")
+  tab.set_frame_rate(4)
+  is_latched = each(false, true)
+  if is_latched { tab.press("q") }
+  var dice = random.new(1)
+  for _ in 0..60 {
+    (note, letter) = if dice.below(4) == 0 { ("A4", "h") } else { ("G4", "g") }
+    earlier = played().size
+    play(tab, Way.all[dice.below(Way.all.size)], note, letter)
+    expect played()[earlier..].words().list().filter(it => it.starts_with("+")) == ["+{note}"]
+    wait([0ms, 100ms, 300ms, 700ms][dice.below(4)])
+  }
+
+  wait(700ms)
+  expect tab.count(css(".key.down")) == if is_latched { 1 } else { 0 }
 }
