@@ -26,7 +26,8 @@ It's written in Stet, whose pages are experimental, and it has only been tried i
 ## Playing it
 
 - **Play** with the row from A to ; and the row above it, or on the piano. Z and X change the
-  octave, and Q holds the note so that both hands are free.
+  octave, and Q holds the note so that both hands are free. Enter, or a screen reader's click, strikes
+  a focused key anew each time, for 0.6 seconds or until the next. Holding Enter strikes just once.
 - **Drag** a body, or its ring, in or out to size its orbit. That's a planet's loudness, or a moon's
   modulation index. **Wind** it round to change its speed, or type one, such as 7/5 or 1.41.
 - **Point** at a bar to see what it's made of, or list them all.

@@ -2,6 +2,7 @@
 // A page test has no audio thread. So this plays the built site in Chromium, and reads what the
 // pitch finder hears from the real Web Audio output. Nor does a page test limit how often the
 // address changes, so this also copies a link, and goes Back from a lesson, after a burst of edits.
+// And it clicks a key with no pointer, as a screen reader does, which a page test can't.
 import assert from "node:assert"
 import { spawn, spawnSync } from "node:child_process"
 import { once } from "node:events"
@@ -124,6 +125,20 @@ async function goBackAfterBurst({ run, pressIn, awaitAnswer }) {
   await awaitAnswer(state, "planet 40 azure-planet-1-40 2")
 }
 
+async function clickWithoutPointer({ run, close }) {
+  const down = await run(`(async () => {
+    const key = document.querySelector('[aria-label="G4"]')
+    const pause = ms => new Promise(next => setTimeout(next, ms))
+    key.click()
+    await pause(0)
+    const wasDown = key.classList.contains("down")
+    await pause(1000)
+    return [wasDown, key.classList.contains("down")].join()
+  })()`)
+  assert.equal(down.result.value, "true,false")
+  await close()
+}
+
 const profile = mkdtempSync(join(tmpdir(), "orbits-"))
 const flags = ["--headless", "--mute-audio", "--remote-debugging-pipe", `--user-data-dir=${profile}`]
 
@@ -137,6 +152,7 @@ try {
   const [send, url] = [connect(browser), await serve(process.env.SITE)]
   const inTab = steps => Promise.race([open(send, url).then(steps), timeLimit])
   for (const rate of [44_100, 192_000]) await inTab(tab => play(tab, rate))
+  await inTab(clickWithoutPointer)
   await inTab(copyAfterBurst)
   await inTab(goBackAfterBurst)
 } finally {

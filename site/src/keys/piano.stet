@@ -45,6 +45,8 @@ fn press_under(event: PointerEvent) {
 action play_briefly(note: Int) {
   restart if running
 
+  // The last click's note ends here, so that the same one is struck anew.
+  player.release(:button)
   player.press(:button, note)
   await sleep(600ms)
   player.release(:button)

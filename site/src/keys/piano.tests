@@ -163,7 +163,7 @@ test "Enter strikes once, for 0.6 seconds, however long it's held" {
   expect played() == "+G4 -G4"
 }
 
-type Way = letter | pointer | enter | space | screen_reader
+type Way = letter | pointer | enter | space
 
 fn play(tab: BrowserTab, way: Way, note: Str, letter: Str) {
   match way {
@@ -171,7 +171,6 @@ fn play(tab: BrowserTab, way: Way, note: Str, letter: Str) {
     :pointer => tab.click(note)
     :enter => tab.press_in(note, "enter")
     :space => tab.press_in(note, "space")
-    :screen_reader => tab.fire_event(note, "click")
   }
 }
 
