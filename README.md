@@ -11,18 +11,6 @@ It's written in Stet, whose pages are experimental, and it has only been tried i
     stet prove --thorough
     stet test --thorough --scripts
 
-## Questions for the owner
-
-1. **Should a note stay clear when its real wave all but repeats sooner?** Counting an index as 1.5 at
-   most keeps about one random clear note in 70 retuned while the pitch finder reads it above the key.
-   Judging the real bars would bring back the leaps in tuning, so the rule is kept.
-2. **Should a quiet planet decide the tuning?** Any planet that sounds counts in full. One at 7/5 and
-   2% turns a retuned note into a cluster. One at 1/8 and 12% has a loud one at 16 retuned past
-   hearing. Planets under some loudness could be left out, though the fundamental would then not be
-   shared by all.
-3. **Are the last stray tones worth another synthesizer?** They're described under Limits. Adding up
-   the predicted bars would make none, but the sound would no longer be a check on the prediction.
-
 ## Playing it
 
 - **Play** with the row from A to ; and the row above it, or on the piano. Z and X change the
@@ -66,9 +54,8 @@ a clear note if, in the system that's judged, its fundamental is
 2. at most three octaves under it, with three or more strong harmonics among the first eight, which
    don't all share a factor.
 
-Anything else is called a cluster, even two nearly equal planets that an ear would take for one
-beating note. A planet's loudness, or an index under 1.5, can still change the verdict, and so the
-tuning.
+Anything else is a cluster. A planet's loudness, or an index under 1.5, can still change the verdict,
+and so the tuning.
 - Proved: a tone is a clear note exactly when it meets one of those two cases, measured from the
   slowest planet that sounds. So a clear note always has a planet at most three octaves above its
   fundamental and, in the system that's judged, a strong harmonic among the first eight.
@@ -120,7 +107,8 @@ tested, with random runs of edits, lessons, Back, Forward, reloads and Undo.
 
 It's also proved that every moon has something to orbit, and that no two bodies share a name. The
 synthesizer, the pitch finder, the gestures, Undo, the address and all that's drawn are only tested.
-test/real_sound.mjs plays the built site through Chromium's real audio thread.
+test/real_sound.mjs plays the built site through Chromium's real audio thread. No real screen reader
+has been tried, only a click with no pointer.
 
 ## Limits
 
@@ -129,6 +117,13 @@ test/real_sound.mjs plays the built site through Chromium's real audio thread.
   has up to nine digits, and up to eight after its point.
 - Overtones under a thousandth of full loudness are left out. Those above 20 kHz, or hidden by a
   taller one within about a pixel, are listed but not drawn.
+- There are just two verdicts, so a nearly pure tone can be a cluster. So can two nearly equal planets
+  that an ear would take for one beating note.
+- Every planet that sounds counts in full, however quiet, because the fundamental has to be exact. One
+  at 7/5 and 2% turns a retuned note into a cluster. One at 1/8 and 12% has a loud one at 16 retuned
+  past hearing.
+- The verdict counts an index as 1.5 at most, which keeps the tuning from leaping during a drag. So
+  about 1 random clear note in 70 stays retuned while the pitch finder reads it above the key.
 - The bars are for a note at its peak. A blown note swells up to them, and a struck one fades
   from them. A key counts as down for at least 30 ms.
 - Eight notes sound at once, at 48 kHz. A bright sound is made at up to 32 times that rate, and notes
@@ -139,8 +134,9 @@ test/real_sound.mjs plays the built site through Chromium's real audio thread.
 - The pitch finder follows one note at a time, from 27 Hz to 16 kHz. It names no pitch while struck
   notes overlap, and each rings for about three seconds after its key comes up. It reads above the
   key if a clear note's wave all but repeats sooner, as when a wide moon leaves mostly even harmonics.
-  A struck note can fade through such a wave, and then reads high, or has no pitch, for a moment.
-  About 1 random clear note in 250 ends on one.
+  A struck note that fades through such a wave reads high, or has no pitch, for a moment. About 1
+  random clear note in 250 ends on such a wave, and reads high until it's gone.
+- The most tangled systems are slow to drag, at about 5 frames a second in headless Chromium.
 - After some fifty edits in quick succession, the address can lag by half a second. Back in that time
   misses the latest edits, though Undo has them, and lessons opened in that time share one step.
 
