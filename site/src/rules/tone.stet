@@ -243,6 +243,5 @@ pub proof fn judged_system_keeps_the_pitch(system: System) {
   // Pulling them in a second time changes nothing, so both are judged as the very same system.
   once = system.with_moons_within(15)
   twice = once.with_moons_within(15)
-  prove every i in 0..system.bodies.size { identical(once.bodies[i], twice.bodies[i]) }
   prove identical(once, twice)
 }
