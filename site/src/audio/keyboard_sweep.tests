@@ -3,6 +3,7 @@ import math { tau }
 import random
 import ../lessons { Lesson }
 import ../rules/instrument { Instrument }
+import ../rules/notation
 import ../rules/notes
 import ../rules/random_system
 import ../rules/system { System }
@@ -131,4 +132,10 @@ test "a struck clear note of any shape is on its key to the end, as often as a s
   for heard in [endings, readings] {
     expect heard.count(is_on_key => is_on_key) >= 50 * heard.count(is_on_key => not is_on_key)
   }
+}
+
+test "a tapped note whose fundamental fades through nothing is soon back on its key" {
+  // At index 2.4 the planet's own bar vanishes, and all the others are above 8 kHz.
+  played = Instrument(notation.known("azure-planet-1/5-19_rose-moon-14-25"))
+  expect follow_struck(played, notes.hertz(48), false) == [false, true, true]
 }
