@@ -1,6 +1,6 @@
 // The setup that's being worked on, and the edits that can be made to it.
-import extra/undo { History }
 import router
+import extra/undo { History }
 import widgets/toasts
 import ./address
 import ./audio/envelope { Touch }
