@@ -94,6 +94,29 @@ The line under the touches says whether the note on screen mellows, keeps its mo
 - Only tested: the pitch finder hears a struck note on its key until it's gone, with the exceptions
   under Limits. It follows 265 random clear notes, held or tapped, over all 53 keys.
 
+**Each body rises and falls by its own shape.** A shape has a *rise* of 0 to 1 second, a *half-life*
+of 0.02 to 2 seconds and a *rest* of 0 to 100%, which by default are 0, 0.5 and 100%. From the strike,
+the orbit grows evenly from nothing to full over the rise. Its *fall*, the share that's left, then
+sinks toward the rest, halving the gap every half-life. Both multiply what the touch does, with the key
+down or up. Each note keeps its own time, and an edit reaches it at its present age, without a click.
+With default shapes, a system sounds as it did before there were any. The verdict, its reason, the
+tuning, the drawn wave and the turning down of loud planets go by full orbits.
+
+**Once every body has risen, a clear note keeps its pitch.** Rises are always obeyed, and so are a
+cluster's falls. A clear note's falls have two limits:
+1. If it leans on its moons, no fall takes an index below 1.5, or lowers one that's already less. With
+   Struck, that floor is for the fall and the touch together.
+2. Its *root* is the slowest planet that sounds, with ties going to the loudest and then the first. If
+   the root's speed is the fundamental, each faster planet takes the lower of its own fall and the
+   root's, at each moment. Otherwise every planet takes the root's fall.
+
+A limited body keeps its settings, but its row says so, and its curve shows the shape that's played.
+
+**The bars for a moment are the overtones heard at that moment.** *Moment* freezes a held note at up to
+4 seconds, touch included. *Follow* tracks the newest note through its release, and shows full orbits
+between notes, or if the system is too tangled to follow. In both, the full bars stay as outlines and
+the axis holds still. The view isn't an edit, and isn't in the address.
+
 **The reason for a verdict agrees with the bars on screen.** It names only harmonics whose real bars
 are strong. If those bars alone would make a clear note a cluster, or a cluster a clear note, it says
 why the verdict stays. This is only tested.
