@@ -15,3 +15,31 @@ test "a system that the page couldn't have built is refused" {
   )
   expect parse(text) is none
 }
+
+test "a shape follows the orbit, and a body that has none gets the default" {
+  text = "azure-planet-1-50_rose-moon-1-40-20-30-25_jade-moon-2-9-0-2-100"
+  expect known(text).bodies.map(body => body.shape) == [
+    Shape { rise: 0, half_life: 50, rest: 100 },
+    Shape { rise: 20, half_life: 30, rest: 25 },
+    Shape { rise: 0, half_life: 2, rest: 100 },
+  ]
+  expect write(known(text)) == text
+}
+
+test "an impossible shape is refused" {
+  written = each(
+    "101-30-25",
+    "20-0-25",
+    "20-1-25",
+    "20-201-25",
+    "20-30-101",
+    "20-0.3-25",
+    "-1-30-25",
+    "",
+    "20",
+    "20-30",
+    "20-30-",
+    "20-30-25-0",
+  )
+  expect parse("azure-planet-1-40-{written}") is none
+}

@@ -1,6 +1,7 @@
 // A solar system, which is a synthesizer's patch. A planet is a carrier, which is heard. A moon is
 // a modulator, which wobbles the phase of whatever it orbits.
 import ./fraction { Fraction }
+import ./shape { Shape }
 import ./speed { Speed }
 
 // Each body has one of these names, so a system has at most six, as the classic synthesizers did.
@@ -27,7 +28,7 @@ pub type Orbit = Int where 0 <= it <= widest_orbit
 // they couldn't all be predicted during a drag.
 pub const max_moons_per_planet = 3
 
-pub data Body { key name: Name, rank: Rank, speed: Speed, orbit: Orbit }
+pub data Body { key name: Name, rank: Rank, speed: Speed, orbit: Orbit, shape: Shape = Shape {} }
 
 // A planet's loudness, from 0 to 1, or a moon's modulation index, from 0 to 5 radians.
 pub fn Body.strength(self) -> F64 {
@@ -210,6 +211,14 @@ pub fn System.set_orbit(edit self, name: Name, orbit: Orbit) {
 
   at = @position(name) else return
   @bodies[at].orbit = orbit
+}
+
+pub fn System.set_shape(edit self, name: Name, shape: Shape) {
+  claim @bodies
+    == (old @bodies).map(body => if body.name == name { Body { ..body, shape } } else { body })
+
+  at = @position(name) else return
+  @bodies[at].shape = shape
 }
 
 fn System.unused_name(self) -> Name? { Name.all.first_where(name => @position(name) is none) }

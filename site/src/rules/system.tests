@@ -46,7 +46,7 @@ test "a silent body doesn't silence the ones beside it" {
   expect system.sounding().map(body => body.name) == [:azure, :jade, :violet]
 }
 
-type Edit = add_planet | add_moon(Name) | remove(Name) | resize(Name, Orbit)
+type Edit = add_planet | add_moon(Name) | remove(Name) | resize(Name, Orbit) | reshape(Name, Shape)
 
 test "whatever can be built can be written down and read back" (edits: List<Edit>) {
   var system = System()
@@ -56,6 +56,7 @@ test "whatever can be built can be written down and read back" (edits: List<Edit
       :add_moon(name) => _ = system.add_moon(name)
       :remove(name) => system.remove(name)
       :resize(name, orbit) => system.set_orbit(name, orbit)
+      :reshape(name, shape) => system.set_shape(name, shape)
     }
 
     expect notation.parse(notation.write(system)) == system
