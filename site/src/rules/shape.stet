@@ -21,3 +21,18 @@ pub fn Shape.fall_at(self, age: F64) -> F64 {
   rest = F64(@rest) / 100.0
   rest + (1.0 - rest) * (-halvings).exp2()
 }
+
+// Whether there's any age at which this fall is lower than the other.
+pub fn Shape.ever_falls_below(self, other: Shape) -> Bool {
+  if @rest == 100 { return false }
+  if @rest < other.rest or @rise < other.rise { return true }
+  if @half_life >= other.half_life { return false }
+  if @rest == other.rest { return true }
+
+  // It starts no sooner and ends higher, but it's quicker. So if it dips under the other at all,
+  // it's under at the one age where both are sinking equally fast.
+  (rate, other_rate) = (1.0 / seconds(@half_life), 1.0 / seconds(other.half_life))
+  steepness = (F64(100 - @rest) * rate / (F64(100 - other.rest) * other_rate)).log2()
+  age = (steepness + seconds(@rise) * rate - seconds(other.rise) * other_rate) / (rate - other_rate)
+  @fall_at(age) < other.fall_at(age)
+}

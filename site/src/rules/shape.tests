@@ -16,3 +16,34 @@ test "the default shape is exactly full at every age" {
   age = each(0.0, 0.001, 0.5, 3600.0)
   expect Shape {}.rise_at(age) == 1.0 and Shape {}.fall_at(age) == 1.0
 }
+
+fn is_seen_below(one: Shape, other: Shape) -> Bool {
+  // A dip just after a rise can be over in two milliseconds. The falls are compared by their gaps,
+  // which can still be told apart when they're tiny.
+  for step in 0..2000 {
+    age = if step < 1500 { F64(step) / 1000.0 } else { F64(step - 1470) / 20.0 }
+    if F64(one.rest - other.rest) + gap(one, age) < gap(other, age) * (1.0 - 1e-9) { return true }
+  }
+
+  false
+}
+
+fn gap(shape: Shape, age: F64) -> F64 {
+  F64(100 - shape.rest) * 0.5.pow(max(100.0 * age - F64(shape.rise), 0.0) / F64(shape.half_life))
+}
+
+test "one fall is said to go below another just when it's seen to" {
+  set_time_limit(120s)
+  var shapes = List<Shape>()
+  for rise in [0, 10, 100] {
+    for half_life in [4, 20, 50, 200] {
+      for rest in [0, 1, 30, 80, 100] { shapes.push(Shape { rise, half_life, rest }) }
+    }
+  }
+
+  for one in shapes {
+    for other in shapes {
+      expect one.ever_falls_below(other) == is_seen_below(one, other)
+    }
+  }
+}
