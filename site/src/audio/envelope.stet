@@ -23,10 +23,12 @@ pub fn Touch.ring_time(self) -> Duration {
 
 type Stage = rising | held | released
 
+// `age` is the number of seconds since the strike.
 pub type Envelope {
   pub readonly touch: Touch,
   stage: Stage = :rising,
   pub readonly level: F64 = 0.0,
+  pub readonly age: F64 = 0.0,
 }
 
 pub fn Envelope.new(touch: Touch) -> Envelope { Envelope { touch } }
@@ -41,6 +43,7 @@ pub fn Envelope.release(edit self) {
 }
 
 pub fn Envelope.advance(edit self, seconds: F64) {
+  @age += seconds
   match @stage {
     :rising => {
       @level = min(@level + seconds / @touch.attack, 1.0)

@@ -12,7 +12,7 @@ import ./patch { Patch }
 import ./recording { amplitude_at, peak, record, sample_rate }
 import ./synth { Synth, note_height }
 
-fn playing(played: Instrument, hertz: F64, touch: Touch) -> Synth {
+pub fn playing(played: Instrument, hertz: F64, touch: Touch) -> Synth {
   var synth = Synth(sample_rate)
   synth.receive(:load(Patch(played)))
   synth.receive(:press(hertz, touch))
@@ -20,8 +20,8 @@ fn playing(played: Instrument, hertz: F64, touch: Touch) -> Synth {
 }
 
 // The synthesizer works in blocks of this many seconds, and its filter delays the sound a little.
-const block = 128.0 / sample_rate
-const delay = 11.0 / sample_rate
+pub const block = 128.0 / sample_rate
+pub const delay = 11.0 / sample_rate
 
 // Plays a note, lets it go, and compares the samples with the plain formula before and after. No
 // index should fade below `lowest_index`.
@@ -52,7 +52,7 @@ fn expect_fade(played: Instrument, touch: Touch, lowest_index: F64) {
   }
 }
 
-fn leans_on_moons(system: System) -> Bool {
+pub fn leans_on_moons(system: System) -> Bool {
   var bare = copy system
   for body in system.bodies {
     if body.rank != :planet { bare.set_orbit(body.name, 0) }

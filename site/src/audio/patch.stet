@@ -1,11 +1,26 @@
 // A system in the form that the audio thread plays.
 import math { tau }
+import ../rules/course { Course, courses }
 import ../rules/instrument { Instrument }
 import ../rules/system { Body, Rank, System }
+import ./envelope { Envelope }
 
 // `ratio` is its frequency over the key's. A moon's strength is in turns, as phases are, and in a
 // struck note it fades no further than `floor`.
-pub data Operator { rank: Rank, ratio: F64, strength: F64, floor: F64 }
+pub data Operator { rank: Rank, ratio: F64, strength: F64, floor: F64, course: Course }
+
+// All that scales an operator's sine wave at one moment, apart from the touch.
+pub data Swing { strength: F64, floor: F64, rise: F64, fall: F64 }
+
+pub fn Operator.swing_at(self, age: F64) -> Swing {
+  Swing { strength: @strength, floor: @floor, rise: @course.own.rise_at(age), fall: @course.fall_at(age) }
+}
+
+// Returns a planet's loudness or a moon's pull, once the touch has had its say.
+pub fn Swing.height(self, envelope: Envelope) -> F64 {
+  floor = if envelope.touch == :struck { @floor } else { 0.0 }
+  @rise * max(@strength * @fall * envelope.level, floor)
+}
 
 // `reach` is a multiple of the key's frequency that no overtone's bar is above.
 pub data Patch { operators: List<Operator> = [], reach: F64 = 0.0 }
@@ -17,7 +32,7 @@ pub fn Patch.new(instrument: Instrument) -> Patch {
       and identical(result.operators[at].ratio, instrument.tuned(body.speed).to_float())
   }
 
-  (system, faded) = (instrument.system, instrument.faded())
+  (system, faded, played) = (instrument.system, instrument.faded(), courses(instrument))
   var reach = 0.0
   for planet in system.planets() { reach = max(reach, reach_of(system, planet)) }
 
@@ -30,6 +45,7 @@ pub fn Patch.new(instrument: Instrument) -> Patch {
         ratio: instrument.tuned(body.speed).to_float(),
         strength: body.strength() * if body.rank == :planet { system.gain() } else { 1.0 / tau },
         floor: if body.rank == :planet { 0.0 } else { faded.bodies[at].strength() / tau },
+        course: played[at],
       }
     }),
   }

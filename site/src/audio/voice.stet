@@ -1,13 +1,12 @@
 // One note of a patch, made sample by sample.
 import math { tau }
 import ./envelope { Envelope }
-import ./patch { Patch }
+import ./patch { Patch, Swing }
 
 const fade_seconds = 0.02
 
-// `strength` and `floor` glide toward the operator's, and `gain` is where the last block's ramp
-// ended.
-data Oscillator { phase: F64 = 0.0, strength: F64, floor: F64, gain: F64 = 0.0 }
+// `swing` glides toward the operator's, and `gain` is where the last block's ramp ended.
+data Oscillator { phase: F64 = 0.0, swing: Swing, gain: F64 = 0.0 }
 
 pub type Voice {
   pub readonly hertz: F64,
@@ -37,7 +36,7 @@ pub fn Mix.reset(edit self, size: Size) {
 
 // A voice that takes over an envelope partway through fades in, so that it doesn't click.
 pub fn Voice.new(hertz: F64, take envelope: Envelope, take patch: Patch) -> Voice {
-  oscillators = patch.operators.map(it => Oscillator { strength: it.strength, floor: it.floor })
+  oscillators = patch.operators.map(it => Oscillator { swing: it.swing_at(envelope.age) })
   Voice { hertz, fade: if envelope.level > 0.0 { 0.0 } else { 1.0 }, envelope, patch, oscillators }
 }
 
@@ -46,31 +45,34 @@ pub fn Voice.is_over(self) -> Bool { @envelope.is_over() or (@is_leaving and @fa
 
 // Moves the slow parts of the sound on by one block.
 pub fn Voice.advance(edit self, seconds: F64) {
+  earlier = @envelope.age
   @envelope.advance(seconds)
   step = min(seconds / fade_seconds, 1.0)
   @fade = (@fade + if @is_leaving { -step } else { step }).clamp(0.0, 1.0)
   for i, operator in @patch.operators {
-    edit oscillator = @oscillators[i]
-    oscillator.strength += (operator.strength - oscillator.strength) * step
-    oscillator.floor += (operator.floor - oscillator.floor) * step
+    (from, to) = (operator.swing_at(earlier), operator.swing_at(@envelope.age))
+    edit swing = @oscillators[i].swing
+    swing.strength += (to.strength - swing.strength) * step
+    swing.floor += (to.floor - swing.floor) * step
+
+    // A shape is followed with no lag. All that glides away is the gap that an edit has left.
+    swing.rise = to.rise + (swing.rise - from.rise) * (1.0 - step)
+    swing.fall = to.fall + (swing.fall - from.fall) * (1.0 - step)
   }
 }
 
 // Adds one block to `mix.planets`.
 pub fn Voice.render(edit self, edit mix: Mix, sample_rate: F64, volume: F64) {
-  loudness = @loudness() * volume
-
   // Going backward through the outline reaches each body just after all of its moons.
   for i, operator in reverse @patch.operators {
     step = operator.ratio * @hertz / sample_rate
     edit oscillator = @oscillators[i]
-    floor = if @envelope.touch == :struck { oscillator.floor } else { 0.0 }
-    pull = max(oscillator.strength * @envelope.level, floor)
+    height = oscillator.swing.height(@envelope)
     match operator.rank {
-      :moonlet => oscillator.run(step, pull, edit mix.nothing, edit mix.moonlets)
-      :moon => oscillator.run(step, pull, edit mix.moonlets, edit mix.moons)
+      :moonlet => oscillator.run(step, height, edit mix.nothing, edit mix.moonlets)
+      :moon => oscillator.run(step, height, edit mix.moonlets, edit mix.moons)
       :planet =>
-        oscillator.run(step, oscillator.strength * loudness, edit mix.moons, edit mix.planets)
+        oscillator.run(step, height * @fade * volume, edit mix.moons, edit mix.planets)
     }
   }
 }

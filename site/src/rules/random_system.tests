@@ -1,6 +1,7 @@
 // Systems of every shape, for tests that sweep through many.
 import random
 import ./instrument { Instrument }
+import ./shape { Shape }
 import ./speed
 import ./system { System }
 
@@ -25,4 +26,18 @@ pub fn draw_clear_note(edit dice: random.Rng, size: Int) -> Instrument {
     drawn = Instrument(draw(edit dice, size))
     if drawn.tone is some(tone) and tone.verdict.is_clear { return drawn }
   }
+}
+
+// Returns the system with a shape for each body. Many are at the ends of their ranges.
+pub fn with_shapes(edit dice: random.Rng, system: System) -> System {
+  var shaped = copy system
+  for body in system.bodies {
+    shaped.set_shape(body.name, Shape {
+      rise: [0, 0, 1 + dice.below(20), 1 + dice.below(100)][dice.below(4)],
+      half_life: [2, 2 + dice.below(30), 2 + dice.below(199)][dice.below(3)],
+      rest: [0, dice.below(100), 100][dice.below(3)],
+    })
+  }
+
+  shaped
 }

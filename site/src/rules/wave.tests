@@ -8,24 +8,29 @@ pub fn height(system: System, turns: F64) -> F64 { height_with(system, turns, in
 
 // `faded` gives what each moon's index has become.
 pub fn height_with(system: System, turns: F64, faded: fn(F64) -> F64) -> F64 {
+  height_at(system, turns, body => if body.rank == :planet { F64(body.orbit) / 50.0 } else { faded(F64(body.orbit) / 10.0) })
+}
+
+// `size` gives what each planet's loudness and each moon's index has become.
+pub fn height_at(system: System, turns: F64, size: fn(Body) -> F64) -> F64 {
   var total = 0.0, loudness = 0.0
   for at, body in system.bodies {
     if body.rank != :planet { continue }
-    total += F64(body.orbit) / 50.0 * swing(system.bodies, at, turns, faded)
+    total += size(body) * swing(system.bodies, at, turns, size)
     loudness += F64(body.orbit) / 50.0
   }
 
   if loudness > 1.0 { total / loudness } else { total }
 }
 
-fn swing(bodies: [Body], at: Int, turns: F64, faded: fn(F64) -> F64) -> F64 {
+fn swing(bodies: [Body], at: Int, turns: F64, size: fn(Body) -> F64) -> F64 {
   body = bodies[at]
   var wobble = 0.0
   for next in at + 1..bodies.size {
     levels_down = bodies[next].rank.depth - body.rank.depth
     if levels_down <= 0 { break }
     if levels_down == 1 {
-      wobble += faded(F64(bodies[next].orbit) / 10.0) * swing(bodies, next, turns, faded)
+      wobble += size(bodies[next]) * swing(bodies, next, turns, size)
     }
   }
 
