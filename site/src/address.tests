@@ -112,7 +112,8 @@ fn shown(tab: BrowserTab) -> Shown {
     name = label.lower_ascii()
     rank = Rank.all.first_where(it => tab.count(css(".orbiter.{name}.{it.name}")) == 1)
       else panic("it's in the sky")
-    bodies.push("{name}-{rank.name}-{tab.value("{label}'s speed")}-{tab.value("{label}'s orbit")}")
+    (speed, orbit) = (tab.value("{label}'s speed"), tab.value("{label}'s orbit"))
+    bodies.push("{name}-{rank.name}-{speed}-{orbit}{shown_shape(tab, label)}")
   }
 
   Shown {
@@ -120,6 +121,13 @@ fn shown(tab: BrowserTab) -> Shown {
     touch: tab.texts(css(".segmented [aria-pressed=true]"))[0].lower_ascii(),
     may_retune: tab.is_checked("Retune clear notes to the keys"),
   }
+}
+
+// Reads a description such as "Rise 0.20 s, half-life 0.30 s, rest 25%" as "-20-30-25".
+fn shown_shape(tab: BrowserTab, label: Str) -> Text {
+  said = tab.attribute("{label}'s shape", "aria-description") else panic("it's described")
+  numbers = said.replace(".", "").replace("%", "").words().list().filter_map(it => it.to_int())
+  if numbers == [0, 50, 100] { "" } else { numbers.map(it => "-{it}").join("") }
 }
 
 fn expect_sound_and_address_to_agree(tab: BrowserTab) {
@@ -135,7 +143,7 @@ fn expect_sound_and_address_to_agree(tab: BrowserTab) {
 }
 
 type Step = change(Change) | pick(Lesson) | arrow | back | forward | reload | undo
-type Change = speed | orbit | planet | touch | retuning
+type Change = speed | orbit | shape | planet | touch | retuning
 
 fn draw_step(edit dice: random.Rng) -> Step {
   change = Change.all[dice.below(Change.all.size)]
@@ -158,6 +166,10 @@ fn make(tab: BrowserTab, change: Change) {
   match change {
     :speed => tab.click("Speed Azure up")
     :orbit => tab.press_in("Azure's orbit", "left")
+    :shape => {
+      if not tab.is_visible("Azure's rise") { tab.click("Azure's shape") }
+      tab.press_in("Azure's rise", "right")
+    }
     :planet => if not tab.is_disabled("Add a planet") { tab.click("Add a planet") }
     :touch => tab.click(if shown(tab).touch == "blown" { "Struck" } else { "Blown" })
     :retuning => tab.click("Retune clear notes to the keys")

@@ -13,6 +13,7 @@ ul { margin: 0; padding: 0; overflow-y: auto; list-style: none; outline: none; s
 .moon { margin-left: 0.75rem; }
 .moonlet { margin-left: 1.5rem; }
 
+.body header [aria-label^="Add"] { gap: 0.15rem; padding: 0 0.3rem; }
 h3 { margin: 0; color: var(--tint); font: 600 0.85rem var(--font-sans); white-space: nowrap; }
 small { color: var(--dim); font-size: 0.72rem; font-weight: 400; }
 
@@ -33,4 +34,6 @@ small { color: var(--dim); font-size: 0.72rem; font-weight: 400; }
 
 input[type="range"] { width: 100%; min-height: 0; --primary: var(--tint); }
 .amount { display: grid; font-variant-numeric: tabular-nums; line-height: 1.05; text-align: center; }
+.limited { margin: 0.15rem 0 0; color: var(--sun); font-size: 0.72rem; line-height: 1.2; }
 .note { margin: auto 0 0; padding-top: 0.5rem; color: var(--dim); font-size: 0.75rem; line-height: 1.35; }
+.bodies:has([aria-expanded="true"]) .note { display: none; }

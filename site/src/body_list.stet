@@ -1,7 +1,9 @@
 // The list of bodies, with exact controls for all that can be dragged in the sky.
 import icons { Icon }
+import ./rules/course { Course }
 import ./rules/speed
 import ./rules/system { Body, Orbit, Rank, widest_orbit }
+import ./shape_editor { ShapeButton, ShapeEditor }
 import ./workbench
 
 pub view BodyList() {
@@ -18,7 +20,9 @@ pub view BodyList() {
       </button>
     </header>
     <ul tabindex="-1">
-      for body in workbench.system.bodies { <BodyRow body={body}/> }
+      for at, body in workbench.system.bodies {
+        <BodyRow body={body} course={workbench.courses[at]}/>
+      }
     </ul>
     if workbench.system.bodies.size <= 4 {
       <p class="note">
@@ -28,7 +32,8 @@ pub view BodyList() {
   </section>
 }
 
-view BodyRow(body: Body) {
+view BodyRow(body: Body, course: Course) {
+  var shows_shape = false
   live label = body.name.label
 
   <li class="body {body.rank.name}" style.--tint={body.name.color}>
@@ -53,6 +58,7 @@ view BodyRow(body: Body) {
           "Moon"
         </button>
       }
+      <ShapeButton name={body.name} course={course} is_open={edit @shows_shape}/>
       <button
         class="ghost small icon"
         aria-label="Remove {@label}"
@@ -63,6 +69,11 @@ view BodyRow(body: Body) {
       </button>
     </header>
     <div class="controls"><SpeedField body={body}/><OrbitSlider body={body}/></div>
+    if @shows_shape {
+      <ShapeEditor name={body.name} course={course}/>
+    } else if course.is_limited() {
+      <p class="limited">"Its fall is limited to keep the pitch."</p>
+    }
   </li>
 }
 

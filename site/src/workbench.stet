@@ -5,7 +5,9 @@ import widgets/toasts
 import ./address
 import ./audio/envelope { Touch }
 import ./lessons { Lesson }
+import ./rules/course
 import ./rules/instrument { Instrument }
+import ./rules/shape { Shape }
 import ./rules/speed { Speed }
 import ./rules/system { Name, Orbit, System }
 import ./setup { Setup }
@@ -24,6 +26,7 @@ pub live may_retune = @current.may_retune
 pub live lesson = @current.lesson
 
 pub live instrument = instrument_for(@system, @may_retune)
+pub live courses = course.courses(@instrument)
 
 pub live can_undo = @history.can_undo() or @current != @settled
 pub live can_redo = @history.can_redo() and @current == @settled
@@ -55,6 +58,7 @@ task follow_back_and_forward {
 // A drag makes many of these changes, and then calls `settle` to make them one step for Undo.
 pub fn slide_speed(name: Name, speed: Speed) { @current.system.set_speed(name, speed) }
 pub fn slide_orbit(name: Name, orbit: Orbit) { @current.system.set_orbit(name, orbit) }
+pub fn slide_shape(name: Name, shape: Shape) { @current.system.set_shape(name, shape) }
 
 pub fn settle() {
   if record() { address.save(@settled) }
@@ -74,6 +78,7 @@ fn change(make: fn(edit Setup)) {
 }
 
 pub fn set_speed(name: Name, speed: Speed) { change(it => it.system.set_speed(name, speed)) }
+pub fn reset_shape(name: Name) { change(it => it.system.set_shape(name, Shape {})) }
 pub fn add_planet() { change(it => _ = it.system.add_planet()) }
 pub fn add_moon(parent: Name) { change(it => _ = it.system.add_moon(parent)) }
 pub fn remove(name: Name) { change(it => it.system.remove(name)) }

@@ -13,7 +13,12 @@ pub data Operator { rank: Rank, ratio: F64, strength: F64, floor: F64, course: C
 pub data Swing { strength: F64, floor: F64, rise: F64, fall: F64 }
 
 pub fn Operator.swing_at(self, age: F64) -> Swing {
-  Swing { strength: @strength, floor: @floor, rise: @course.own.rise_at(age), fall: @course.fall_at(age) }
+  Swing {
+    strength: @strength,
+    floor: @floor,
+    rise: @course.own.rise_at(age),
+    fall: @course.fall_at(age),
+  }
 }
 
 // Returns a planet's loudness or a moon's pull, once the touch has had its say.

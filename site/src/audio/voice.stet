@@ -71,8 +71,7 @@ pub fn Voice.render(edit self, edit mix: Mix, sample_rate: F64, volume: F64) {
     match operator.rank {
       :moonlet => oscillator.run(step, height, edit mix.nothing, edit mix.moonlets)
       :moon => oscillator.run(step, height, edit mix.moonlets, edit mix.moons)
-      :planet =>
-        oscillator.run(step, height * @fade * volume, edit mix.moons, edit mix.planets)
+      :planet => oscillator.run(step, height * @fade * volume, edit mix.moons, edit mix.planets)
     }
   }
 }

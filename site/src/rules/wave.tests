@@ -8,7 +8,11 @@ pub fn height(system: System, turns: F64) -> F64 { height_with(system, turns, in
 
 // `faded` gives what each moon's index has become.
 pub fn height_with(system: System, turns: F64, faded: fn(F64) -> F64) -> F64 {
-  height_at(system, turns, body => if body.rank == :planet { F64(body.orbit) / 50.0 } else { faded(F64(body.orbit) / 10.0) })
+  height_at(system, turns, body => if body.rank == :planet {
+    F64(body.orbit) / 50.0
+  } else {
+    faded(F64(body.orbit) / 10.0)
+  })
 }
 
 // `size` gives what each planet's loudness and each moon's index has become.
