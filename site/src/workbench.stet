@@ -28,6 +28,11 @@ pub live lesson = @current.lesson
 pub live instrument = instrument_for(@system, @may_retune)
 pub live courses = course.courses(@instrument)
 
+// The bodies that are heard to rise or fall.
+pub live shaped = @system.sounding().filter(body => {
+  @system.position(body.name) is some(at) and @courses[at].moves()
+})
+
 pub live can_undo = @history.can_undo() or @current != @settled
 pub live can_redo = @history.can_redo() and @current == @settled
 

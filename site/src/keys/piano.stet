@@ -4,6 +4,7 @@ import ../audio/envelope { Touch }
 import ../audio/speaker
 import ../rules/instrument { Instrument }
 import ../rules/notes
+import ../rules/system { Body }
 import ../workbench
 import ./layout { Key }
 import ./player
@@ -88,14 +89,21 @@ pub view Piano() {
           "This browser won't make the sound. It needs Web Audio and an https address."
         </p>
       } else {
-        <p>{describe(workbench.touch, workbench.instrument)}</p>
+        <p>{describe(workbench.touch, workbench.instrument, workbench.shaped)}</p>
       }
     </div>
   </section>
 }
 
-fn describe(touch: Touch, played: Instrument) -> Literal {
+fn describe(touch: Touch, played: Instrument, shaped: [Body]) -> Literal {
   match touch {
+    :steady if not shaped.is_empty() => "The note changes as each body follows its curve."
+    :blown if not shaped.is_empty() =>
+      "The note swells as it speaks, and each body follows its curve."
+    :struck if not shaped.is_empty() and played.leans_on_moons() =>
+      "Each body follows its curve as the note fades, but no index sinks below 1.5."
+    :struck if shaped.any(body => body.rank == :planet or body.shape.rise > 0) =>
+      "Each body follows its curve as the note fades."
     :steady => "The note holds still, just as the bars predict."
     :blown => "The overtones swell up to the bars as the note speaks."
     :struck if played.leans_on_moons() =>

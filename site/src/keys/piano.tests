@@ -192,3 +192,57 @@ test "however a key is played, and however soon again, each press strikes it onc
   wait(700ms)
   expect tab.count(css(".key.down")) == if is_latched { 1 } else { 0 }
 }
+
+test "the latch tolls a note just when a body that sounds is heard to rise or fall" {
+  (system, strikes) = each(
+    ("azure-planet-1-45-1-50-100", 3),
+    ("azure-planet-1-45_rose-moon-1-20-0-50-99", 3),
+    ("azure-planet-3-45_rose-moon-2-16-0-10-0", 3),
+    // A half-life does nothing by itself, and nor does the shape of a silent body.
+    ("azure-planet-1-45-0-2-100", 1),
+    ("azure-planet-1-45_rose-moon-1-0-50-2-0_jade-moonlet-1-9-50-2-0", 1),
+    // These falls are limited to nothing.
+    ("azure-planet-3-45_rose-moon-2-15-0-10-0", 1),
+    ("azure-planet-2-15_rose-planet-3-15-0-10-0_jade-planet-4-15", 1),
+  )
+  tab = open_tab("/?system={system}")
+  tab.set_frame_rate(1)
+  tab.click("Hold the note")
+  wait(5.1s)
+  expect played() == List<Text>.filled(strikes, "+C4").join(" ")
+  expect tab.is_visible("The note holds still, just as the bars predict.") == (strikes == 1)
+}
+
+test "a change of touch begins the wait for the next toll anew" {
+  tab = open_tab("/?system=azure-planet-1-45-0-20-0&touch=struck")
+  tab.set_frame_rate(1)
+  tab.click("Hold the note")
+  wait(2s)
+  tab.click("Steady")
+  wait(2.4s)
+  expect played() == "+C4 +C4"
+  wait(200ms)
+  expect played() == "+C4 +C4 +C4"
+}
+
+const follows_curves = "Each body follows its curve as the note fades."
+
+test "the line under the touches allows for shapes" {
+  (system, touch, expected) = each(
+    ("azure-planet-1-45-0-20-0", "steady", "The note changes as each body follows its curve."),
+    (
+      "azure-planet-1-45-0-20-0",
+      "blown",
+      "The note swells as it speaks, and each body follows its curve.",
+    ),
+    ("azure-planet-1-20_rose-planet-2-20-0-20-0", "struck", follows_curves),
+    ("azure-planet-1-45_rose-moon-1-20-50-50-100", "struck", follows_curves),
+    ("azure-planet-1-45_rose-moon-1-20-0-5-0", "struck", mellows),
+    (
+      "azure-planet-3-45_rose-moon-2-50-0-5-0",
+      "struck",
+      "Each body follows its curve as the note fades, but no index sinks below 1.5.",
+    ),
+  )
+  expect open_tab("/?system={system}&touch={touch}").texts(css(".side p")) == [expected]
+}

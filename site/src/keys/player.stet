@@ -85,9 +85,10 @@ pub fn toggle_latch() {
   if @is_latched { release(:latch) } else { press(:latch, @last_note) }
 }
 
+// A note that changes from its strike is struck again and again, so that an edit can be heard.
 task toll {
-  run while @is_latched and workbench.touch == :struck
-  restart on @last_note
+  run while @is_latched and (workbench.touch == :struck or not workbench.shaped.is_empty())
+  restart on @last_note, workbench.touch
 
   loop {
     await sleep(2.5s)

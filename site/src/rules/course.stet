@@ -33,6 +33,16 @@ pub fn Course.is_limited(self) -> Bool {
   }
 }
 
+// Whether what's played rises or falls at all.
+pub fn Course.moves(self) -> Bool {
+  @own.rise > 0 or match @limit {
+    :free => @own.rest < 100
+    :floor(lowest, full) => @own.rest < 100 and lowest < full
+    :under_root(root) => @own.rest < 100 or root.rest < 100
+    :with_root(root) => root.rest < 100
+  }
+}
+
 // Returns each body's course, in the order of the system's outline.
 pub fn courses(played: Instrument) -> List<Course> {
   system = played.system
