@@ -33,6 +33,14 @@ pub type Envelope {
 
 pub fn Envelope.new(touch: Touch) -> Envelope { Envelope { touch } }
 
+// Returns the envelope of a note whose key has been down for this long.
+pub fn Envelope.held_for(touch: Touch, seconds: F64) -> Envelope {
+  var envelope = Envelope(touch)
+  envelope.advance(min(seconds, touch.attack))
+  if seconds > touch.attack { envelope.advance(seconds - touch.attack) }
+  envelope
+}
+
 pub fn Envelope.release(edit self) {
   // A key can come up before its first block of sound, and should still be heard.
   if @stage == :rising {

@@ -64,6 +64,13 @@ fn reach_of(system: System, body: Body) -> F64 {
     + system.moons(body.name).sum(moon => (3.0 + 1.5 * moon.strength()) * reach_of(system, moon))
 }
 
+// Returns each planet's loudness and each moon's index, in a note whose envelope has got this far.
+pub fn Patch.strengths(self, envelope: Envelope) -> List<F64> {
+  @operators.map(it => {
+    it.swing_at(envelope.age).height(envelope) * if it.rank == :planet { 1.0 } else { tau }
+  })
+}
+
 pub fn Patch.has_same_speeds(self, other: Patch) -> Bool {
   @operators.map(it => (it.rank, it.ratio)) == other.operators.map(it => (it.rank, it.ratio))
 }

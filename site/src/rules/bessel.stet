@@ -3,7 +3,8 @@
 
 // Returns (n, J(n, x)) for each order n, negative ones too, out to where they have died away.
 pub fn orders(x: F64) -> List<(Int, F64)> {
-  if x == 0.0 { return [(0, 1.0)] }
+  // A fall can leave an index so small that Miller's method would overflow.
+  if x.abs() < 1e-9 { return [(0, 1.0)] }
 
   var found = List<(Int, F64)>()
   for order, value in from_zero(x.abs()) {

@@ -21,3 +21,8 @@ test "a wobble moves energy into the sidebands, and adds none" (quarters: u8) {
   energy = orders(F64(quarters) / 4.0).sum(pair => pair.1 * pair.1)
   expect energy.is_near(1.0, 1e-6)
 }
+
+test "an index that has all but fallen away leaves the wave alone" {
+  x = 0.5.pow(F64(each(20, 29, 30, 100, 200, 1070))) * each(1.0, -1.0)
+  expect j(0, x).is_near(1.0, 1e-9) and j(1, x).is_near(x / 2.0, 1e-9)
+}

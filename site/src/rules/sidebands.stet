@@ -21,19 +21,32 @@ data Term { harmonic: Int, weight: F64 }
 
 // `shared` is the fundamental of the bodies that sound.
 pub fn predict(system: System, shared: Fraction) -> List<Sideband> {
-  oscillators(system, system.planets(), shared)
-    .flat_map(planet => fan_out(planet, 1, planet.strength * system.gain()))
+  full = system.bodies.map(
+    body => body.strength() * if body.rank == :planet { system.gain() } else { 1.0 }
+  )
+  predict_with(system, shared, full)
+}
+
+// `strengths` has each body's loudness or index, in place of the one that its full orbit gives.
+pub fn predict_with(system: System, shared: Fraction, strengths: [F64]) -> List<Sideband> {
+  oscillators(system, system.planets(), shared, strengths)
+    .flat_map(planet => fan_out(planet, 1, planet.strength))
     .map(term => Sideband {
       harmonic: term.harmonic,
       amplitude: (term.weight * F64(full_amplitude)).round().to_int_clamped(),
     })
 }
 
-fn oscillators(system: System, bodies: [Body], shared: Fraction) -> List<Oscillator> {
+fn oscillators(
+  system: System,
+  bodies: [Body],
+  shared: Fraction,
+  strengths: [F64],
+) -> List<Oscillator> {
   bodies.filter(body => system.is_sounding(body)).map(body => Oscillator {
     harmonic: fundamental.harmonic_number(body.speed, shared),
-    strength: body.strength(),
-    moons: oscillators(system, system.moons(body.name), shared),
+    strength: strengths[system.position(body.name) else panic("it's in the system")],
+    moons: oscillators(system, system.moons(body.name), shared, strengths),
   })
 }
 

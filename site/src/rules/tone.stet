@@ -43,7 +43,7 @@ spec fn goes_into_all(part: Fraction, system: System) -> Bool {
 
 // Each bar is the sum of what lands on it, and a harmonic has one just when that sum is at least a
 // thousandth of full loudness.
-spec fn is_spectrum_of(shown: [Bar], predicted: [Sideband]) -> Bool {
+pub spec fn is_spectrum_of(shown: [Bar], predicted: [Sideband]) -> Bool {
   are_sums = every bar in shown {
     bar.direct == total_at(predicted, bar.harmonic)
       and bar.folded == -total_at(predicted, -bar.harmonic)
@@ -182,7 +182,14 @@ fn bars_of(system: System, shared: Fraction) -> List<Bar> {
   claim every i in 1..result.size { result[i - 1].harmonic < result[i].harmonic }
   claim is_spectrum_of(result, sidebands.predict(system, shared))
 
-  predicted = sidebands.predict(system, shared)
+  spectrum_of(sidebands.predict(system, shared))
+}
+
+// Folds and merges sidebands, and leaves out the bars that are too faint.
+pub fn spectrum_of(predicted: [Sideband]) -> List<Bar> {
+  claim every i in 1..result.size { result[i - 1].harmonic < result[i].harmonic }
+  claim is_spectrum_of(result, predicted)
+
   merged = bars.merge(predicted)
   prove every harmonic: Positive {
     if every bar in merged { bar.harmonic != harmonic } {

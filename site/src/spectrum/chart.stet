@@ -1,10 +1,12 @@
 // Lays out a tone's bars as a chart. Frequencies here are multiples of the key's, and positions are
 // percentages of the chart's size.
+import ../audio/envelope { Envelope }
+import ../audio/patch { Patch }
 import ../rules/bars { Bar }
 import ../rules/fraction { Fraction }
 import ../rules/instrument { Instrument }
 import ../rules/sidebands { full_amplitude }
-import ../rules/tone { faintest_bar }
+import ../rules/tone { faintest_bar, spectrum_of }
 import ../sky/point { Point }
 
 const highest_hertz = 20_000.0
@@ -56,17 +58,37 @@ pub fn Chart.new(instrument: Instrument, key_hertz: F64) -> Chart {
   }
 
   tone = instrument.tone else return Chart { key_hertz }
-  fundamental = instrument.tuned(tone.fundamental)
-  all = tone.bars.map(bar => Overtone { bar, ratio: F64(bar.harmonic) * fundamental.to_float() })
-  audible = all.count(overtone => overtone.ratio * key_hertz <= highest_hertz)
-  overtones = all[..audible]
+  laid_out =
+    Chart { key_hertz, fundamental: instrument.tuned(tone.fundamental) }.with_bars(tone.bars)
 
   // The scale only ever doubles, so that it seldom moves during a drag.
-  highest = overtones.last()?.ratio else 0.0
+  highest = laid_out.overtones.last()?.ratio else 0.0
   var span = 8
   while F64(span) < highest { span *= 2 }
 
-  Chart { key_hertz, fundamental, too_high: all[audible..], overtones, span }
+  Chart { ..laid_out, span }
+}
+
+// Returns the chart of a note that's frozen where its envelope has got to.
+pub fn Chart.frozen(instrument: Instrument, key_hertz: F64, envelope: Envelope) -> Chart {
+  full = Chart(instrument, key_hertz)
+  tone = instrument.tone else return full
+  strengths = Patch(instrument).strengths(envelope)
+  full.with_bars(
+    spectrum_of(sidebands.predict_with(instrument.system, tone.fundamental, strengths))
+  )
+}
+
+fn Chart.with_bars(self, bars: [Bar]) -> Chart {
+  all = bars.map(bar => Overtone { bar, ratio: F64(bar.harmonic) * @fundamental.to_float() })
+  audible = all.count(overtone => overtone.ratio * @key_hertz <= highest_hertz)
+  Chart {
+    key_hertz: @key_hertz,
+    fundamental: @fundamental,
+    span: @span,
+    overtones: all[..audible],
+    too_high: all[audible..],
+  }
 }
 
 pub fn Chart.x(self, ratio: F64) -> F64 { zero_at + 72.0 * ratio / F64(@span) }
