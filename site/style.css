@@ -32,8 +32,8 @@ main {
   display: grid;
   grid-template:
     "top top top" auto
-    "bodies sky pitch" minmax(17rem, 1fr)
-    "spectrum spectrum spectrum" minmax(11rem, 24vh)
+    "bodies sky pitch" minmax(15.8rem, 1fr)
+    "spectrum spectrum spectrum" minmax(12.2rem, 26vh)
     "keys keys keys" auto
     / 20rem minmax(0, 1fr) 20rem;
   gap: 0.5rem;

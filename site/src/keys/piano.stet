@@ -5,6 +5,7 @@ import ../audio/speaker
 import ../rules/instrument { Instrument }
 import ../rules/notes
 import ../rules/system { Body }
+import ../spectrum/views
 import ../workbench
 import ./layout { Key }
 import ./player
@@ -95,7 +96,8 @@ pub view Piano() {
   </section>
 }
 
-fn describe(touch: Touch, played: Instrument, shaped: [Body]) -> Literal {
+fn describe(touch: Touch, played: Instrument, shaped: [Body]) -> Text {
+  bars = if views.chosen == :full { "bars" } else { "full bars" }
   match touch {
     :steady if not shaped.is_empty() => "The note changes as each body follows its curve."
     :blown if not shaped.is_empty() =>
@@ -105,12 +107,12 @@ fn describe(touch: Touch, played: Instrument, shaped: [Body]) -> Literal {
     :struck if shaped.any(body => body.rank == :planet or body.shape.rise > 0) =>
       "Each body follows its curve as the note fades."
     :steady => "The note holds still, just as the bars predict."
-    :blown => "The overtones swell up to the bars as the note speaks."
+    :blown => "The overtones swell up to the {bars} as the note speaks."
     :struck if played.leans_on_moons() =>
       "The moons fade little or not at all, so as to keep the pitch."
     :struck if played.system.sounding().all(body => body.rank == :planet) =>
       "No moon sounds, so there's nothing to mellow as it fades."
-    :struck => "The overtones start at the bars, and mellow as they fade."
+    :struck => "The overtones start at the {bars}, and mellow as they fade."
   }
 }
 

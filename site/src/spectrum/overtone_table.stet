@@ -21,7 +21,8 @@ fn percent_or_dash(share: F64) -> Text {
   if share < 0.0005 { "–" } else { "{(100.0 * share).to_fixed(1)}%" }
 }
 
-pub view OvertoneTable(layout: Chart, on.close) {
+// `at_time` is empty for full orbits.
+pub view OvertoneTable(layout: Chart, at_time: Str, on.close) {
   live columns = [
     column("ratio", "Times the key", sortable: false),
     column("hertz", "Hertz", numeric: true),
@@ -32,8 +33,18 @@ pub view OvertoneTable(layout: Chart, on.close) {
   live table = data_table.table(rows(layout), row => row.ratio, @columns)
 
   <Dialog class="reference" aria-label="Overtones" on.close={on.close()}>
-    <header><h2>"Overtones"</h2><button on.click={on.close()}>"Close"</button></header>
-    <data_table.Table table={@table} label="Overtones" empty="A silent system has no overtones.">
+    <header><h2>"Overtones{at_time}"</h2><button on.click={on.close()}>"Close"</button></header>
+    <data_table.Table
+      table={@table}
+      label="Overtones"
+      empty={
+        if at_time.is_empty() {
+          "A silent system has no overtones."
+        } else {
+          "Nothing is heard at this moment."
+        }
+      }
+    >
       view cell(row, field) {
         match field {
           "direct" => "{percent_or_dash(row.direct)}"

@@ -1,12 +1,15 @@
-.spectrum { grid-area: spectrum; display: flex; flex-direction: column; min-height: 11rem; padding-bottom: 0.2rem; }
-header { display: flex; flex-wrap: wrap; align-items: center; gap: 0.2rem 1rem; }
-.spectrum h2 { text-transform: none; letter-spacing: 0; font-size: 0.8rem; }
+.spectrum { grid-area: spectrum; display: flex; flex-direction: column; min-height: 12.2rem; padding-block: 0.4rem 0.2rem; }
+header, .caption { display: flex; flex-wrap: wrap; align-items: center; gap: 0.2rem 1rem; }
+header button { margin-left: auto; }
+.spectrum h2 { min-width: 11.5rem; text-transform: none; letter-spacing: 0; font-size: 0.8rem; font-variant-numeric: tabular-nums; }
+.shown { display: flex; flex: 1; flex-direction: column; margin: 0; padding: 0; }
 .readout { flex: 1 1 16rem; margin: 0; font-size: 0.8rem; }
 
 .direct { --tint: #6fd6e8; }
 .folded, .fallen, .arc { --tint: #ff8a70; }
 .both { --tint: #ffe08a; }
 .heard { --tint: #8f86ff; }
+.full, .outline { --tint: #a0a8d070; }
 .pointed { --tint: #fff; }
 
 .legend { display: flex; flex-wrap: wrap; gap: 0 0.9rem; margin: 0; padding: 0; list-style: none; }
@@ -21,6 +24,8 @@ header { display: flex; flex-wrap: wrap; align-items: center; gap: 0.2rem 1rem; 
   border-radius: 2px;
   background: var(--tint);
 }
+
+.legend .full::before { box-sizing: border-box; width: 6px; border: 1px solid var(--tint); background: none; }
 
 #chart { position: relative; flex: 1; min-height: 8rem; contain: strict; user-select: none; }
 .plot { position: absolute; inset: 0.5rem 0 1.5rem; border-bottom: 1px solid #4a5385; }
@@ -55,6 +60,14 @@ header { display: flex; flex-wrap: wrap; align-items: center; gap: 0.2rem 1rem; 
   background: linear-gradient(var(--tint), color-mix(in srgb, var(--tint) 45%, transparent));
 }
 
+.outline {
+  width: calc(clamp(2px, 0.35vw, 5px) + 4px);
+  translate: -50%;
+  border: 1px solid var(--tint);
+  border-bottom: 0;
+  border-radius: 4px 4px 0 0;
+}
+
 .measured { width: 100%; height: 100%; clip-path: inset(0 0 3px); }
 
 .measured polygon {
@@ -79,6 +92,7 @@ header { display: flex; flex-wrap: wrap; align-items: center; gap: 0.2rem 1rem; 
 .carrier { width: 11px; height: 11px; translate: -50% 50%; border: 1px solid var(--night); border-radius: 50%; }
 
 .crowded .bar { width: 1.5px; }
+.crowded .outline { width: 0; border-right: 0; opacity: 0.5; }
 .crowded .fallen { border-left-width: 1px; }
 
 @media (max-width: 62rem) {

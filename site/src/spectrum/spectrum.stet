@@ -1,17 +1,32 @@
 // The predicted overtones, fanned out below the sky.
-import ../keys/player
+import widgets/tabs
 import ../pitch/listener
 import ../rules/notes
 import ../sky/point { svg_points }
 import ../workbench
 import ./chart { Chart, Origin, Overtone, height, share, zero_at }
 import ./overtone_table { OvertoneTable }
+import ./views { ViewPicker }
 
 const arcs_shown = 10
 
-live key_hertz = notes.hertz(player.last_note)
-live layout = Chart(workbench.instrument, @key_hertz)
-live visible = @layout.visible()
+live key_hertz = notes.hertz(views.note)
+live full = Chart(workbench.instrument, @key_hertz)
+live full_visible = @full.visible()
+
+live layout = if views.envelope is some(envelope) {
+  Chart.frozen(workbench.instrument, @key_hertz, envelope)
+} else {
+  @full
+}
+
+live visible = if views.envelope is none { @full_visible } else { @layout.visible() }
+
+live at_time = if views.envelope is some(envelope) {
+  " at {envelope.age.to_fixed(2)} s"
+} else {
+  ""
+}
 
 var pointer_x: F64? = none
 live pointed = if @pointer_x is some(x) { @layout.nearest(@visible, x) } else { none }
@@ -24,49 +39,75 @@ pub view Spectrum() {
 
   <section class="panel spectrum" aria-labelledby="spectrum-title">
     <header>
-      <h2 id="spectrum-title">"Predicted for {notes.name(player.last_note)}"</h2>
-      <p class="readout">
-        if @pointed is some(overtone) { {@layout.describe(overtone)} } else { {@layout.summary()} }
-      </p>
-      <ul class="legend">
-        for origin in Origin.all { <li class={origin.name}>{origin.label}</li> }
-        <li class="heard">"Heard now"</li>
-      </ul>
+      <h2 id="spectrum-title">"Predicted for {notes.name(views.note)}{@at_time}"</h2>
+      <ViewPicker/>
       <button class="small" on.click={@shows_table = true}>"List them"</button>
     </header>
-    <div
-      id="chart"
-      role="img"
-      aria-label="A bar for each predicted overtone"
-      on.pointerdown={follow(event)}
-      on.pointermove={follow(event)}
-      on.pointerleave={@pointer_x = none}
-    >
-      <div class="plot" class.crowded={@visible.size > 90}>
-        <Axis/>
-        <Measured/>
-        <Folds/>
-        for i, overtone in @visible key i {
-          <div
-            class="bar {overtone.origin().name}"
-            class.pointed={is_pointed(overtone)}
-            style.left="{@layout.x(overtone.ratio)}%"
-            style.height="{height(share(overtone.bar.amplitude()))}%"
-          ></div>
-        }
-        <Planets/>
+    <tabs.Panel id="views" class="shown">
+      <div class="caption">
+        <p class="readout">
+          if @pointed is some(overtone) {
+            {@layout.describe(overtone)}
+          } else {
+            {@layout.summary()}
+          }
+        </p>
+        <ul class="legend">
+          for origin in Origin.all { <li class={origin.name}>{origin.label}</li> }
+          if views.chosen != :full { <li class="full">"Full bars"</li> }
+          <li class="heard">"Heard now"</li>
+        </ul>
       </div>
-    </div>
+      <Plot/>
+    </tabs.Panel>
   </section>
   if @shows_table {
-    <OvertoneTable layout={@layout} on.close={@shows_table = false}/>
+    <OvertoneTable layout={@layout} at_time={@at_time} on.close={@shows_table = false}/>
+  }
+}
+
+view Plot() {
+  <div
+    id="chart"
+    role="img"
+    aria-label="A bar for each predicted overtone"
+    on.pointerdown={follow(event)}
+    on.pointermove={follow(event)}
+    on.pointerleave={@pointer_x = none}
+  >
+    <div class="plot" class.crowded={@full_visible.size > 90}>
+      <Axis/>
+      <Measured/>
+      if views.chosen != :full { <Outlines/> }
+      <Folds/>
+      for i, overtone in @visible key i {
+        <div
+          class="bar {overtone.origin().name}"
+          class.pointed={is_pointed(overtone)}
+          style.left="{@layout.x(overtone.ratio)}%"
+          style.height="{height(share(overtone.bar.amplitude()))}%"
+        ></div>
+      }
+      <Planets/>
+    </div>
+  </div>
+}
+
+// The bars of full orbits stay behind those of a moment, to show what has gone.
+view Outlines() {
+  for i, overtone in @full_visible key i {
+    <div
+      class="outline"
+      style.left="{@full.x(overtone.ratio)}%"
+      style.height="{height(share(overtone.bar.amplitude()))}%"
+    ></div>
   }
 }
 
 view Axis() {
   <div class="below-zero" style.width="{zero_at}%">"below zero"</div>
-  for i, ratio in @layout.ticks() key i {
-    <div class="tick" style.left="{@layout.x(F64(ratio))}%">
+  for i, ratio in @full.ticks() key i {
+    <div class="tick" style.left="{@full.x(F64(ratio))}%">
       <span>
         if ratio > 0 {
           "×{ratio} "
@@ -85,7 +126,7 @@ view Axis() {
 view Measured() {
   if listener.levels is some(levels) {
     <svg class="measured" viewBox="0 0 100 100" preserveAspectRatio="none">
-      <polygon points={svg_points(@layout.outline(levels.hertz_per_bin, levels.amplitudes))}/>
+      <polygon points={svg_points(@full.outline(levels.hertz_per_bin, levels.amplitudes))}/>
     </svg>
   }
 }
@@ -121,7 +162,7 @@ view Planets() {
   for planet in workbench.system.planets() if planet.orbit > 0 {
     <div
       class="carrier"
-      style.left="{@layout.x(workbench.instrument.tuned(planet.speed).to_float())}%"
+      style.left="{@full.x(workbench.instrument.tuned(planet.speed).to_float())}%"
       style.background-color={planet.name.color}
     ></div>
   }

@@ -1,0 +1,123 @@
+import test_tabs { BrowserTab, css, open_tab, wait }
+import ../audio/fake_speaker { FakeSpeaker }
+import ../audio/speaker { Speaker }
+import ../shape_editor { set_shape }
+
+with test_tabs, Speaker = FakeSpeaker()
+
+// A planet whose moon rises to index 4.0 in 0.2 seconds, and then falls toward 1.0.
+const swelling = "/?system=azure-planet-1-50_rose-moon-1-40-20-30-25"
+
+pub fn freeze(tab: BrowserTab, hundredths: Int) {
+  tab.click("Moment")
+  tab.type("Time since the strike", "{hundredths}")
+}
+
+// Returns each listed overtone, as in "×1 12.9%".
+pub fn listed(tab: BrowserTab) -> List<Text> {
+  tab.click("List them")
+  ratios = tab.texts(css("tbody tr > :first-child")).filter(it => it.starts_with("×"))
+  percents = tab.texts(css("tbody tr > :last-child"))
+  tab.click("Close")
+  List.filled_by(ratios.size, i => "{ratios[i]} {percents[i]}")
+}
+
+fn heading(tab: BrowserTab) -> Text { tab.texts(css("#spectrum-title"))[0] }
+fn view_chosen(tab: BrowserTab) -> Text { tab.texts(css("[role=tab][aria-selected=true]"))[0] }
+
+test "Moment lists the bars of a held note, frozen at the slider's time" {
+  tab = open_tab(swelling)
+  expect view_chosen(tab) == "Full orbits" and heading(tab) == "Predicted for C4"
+  full = listed(tab)
+  freeze(tab, 10)
+  expect heading(tab) == "Predicted for C4 at 0.10 s"
+  expect listed(tab)[..2] == ["×1 12.9%", "×2 70.6%"]
+  freeze(tab, 20)
+  expect listed(tab) == full
+  freeze(tab, 50)
+  expect listed(tab)[..2] == ["×1 49.4%", "×2 71.4%"]
+  tab.press_in("Time since the strike", "end")
+  expect heading(tab) == "Predicted for C4 at 4.00 s"
+  expect listed(tab)[..2] == ["×1 65.0%", "×2 46.0%"]
+  expect tab.texts(css(".readout")) == ["5 overtones, 3 with a folded part"]
+
+  tab.press_in("Time since the strike", "home")
+  expect tab.count(css(".bar")) == 0 and tab.count(css(".outline")) == full.size
+  tab.click("List them")
+  expect tab.is_visible("Overtones at 0.00 s")
+    and tab.is_visible("Nothing is heard at this moment.")
+}
+
+test "a moment includes the touch, and follows an edit" {
+  tab = open_tab("/?system=azure-planet-1-50")
+  freeze(tab, 5)
+  expect listed(tab) == ["×1 100.0%"]
+  tab.click("Blown")
+  expect listed(tab) == ["×1 45.5%"]
+  expect tab.is_visible("The overtones swell up to the full bars as the note speaks.")
+  tab.click("Struck")
+  expect listed(tab) == ["×1 95.8%"]
+  set_shape(tab, "Azure", 0, 5, 0)
+  expect listed(tab) == ["×1 47.9%"]
+}
+
+test "the outlines stand where the full bars did, and the axis holds still" {
+  tab = open_tab(swelling)
+  (full, ticks) = (tab.bounding_boxes(css(".bar")), tab.bounding_boxes(css(".tick")))
+  labels = tab.texts(css(".tick"))
+  expect tab.count(css(".outline")) == 0
+
+  // These five bars would fit an axis of half the length.
+  freeze(tab, 400)
+  expect tab.count(css(".bar")) == 5
+  expect tab.bounding_boxes(css(".tick")) == ticks and tab.texts(css(".tick")) == labels
+  outlines = tab.bounding_boxes(css(".outline"))
+  expect outlines.size == full.size
+  for i, bar in full {
+    expect (outlines[i].x + outlines[i].width / 2.0).is_near(bar.x + bar.width / 2.0, 0.1)
+    expect outlines[i].height.is_near(bar.height, 0.1)
+  }
+
+  tab.point_at(css("#chart"), full[0].x - tab.bounding_box(css("#chart")).x, 40.0)
+  expect tab.texts(css(".readout"))
+    == ["×1 at 262 Hz: 76.5% direct and 11.5% folded cancel down to 65.0%"]
+}
+
+test "Undo, Back and a link keep a shape, and know nothing of the view" {
+  set_time_limit(120s)
+  tab = open_tab("/?system=azure-planet-1-50_rose-moon-1-40")
+  tab.set_frame_rate(4)
+  set_shape(tab, "Rose", 20, 30, 25)
+  tab.click("Rose's shape")
+
+  // The slider's thumb is 16 pixels wide.
+  travel = tab.bounding_box("Rose's rest").width - 16.0
+  tab.point_at("Rose's rest", 8.0 + 0.25 * travel, 8.0)
+  tab.pointer_down()
+  for part in [0.35, 0.5, 0.6] { tab.point_at("Rose's rest", 8.0 + part * travel, 8.0) }
+  tab.pointer_up()
+  expect tab.value("Rose's rest") == "60"
+
+  address = tab.address()
+  freeze(tab, 50)
+  expect tab.address() == address
+  tab.click("Undo")
+  expect tab.value("Rose's rest") == "25" and view_chosen(tab) == "Moment"
+
+  tab.type("Lesson", "8. Bell")
+  tab.reload()
+  tab.back()
+  tab.click("Rose's shape")
+  expect tab.texts(css(".setting b")) == ["0.20 s", "0.30 s", "25%"]
+
+  freeze(tab, 50)
+  tab.click("Copy a link")
+  query = tab.copied()?.cut('?').1 else panic("the link has a query")
+  friend = open_tab("/?{query}", browser: "friend")
+  expect view_chosen(friend) == "Full orbits"
+  freeze(friend, 50)
+  expect listed(friend)[..2] == ["×1 49.4%", "×2 71.4%"]
+
+  friend.visit("/?{query.replace("-20-30-25", "-20-0-25")}")
+  expect friend.is_visible("That link's system couldn't be read, so this is the first lesson.")
+}
