@@ -19,6 +19,8 @@ fn FakeSpeaker.play_on(edit self, seconds: F64) -> List<F64> {
 }
 
 pub FakeSpeaker is Speaker {
+  fn prepare(self) {}
+
   fn send(edit self, message: Message) {
     _ = @play_on(0.0)
     @synth.receive(message)

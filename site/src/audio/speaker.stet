@@ -14,6 +14,7 @@ pub data Sound { samples: List<F64>, sample_rate: F64 }
 pub data Levels { hertz_per_bin: F64, amplitudes: List<F64> }
 
 pub port Speaker {
+  prepare()
   send(message: Message)
   recent_sound() -> Sound?
   levels() -> Levels?
@@ -28,6 +29,7 @@ var analyser: AnalyserNode? = none
 var outbox = List<Message>()
 
 pub WebAudio is Speaker {
+  fn prepare(self) { start() }
   fn send(self, message: Message) { post(message) }
   fn recent_sound(self) -> Sound? { read_sound() }
   fn levels(self) -> Levels? { read_levels() }
@@ -53,15 +55,18 @@ fn read_levels() -> Levels? {
   }
 }
 
+fn start() {
+  if @context is not none { return }
+  if window.supports("AudioContext") {
+    @context = AudioContext(sample_rate: wanted_sample_rate)
+  } else {
+    @has_failed = true
+  }
+}
+
 fn post(message: Message) {
   // A browser allows sound only after a click or a key press, so it's started by the first note.
-  if @context is none and message is :press(_, _) {
-    if window.supports("AudioContext") {
-      @context = AudioContext(sample_rate: wanted_sample_rate)
-    } else {
-      @has_failed = true
-    }
-  }
+  if message is :press(_, _) { start() }
 
   if @context is some(context) and not @has_failed {
     if context.state != :running { wake(context) }

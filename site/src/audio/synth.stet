@@ -4,7 +4,7 @@ import ./envelope { Envelope, Touch }
 import ./patch { Patch }
 import ./voice { Mix, Voice }
 
-const max_voices = 8
+pub const max_voices = 8
 
 // The voices share this much oversampling between them, so that the audio thread keeps up.
 const oversampling_budget = 32

@@ -2,9 +2,11 @@
 import ../audio/envelope { Touch }
 import ../audio/patch { Patch }
 import ../audio/speaker { Speaker }
+import ../audio/synth { max_voices }
 import ../rules/notes
 import ../workbench
 import ./layout
+import ./strike { Strike }
 
 pub type Holder = computer_key(code: Text) | pointer(id: Int) | button | latch
 
@@ -12,6 +14,12 @@ var held = Map<Holder, Int>()
 
 // Struck notes that have been let go, and can still be heard. Any other note stops almost at once.
 var ringing = List<Int>()
+
+// The notes that the synthesizer is playing, oldest first, and the time that they've reached.
+var strikes = List<Strike>()
+var now = Clock.monotonic()
+
+pub live newest = @strikes.last().map(it => (it.note, it.envelope(@now)))
 
 pub var lowest_note = 60
 
@@ -43,13 +51,38 @@ fn hold(holder: Holder, note: Int) {
   @held[holder] = note
 }
 
-fn strike(note: Int) { Speaker.send(:press(notes.hertz(note), workbench.touch)) }
+fn strike(note: Int) {
+  Speaker.send(:press(notes.hertz(note), workbench.touch))
+
+  // The synthesizer makes room for it in the same way.
+  @strikes.retain(it => it.note != note)
+  if @strikes.size >= max_voices {
+    _ = @strikes.remove(@strikes.find_where(it => it.held is not none) else 0)
+  }
+
+  @now = Clock.monotonic()
+  @strikes.push(Strike { note, touch: workbench.touch, pressed: @now })
+}
+
+task keep_time {
+  run while not @strikes.is_empty()
+
+  loop {
+    await sleep(25ms)
+    @now = Clock.monotonic()
+    @strikes = @strikes.filter(it => not it.envelope(@now).is_over())
+  }
+}
 
 // A note ends when the last thing that's holding it lets go.
 pub fn release(holder: Holder) {
   note = @held.swap_remove(holder) else return
   if @down.has(note) { return }
   Speaker.send(:release(notes.hertz(note)))
+  for edit it in @strikes {
+    if it.note == note { it.held = Clock.monotonic() - it.pressed }
+  }
+
   if note == @last_note { @last_note = @held.values().last() else note }
   if workbench.touch == :struck { ring_on(note) }
 }

@@ -126,6 +126,15 @@ pub fn Chart.outline(self, hertz_per_bin: F64, amplitudes: [F64]) -> List<Point>
   points + [Point { x, y: 100.0 }]
 }
 
+// Writes a path with an upright stroke for each ratio and amplitude.
+pub fn Chart.strokes(self, marks: [(F64, Int)]) -> Text {
+  marks
+    .map(
+      ((ratio, amplitude)) => "M{@x(ratio).to_fixed(2)} 100v-{height(share(amplitude)).to_fixed(1)}"
+    )
+    .join("")
+}
+
 // Returns the overtone that's nearest to a position, on either side of zero.
 pub fn Chart.nearest(self, among: [Overtone], x: F64) -> Overtone? {
   mirrored = zero_at + (x - zero_at).abs()

@@ -37,3 +37,8 @@ test "no arithmetic overflows, with the largest denominators that share no facto
     expect charted.exact_ratio(overtone).to_float().is_near(overtone.ratio, 1e-9)
   }
 }
+
+test "a stroke is drawn on the same scales as a bar" {
+  expect Chart { key_hertz: 100.0 }.strokes([(4.0, 100_000), (-1.0, -10_000)])
+    == "M61.00 100v-66.7M16.00 100v-33.3"
+}

@@ -91,8 +91,12 @@ header button { margin-left: auto; }
 .arc.pointed { opacity: 0.9; }
 .carrier { width: 11px; height: 11px; translate: -50% 50%; border: 1px solid var(--night); border-radius: 50%; }
 
+.sketch { width: 100%; height: 100%; overflow: visible; }
+.sketch path { stroke: var(--tint); stroke-width: 1.5px; vector-effect: non-scaling-stroke; opacity: 0.8; }
+.sketch .full, .sketch .ghosts { stroke-width: 1px; opacity: 0.6; }
+
 .crowded .bar { width: 1.5px; }
-.crowded .outline { width: 0; border-right: 0; opacity: 0.5; }
+.crowded .outline { width: 0; border-right: 0; opacity: 0.6; }
 .crowded .fallen { border-left-width: 1px; }
 
 @media (max-width: 62rem) {

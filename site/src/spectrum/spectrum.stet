@@ -22,6 +22,17 @@ live layout = if views.envelope is some(envelope) {
 
 live visible = if views.envelope is none { @full_visible } else { @layout.visible() }
 
+live is_crowded = @full_visible.size > 90
+
+// Moving hundreds of elements would make the keys late, so a crowd that's followed is a few paths.
+live is_sketched = @is_crowded and views.chosen == :follow and views.has_outlines
+
+live detailed = if @is_sketched {
+  @visible.filter(overtone => is_pointed(overtone))
+} else {
+  @visible
+}
+
 live at_time = if views.envelope is some(envelope) {
   " at {envelope.age.to_fixed(2)} s"
 } else {
@@ -54,7 +65,7 @@ pub view Spectrum() {
         </p>
         <ul class="legend">
           for origin in Origin.all { <li class={origin.name}>{origin.label}</li> }
-          if views.chosen != :full { <li class="full">"Full bars"</li> }
+          if views.has_outlines { <li class="full">"Full bars"</li> }
           <li class="heard">"Heard now"</li>
         </ul>
       </div>
@@ -75,12 +86,12 @@ view Plot() {
     on.pointermove={follow(event)}
     on.pointerleave={@pointer_x = none}
   >
-    <div class="plot" class.crowded={@full_visible.size > 90}>
+    <div class="plot" class.crowded={@is_crowded}>
       <Axis/>
       <Measured/>
-      if views.chosen != :full { <Outlines/> }
+      if @is_sketched { <Sketch/> } else if views.has_outlines { <Outlines/> }
       <Folds/>
-      for i, overtone in @visible key i {
+      for i, overtone in @detailed key i {
         <div
           class="bar {overtone.origin().name}"
           class.pointed={is_pointed(overtone)}
@@ -102,6 +113,26 @@ view Outlines() {
       style.height="{height(share(overtone.bar.amplitude()))}%"
     ></div>
   }
+}
+
+view Sketch() {
+  <svg class="sketch" viewBox="0 0 100 100" preserveAspectRatio="none">
+    <path class="full" d={@full.strokes(@full_visible.map(it => (it.ratio, it.bar.amplitude())))}/>
+    <path
+      class="ghosts folded"
+      d={@full.strokes(
+        @visible.filter(it => it.origin() != :direct).map(it => (-it.ratio, it.bar.folded))
+      )}
+    />
+    for origin in Origin.all {
+      <path
+        class={origin.name}
+        d={@full.strokes(
+          @visible.filter(it => it.origin() == origin).map(it => (it.ratio, it.bar.amplitude()))
+        )}
+      />
+    }
+  </svg>
 }
 
 view Axis() {
@@ -133,7 +164,7 @@ view Measured() {
 
 // Each folded overtone leaves a ghost where it fell, and the strongest have an arc to their bar.
 view Folds() {
-  live folded = @visible
+  live folded = @detailed
     .filter(overtone => overtone.origin() != :direct and @layout.x(-overtone.ratio) > 0.0)
     .sorted_by(overtone => -overtone.bar.folded.abs())
 

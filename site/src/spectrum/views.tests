@@ -121,3 +121,110 @@ test "Undo, Back and a link keep a shape, and know nothing of the view" {
   friend.visit("/?{query.replace("-20-30-25", "-20-0-25")}")
   expect friend.is_visible("That link's system couldn't be read, so this is the first lesson.")
 }
+
+fn following(address: Str) -> BrowserTab {
+  tab = open_tab(address)
+  tab.set_frame_rate(2)
+  tab.click("Follow")
+  tab
+}
+
+test "Follow tracks the newest note from its own strike, and shows full orbits between notes" {
+  tab = following(swelling)
+  full = listed(tab)
+  expect heading(tab) == "Predicted for C4" and Speaker.prepare.calls.size == 1
+  tab.key_down("a")
+  wait(500ms)
+  expect heading(tab) == "Predicted for C4 at 0.50 s"
+  expect listed(tab)[..2] == ["×1 49.4%", "×2 71.4%"]
+  wait(500ms)
+  tab.key_down("g")
+  wait(100ms)
+  expect heading(tab) == "Predicted for G4 at 0.10 s"
+  expect listed(tab)[..2] == ["×1 12.9%", "×2 70.6%"] and tab.count(css(".outline")) == full.size
+
+  // The second note is followed to its end, and then the first is the newest again.
+  tab.key_up("g")
+  wait(100ms)
+  expect heading(tab) == "Predicted for G4 at 0.20 s"
+  wait(300ms)
+  expect heading(tab) == "Predicted for C4 at 1.50 s"
+  tab.key_up("a")
+  wait(300ms)
+  expect heading(tab) == "Predicted for C4" and listed(tab) == full
+}
+
+test "Follow goes through a release with the note's own touch, and takes in an edit" {
+  tab = following("/?system=azure-planet-1-50-0-100-0&touch=struck")
+  tab.key_down("a")
+  wait(500ms)
+  tab.key_up("a")
+  tab.click("Steady")
+  tab.press("z")
+  wait(500ms)
+
+  // That's one half-life, with 0.498 seconds at 0.9 nepers and 0.5 at 2.2.
+  expect heading(tab) == "Predicted for C4 at 1.00 s" and listed(tab) == ["×1 10.6%"]
+  set_shape(tab, "Azure", 0, 50, 0)
+  expect heading(tab) == "Predicted for C4 at 1.00 s" and listed(tab) == ["×1 5.3%"]
+}
+
+test "Follow starts again at each toll, and can be chosen in the middle of a note" {
+  tab = open_tab(swelling)
+  tab.set_frame_rate(2)
+  tab.click("Hold the note")
+  wait(2s)
+  tab.click("Follow")
+  expect heading(tab) == "Predicted for C4 at 2.00 s"
+  wait(1010ms)
+  expect heading(tab) == "Predicted for C4 at 0.50 s"
+}
+
+test "Follow doesn't go back to a note that the synthesizer dropped to make room" {
+  tab = following("/?system=azure-planet-1-50")
+  letters = "a s d f g h j k l".words().list()
+  for letter in letters { tab.key_down(letter) }
+  for letter in letters[1..] { tab.key_up(letter) }
+  wait(400ms)
+  expect heading(tab) == "Predicted for C4"
+}
+
+const too_tangled =
+  "This system is too tangled to follow without making the keys late, so these are full orbits."
+
+test "a system with too many bars, or too many sidebands in a few, says that it isn't followed" {
+  set_time_limit(120s)
+  (rose, jade, violet) = each(("141/100", "5/7", "8/9"), ("1", "1", "1"))
+  tab = following(
+    "/?system=azure-planet-1-50_rose-moon-{rose}-50_jade-moonlet-{jade}-50_violet-moonlet-{violet}-50"
+  )
+  full = tab.texts(css(".readout"))
+  tab.key_down("a")
+  wait(100ms)
+  expect tab.is_visible(too_tangled) and heading(tab) == "Predicted for C4"
+  expect tab.texts(css(".readout")) == full
+
+  // The gong is followed.
+  tab.type("Lesson", "10. Gong")
+  wait(200ms)
+  expect not tab.is_visible(too_tangled) and heading(tab).starts_with("Predicted for C4 at 0.")
+}
+
+fn strokes(tab: BrowserTab, path: Str) -> List<Text> {
+  written = tab.attribute(css(".sketch {path}"), "d") else panic("a path is written")
+  written.split('M').list()[1..].map(it => "{it}")
+}
+
+test "a crowd that's followed is drawn as strokes, one for each bar of that moment" {
+  tab = following("/")
+  tab.type("Lesson", "10. Gong")
+  freeze(tab, 100)
+  counts = ["direct", "folded", "both"].map(it => tab.count(css(".bar.{it}")))
+  (outlines, readout) = (tab.count(css(".outline")), tab.texts(css(".readout")))
+  tab.click("Follow")
+  tab.key_down("a")
+  wait(1s)
+  expect ["direct", "folded", "both"].map(it => strokes(tab, ".{it}:not(.ghosts)").size) == counts
+  expect strokes(tab, ".full").size == outlines and tab.texts(css(".readout")) == readout
+  expect counts[0] > 20 and tab.count(css(".bar")) == 0
+}
