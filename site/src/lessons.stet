@@ -14,6 +14,7 @@ pub table Lesson | title: Str                 | touch: Touch {
   bell           | "Bell"                     | :struck
   piano          | "Electric piano"           | :struck
   gong           | "Gong"                     | :struck
+  marimba        | "Marimba"                  | :struck
 }
 
 pub table advice(lesson: Lesson) -> Text {
@@ -33,10 +34,13 @@ pub table advice(lesson: Lesson) -> Text {
     + "retuning to hear it drop away from the key."
   :bell     => "At 7/5 the overtones are too scattered to point to a pitch, so it isn't retuned. "
     + "Wind Rose on to 3/2, and it clears."
-  :piano    => "Two planets share the work. Azure is the warm body of the note, and Jade's fast "
-    + "moon is the ping of the hammer."
+  :piano    => "Azure is the warm body of the note, and Violet is the ping of the hammer. Open "
+    + "Violet's curve to see its shape, and slide through Moment to watch it go."
   :gong     => "Moons of moons give each overtone a fan of its own. With awkward speeds they run "
     + "into hundreds. Try it an octave down."
+  :marimba  =>
+    "Rose's knock dies at once, and Azure's pure tone soon after. Choose Follow and play, "
+      + "and then open their curves to change each shape."
 }
 
 table written(lesson: Lesson) -> Text {
@@ -48,9 +52,10 @@ table written(lesson: Lesson) -> Text {
   :clarinet => "azure-planet-3-45_rose-moon-2-20"
   :missing  => "azure-planet-1-35_rose-moon-1/6-10"
   :bell     => "azure-planet-1-50_rose-moon-7/5-46"
-  :piano    => "azure-planet-1-38_rose-moon-1-16_jade-planet-1-12_violet-moon-14-9"
+  :piano    => "azure-planet-1-38_rose-moon-1-16_jade-planet-1-12_violet-moon-14-9-0-5-0"
   :gong     => "azure-planet-1-36_rose-moon-141/100-24_jade-moonlet-5/7-14_violet-moonlet-8/9-5"
     + "_amber-planet-3/5-14_pearl-moon-11/4-12"
+  :marimba  => "azure-planet-1-45-0-20-0_rose-moon-3-20-0-4-0"
 }
 
 pub fn Lesson.system(self) -> System { notation.known(written(self)) }

@@ -4,6 +4,7 @@ import ../lessons { Lesson }
 import ../rules/instrument { Instrument }
 import ../rules/notation
 import ../rules/random_system
+import ../rules/shape { Shape }
 import ../rules/system { System }
 import ../rules/tone { analyze }
 import ../rules/wave
@@ -86,7 +87,11 @@ test "an index stops at 1.5 in a struck note that leans on its moons, and in no 
 
 test "the brass, the bell, the electric piano and the gong mellow all the way" {
   lesson = each(Lesson.brass, Lesson.bell, Lesson.piano, Lesson.gong)
-  expect_fade(Instrument(lesson.system()), :struck, 0.0)
+  var system = lesson.system()
+
+  // The piano's ping has a shape, which moments.tests listens to.
+  system.set_shape(:violet, Shape {})
+  expect_fade(Instrument(system), :struck, 0.0)
 }
 
 test "a struck clarinet settles on the overtones of index 1.5" {

@@ -105,7 +105,7 @@ test "the line under the touches says how each lesson fades when it's struck" {
   tab = open_tab("/")
   for lesson, expected in [
     keeps_its_moons, has_no_moon, keeps_its_moons, mellows, mellows,
-    keeps_its_moons, keeps_its_moons, mellows, mellows, mellows,
+    keeps_its_moons, keeps_its_moons, mellows, mellows, mellows, follows_curves,
   ] {
     if lesson > 0 { tab.click("Next lesson") }
     tab.click("Struck")

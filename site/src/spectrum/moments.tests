@@ -6,6 +6,7 @@ import ../audio/patch { Patch }
 import ../audio/pitch_finder { listen, window_size }
 import ../audio/recording { amplitude_at, record, sample_rate }
 import ../audio/synth { note_height }
+import ../lessons { Lesson }
 import ../rules/fraction { Fraction }
 import ../rules/instrument { Instrument }
 import ../rules/notation
@@ -53,6 +54,14 @@ test "a moon rises to its full index, and falls to its rest" {
   expect frozen(played, :steady, 0.2) == Chart(played, c4)
   expect_heard(played, :steady, 0.5, [(1.0, 49.4), (2.0, 71.4)])
   expect_heard(played, :steady, 4.0, [(1.0, 65.0), (2.0, 46.0)])
+}
+
+test "the electric piano and the marimba sound as they're charted" {
+  (piano, marimba) = (Instrument(Lesson.piano.system()), Instrument(Lesson.marimba.system()))
+  expect_heard(piano, :struck, 0.1, [(13.0, 2.251)])
+  expect_heard(piano, :struck, 0.5, [(1.0, 46.2)])
+  expect_heard(marimba, :struck, 0.2, [(1.0, 37.6), (2.0, 1.0), (4.0, 1.0)])
+  expect_heard(marimba, :struck, 0.5, [(1.0, 10.2)])
 }
 
 test "a clarinet's index stops at 1.5, and its rise is still obeyed" {
