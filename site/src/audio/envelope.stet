@@ -14,12 +14,7 @@ pub table Touch | label: Str | attack: F64 | decay: F64 | release: F64 {
 const shortest_press = 0.03
 
 // A note that has faded to this level is over.
-const faintest_level = 0.001
-
-// The longest that a note goes on after its key comes up.
-pub fn Touch.ring_time(self) -> Duration {
-  Duration.from_ms((-1000.0 * faintest_level.ln() / @release).ceil().to_int_clamped())
-}
+pub const faintest_level = 0.001
 
 type Stage = rising | held | released
 

@@ -3,7 +3,7 @@ import math { tau }
 import ../rules/course { Course, courses }
 import ../rules/instrument { Instrument }
 import ../rules/system { Body, Rank, System }
-import ./envelope { Envelope }
+import ./envelope { Envelope, faintest_level }
 
 // `ratio` is its frequency over the key's. A moon's strength is in turns, as phases are, and in a
 // struck note it fades no further than `floor`.
@@ -68,6 +68,13 @@ fn reach_of(system: System, body: Body) -> F64 {
 pub fn Patch.strengths(self, envelope: Envelope) -> List<F64> {
   @operators.map(it => {
     it.swing_at(envelope.age).height(envelope) * if it.rank == :planet { 1.0 } else { tau }
+  })
+}
+
+// A note can't be heard once all of its planets have fallen away, whatever is left of its touch.
+pub fn Patch.is_heard(self, envelope: Envelope) -> Bool {
+  @operators.any(it => {
+    it.rank == :planet and it.strength > 0.0 and it.course.fall_at(envelope.age) * envelope.level >= faintest_level
   })
 }
 

@@ -2,6 +2,7 @@ import random
 import ../rules/instrument { Instrument }
 import ../rules/notation
 import ../rules/random_system
+import ./envelope { faintest_level }
 import ./recording { amplitude_at, peak, record, sample_rate }
 
 fn load(text: Str) -> Message {
@@ -161,6 +162,6 @@ test "with any touch, a note is heard and then ends, however soon its key comes 
   var synth = playing("azure-planet-1-50", 440.0, touch: touch)
   var sound = record(edit synth, F64(each(0, 1, 2, 5, 10, 20, 50, 200)) / 1000.0)
   synth.receive(:release(440.0))
-  sound += record(edit synth, F64(touch.ring_time().ms()) / 1000.0)
+  sound += record(edit synth, -faintest_level.ln() / touch.release)
   expect peak(sound) > 0.2 * note_height and synth.voices.is_empty()
 }

@@ -1,5 +1,4 @@
 // Which notes are down, and what's holding each of them.
-import ../audio/envelope { Touch }
 import ../audio/patch { Patch }
 import ../audio/speaker { Speaker }
 import ../audio/synth { max_voices }
@@ -12,14 +11,16 @@ pub type Holder = computer_key(code: Text) | pointer(id: Int) | button | latch
 
 var held = Map<Holder, Int>()
 
-// Struck notes that have been let go, and can still be heard. Any other note stops almost at once.
-var ringing = List<Int>()
-
 // The notes that the synthesizer is playing, oldest first, and the time that they've reached.
 var strikes = List<Strike>()
 var now = Clock.monotonic()
 
 pub live newest = @strikes.last().map(it => (it.note, it.envelope(@now)))
+
+// Struck notes that have been let go, and can still be heard. Any other note stops almost at once.
+live ringing = @strikes
+  .filter(it => it.touch == :struck and it.held is not none and @patch.is_heard(it.envelope(@now)))
+  .map(it => it.note)
 
 pub var lowest_note = 60
 
@@ -84,17 +85,6 @@ pub fn release(holder: Holder) {
   }
 
   if note == @last_note { @last_note = @held.values().last() else note }
-  if workbench.touch == :struck { ring_on(note) }
-}
-
-action ring_on(note: Int) {
-  overlap if running
-
-  @ringing.push(note)
-  await sleep(Touch.struck.ring_time())
-
-  // They all ring for as long, so this one is now the oldest.
-  _ = @ringing.remove(0)
 }
 
 pub fn is_holding(holder: Holder) -> Bool { @held.has(holder) }

@@ -193,3 +193,16 @@ test "a struck note stays on its key when its planets alone are a cluster with t
   tab.key_down("a")
   for said in readings(tab) { expect said == "C4 261.6 Hz, on the key" }
 }
+
+test "a note whose planets have fallen away isn't said to be ringing, unless an edit revives it" {
+  tab = open_tab("/")
+  tab.set_frame_rate(4)
+  tab.type("Lesson", "11. Marimba")
+  tab.press("a")
+  wait(1s)
+  tab.key_down("f")
+  expect reading(tab) == "F4 349.2 Hz, on the key"
+  tab.click("Azure's shape")
+  tab.click("Reset Azure's shape")
+  expect reading(tab) == "More than one note is still ringing."
+}
