@@ -27,6 +27,10 @@ header button { margin-left: auto; }
 
 .legend .full::before { box-sizing: border-box; width: 6px; border: 1px solid var(--tint); background: none; }
 
+.graph { display: flex; flex: 1; }
+.heights { position: relative; width: 2.2rem; margin: 0.5rem 0 calc(1.5rem + 1px); }
+.heights span { position: absolute; right: 0.3rem; translate: 0 50%; color: var(--dim); font-size: 0.68rem; }
+
 #chart { position: relative; flex: 1; min-height: 8rem; contain: strict; user-select: none; }
 .plot { position: absolute; inset: 0.5rem 0 1.5rem; border-bottom: 1px solid #4a5385; }
 .plot > * { position: absolute; bottom: 0; box-sizing: border-box; }
@@ -40,6 +44,7 @@ header button { margin-left: auto; }
   font-size: 0.72rem;
 }
 
+.level { width: 100%; border-top: 1px solid #ffffff14; }
 .tick { height: 100%; border-left: 1px solid #ffffff0d; }
 
 .tick span {

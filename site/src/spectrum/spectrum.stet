@@ -10,6 +10,9 @@ import ./views { ViewPicker }
 
 const arcs_shown = 10
 
+// The scale of height, in percentages of full loudness. Each is 20 decibels above the next.
+const scale_levels: List<F64> = [100.0, 10.0, 1.0, 0.1]
+
 live key_hertz = notes.hertz(views.note)
 live full = Chart(workbench.instrument, @key_hertz)
 live full_visible = @full.visible()
@@ -69,12 +72,20 @@ pub view Spectrum() {
           <li class="heard">"Heard now"</li>
         </ul>
       </div>
-      <Plot/>
+      <div class="graph"><Scale/><Plot/></div>
     </tabs.Panel>
   </section>
   if @shows_table {
     <OvertoneTable layout={@layout} at_time={@at_time} on.close={@shows_table = false}/>
   }
+}
+
+view Scale() {
+  <div class="heights" aria-hidden="true">
+    for i, level in scale_levels key i {
+      <span style.bottom="{height(level / 100.0)}%">"{level}%"</span>
+    }
+  </div>
 }
 
 view Plot() {
@@ -137,6 +148,9 @@ view Sketch() {
 
 view Axis() {
   <div class="below-zero" style.width="{zero_at}%">"below zero"</div>
+  for i, level in scale_levels key i {
+    <div class="level" style.bottom="{height(level / 100.0)}%"></div>
+  }
   for i, ratio in @full.ticks() key i {
     <div class="tick" style.left="{@full.x(F64(ratio))}%">
       <span>

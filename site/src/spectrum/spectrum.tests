@@ -95,3 +95,15 @@ test "a merged bar is as high as its sum, and its ghost as high as the folded pa
   expect measured(tab, ".bar.both") == ["1.0 2", "3.0 -10", "5.0 -17", "7.0 -35"]
   expect measured(tab, ".fallen") == ["-1.0 -7", "-3.0 -19", "-5.0 -34"]
 }
+
+test "the scale of height is level with the tops of bars of known sizes" {
+  tab = open_tab("/?system=azure-planet-1-{each(50, 5)}")
+  expect tab.texts(css(".heights span")) == ["100%", "10%", "1%", "0.1%"]
+  middles = tab.bounding_boxes(css(".heights span")).map(box => box.y + box.height / 2.0)
+  lines = tab.bounding_boxes(css(".level"))
+  for i, middle in middles { expect middle.is_near(lines[i].y, 1.5) }
+
+  bar = tab.bounding_box(css(".bar"))
+  expect bar.y.is_near(middles[if tab.value("Azure's orbit") == "50" { 0 } else { 1 }], 0.5)
+  expect (bar.y + bar.height).is_near(middles[3], 0.5)
+}
