@@ -1,9 +1,9 @@
 // The picture of the system, with its bodies going round.
 import random
 import ../keys/player
-import ../rules/system { Rank }
 import ../workbench
 import ./grip { Grip }
+import ./labels { globe_radius }
 import ./orrery { Orrery, Place, horizon }
 import ./point { Point, svg_points }
 
@@ -16,6 +16,7 @@ data Drag { pointer_id: Int, grip: Grip }
 var drag: Drag? = none
 
 live places = @model.places(workbench.system)
+live label_middles = labels.arrange(@places)
 
 // The sky stands still while a body is held or pointed at, so that it's easy to catch.
 live active = if @drag is some(drag) {
@@ -89,7 +90,9 @@ pub view Sky() {
       for i, trail in @model.trails(workbench.system) key i {
         <polygon class="trail" points={svg_points(trail)} fill={@places[i].body.name.color}/>
       }
-      for place in @places key place.body.name { <Orbiter place={place}/> }
+      for i, place in @places key place.body.name {
+        <Orbiter place={place} label={@label_middles[i]}/>
+      }
       if @drag is some(drag) and @active is some(place) { <Dial held={drag.grip} place={place}/> }
     </svg>
     <p class="hint">
@@ -106,20 +109,10 @@ pub view Sky() {
   </section>
 }
 
-table globe_radius(rank: Rank) -> F64 {
-  :planet  => 14.0
-  :moon    => 9.5
-  :moonlet => 6.5
-}
-
-view Orbiter(place: Place) {
+view Orbiter(place: Place, label: Point) {
   live body = place.body
   live at = place.position()
   live size = globe_radius(@body.rank)
-
-  // A label goes inside its ring, clear of any moons, unless the ring is too small for it.
-  live label =
-    @at.toward(place.angle + if @body.rank == :moonlet { 0.0 } else { 2.4 }, @size + 17.0)
 
   <g
     class="orbiter {@body.name.name} {@body.rank.name}"
@@ -135,7 +128,7 @@ view Orbiter(place: Place) {
       fill="url(#daylight)"
       transform="translate({@at.x} {@at.y}) rotate({@at.angle_to(Point {}).to_degrees()})"
     />
-    <text x={@label.x} y={@label.y + 4.5}>"×{@body.speed.written()}"</text>
+    <text x={label.x} y={label.y + 4.5}>{labels.text(@body)}</text>
   </g>
 }
 
