@@ -13,6 +13,29 @@ test "the fullest system fits a phone, a tablet and a laptop, with the sky and t
   expect keys.y + keys.height <= F64(height) and not keys.overlaps(tab.bounding_box(css("#sky")))
 }
 
+test "six shaped bodies still fit, with a shape open and with each view of the chart" {
+  set_time_limit(120s)
+  (width, height) = each((360, 740), (1024, 768), (1366, 660))
+  tab = open_tab(
+    "/?system=violet-planet-3-45-0-100-0_amber-moon-2-50-0-5-0_jade-moonlet-2-50-20-5-0"
+      + "_azure-planet-4-20_pearl-moon-1-20-0-5-0_rose-moonlet-16-50&touch=struck"
+  )
+  tab.set_frame_rate(4)
+  tab.resize(width, height)
+  tab.click("Jade's shape")
+  for name in ["Full orbits", "Moment", "Follow"] {
+    tab.click(name)
+    expect not tab.overflows_horizontally(css("html"))
+    expect not tab.overflows_horizontally(css(".bodies ul"))
+    (panel, chart) = (tab.bounding_box(css(".spectrum")), tab.bounding_box(css("#chart")))
+    expect chart.y + chart.height <= panel.y + panel.height
+    if width > 1000 {
+      keys = tab.bounding_box(css(".keys"))
+      expect panel.y + panel.height <= keys.y and keys.y + keys.height <= F64(height)
+    }
+  }
+}
+
 test "the page survives being used at random" {
   set_time_limit(120s)
   tab = open_tab("/")

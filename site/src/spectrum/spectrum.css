@@ -31,7 +31,7 @@ header button { margin-left: auto; }
 .heights { position: relative; width: 2.2rem; margin: 0.5rem 0 calc(1.5rem + 1px); }
 .heights span { position: absolute; right: 0.3rem; translate: 0 50%; color: var(--dim); font-size: 0.68rem; }
 
-#chart { position: relative; flex: 1; min-height: 8rem; contain: strict; user-select: none; }
+#chart { position: relative; flex: 1; min-height: 8rem; contain: strict; overflow-clip-margin: 0.75rem; user-select: none; }
 .plot { position: absolute; inset: 0.5rem 0 1.5rem; border-bottom: 1px solid #4a5385; }
 .plot > * { position: absolute; bottom: 0; box-sizing: border-box; }
 
@@ -96,7 +96,7 @@ header button { margin-left: auto; }
 .arc.pointed { opacity: 0.9; }
 .carrier { width: 11px; height: 11px; translate: -50% 50%; border: 1px solid var(--night); border-radius: 50%; }
 
-.sketch { width: 100%; height: 100%; overflow: visible; }
+.sketch { width: 100%; height: 100%; }
 .sketch path { stroke: var(--tint); stroke-width: 1.5px; vector-effect: non-scaling-stroke; opacity: 0.8; }
 .sketch .full, .sketch .ghosts { stroke-width: 1px; opacity: 0.6; }
 
