@@ -36,6 +36,19 @@ pub view Help(children: view(), on.close) {
       "change the verdict."
     </p>
     <p>
+      <strong>"Each body has a shape. "</strong>
+      "Press the small curve in its row. From the strike, its orbit grows over the rise, and then "
+      "sinks toward the rest, halving the gap every half-life. The verdict goes by full orbits. To "
+      "keep a clear note's pitch, some falls are limited: an index that carries the pitch stops at "
+      "1.5, and a faster planet can't outlast the slowest. If the slowest isn't the fundamental, "
+      "all the planets fall as it does."
+    </p>
+    <p>
+      <strong>"Watch a note change. "</strong>
+      "Full orbits charts every body at its full size. Moment freezes a held note at any time up to "
+      "4 seconds, and Follow tracks the newest note as you play. The full bars stay as outlines."
+    </p>
+    <p>
       <strong>"Use both hands. "</strong>
       "The row from A to ; plays the white keys, and the row above plays the black ones. Z and X "
       "change the octave, and Q holds the note. A body can be dragged by its ring too."
