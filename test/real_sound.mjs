@@ -2,7 +2,8 @@
 // A page test has no audio thread. So this plays the built site in Chromium, and reads what the
 // pitch finder hears from the real Web Audio output. Nor does a page test limit how often the
 // address changes, so this also copies a link, and goes Back from a lesson, after a burst of edits.
-// And it clicks a key with no pointer, as a screen reader does, which a page test can't.
+// And it clicks a key with no pointer, as a screen reader does, which a page test can't. It follows a
+// shaped note too, by the browser's own clocks.
 import assert from "node:assert"
 import { spawn, spawnSync } from "node:child_process"
 import { once } from "node:events"
@@ -91,6 +92,22 @@ async function play({ run, key, awaitReading, close }, deviceRate) {
   await close()
 }
 
+// The moon falls to its rest, which leaves five bars. The glow shows that the audio thread has
+// followed it, since full orbits would reach to ×9.
+async function followShape({ run, key, awaitAnswer, awaitReading, close }) {
+  const readout = "document.querySelector('.readout').textContent"
+  const glowPastSixth = `[...document.querySelector(".measured polygon").points]
+    .some(point => point.x > 25 + 72 * 6 / 16 && point.y < 100)`
+  await run("document.querySelector('[role=tab]:last-child').click()")
+  await key("keyDown", "a")
+  await awaitAnswer(readout, "5 overtones, 3 with a folded part")
+  await awaitReading("C4 261.6 Hz, on the key")
+  await awaitAnswer(glowPastSixth, false)
+  await key("keyUp", "a")
+  await awaitAnswer("document.querySelector('#spectrum-title').textContent", "Predicted for C4")
+  await close()
+}
+
 async function copyAfterBurst({ run }) {
   const copied = await run(`new Promise(async resolve => {
     navigator.clipboard.writeText = async text => resolve(text)
@@ -150,9 +167,10 @@ const exited = once(browser, "exit")
 try {
   const timeLimit = sleep(50_000, null, { ref: false }).then(() => { throw Error("It timed out.") })
   const [send, url] = [connect(browser), await serve(process.env.SITE)]
-  const inTab = steps => Promise.race([open(send, url).then(steps), timeLimit])
+  const inTab = (steps, query = "") => Promise.race([open(send, url + query).then(steps), timeLimit])
   for (const rate of [44_100, 192_000]) await inTab(tab => play(tab, rate))
   await inTab(clickWithoutPointer)
+  await inTab(followShape, "?system=azure-planet-1-50_rose-moon-1-40-20-30-25")
   await inTab(copyAfterBurst)
   await inTab(goBackAfterBurst)
 } finally {

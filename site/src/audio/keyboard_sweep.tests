@@ -139,3 +139,57 @@ test "a tapped note whose fundamental fades through nothing is soon back on its 
   played = Instrument(notation.known("azure-planet-1/5-19_rose-moon-14-25"))
   expect follow_struck(played, notes.hertz(48), false) == [false, true, true]
 }
+
+test "once it has risen, a clear note with any shapes is on its key as often as a steady one" {
+  set_time_limit(240s)
+  var readings = List<Bool>()
+  for size in 2..=6 {
+    var dice = random.new(u64(size))
+    for note in 36..=88 {
+      plain = random_system.draw_clear_note(edit dice, size).system
+      played = Instrument(random_system.with_shapes(edit dice, plain))
+      key_hertz = without_strays(notes.hertz(note), plain)
+      var synth = Synth(sample_rate)
+      synth.receive(:load(Patch(played)))
+      synth.receive(:press(key_hertz, if note % 2 == 0 { :steady } else { :struck }))
+      skip(edit synth, 0.02)
+
+      // It's heard a fifth of a second after the last rise, and then twice more.
+      skip(
+        edit synth,
+        0.2 + F64(played.system.bodies.map(it => it.shape.rise).max() else 0) / 100.0,
+      )
+      for _ in 0..3 {
+        sound = record(edit synth, 0.09)[..window_size]
+        match listen(sound, sample_rate) {
+          :silence => {}
+          :pitch(heard) if is_in_tune(heard, key_hertz) => readings.push(true)
+          :pitch(heard) => {
+            expect heard > 1.1 * key_hertz and likeness_at(heard, sound, key_hertz) > 0.97
+            readings.push(false)
+          }
+          :no_pitch => panic("a clear note has no pitch")
+        }
+
+        skip(edit synth, 1.4)
+      }
+    }
+  }
+
+  expect readings.size > 500
+  expect readings.count(is_on_key => is_on_key) >= 50 * readings.count(is_on_key => not is_on_key)
+}
+
+// README.md asks the owner about this.
+test "a faint root can be left under planets that all but repeat sooner" {
+  played = Instrument(
+    notation.known("azure-planet-1-1_rose-planet-2-20_jade-planet-3-10-0-10-0_amber-planet-4-10")
+  )
+  var synth = Synth(sample_rate)
+  synth.receive(:load(Patch(played)))
+  synth.receive(:press(200.0, :steady))
+  _ = record(edit synth, 2.0)
+  expect played.tone?.verdict.is_clear == true
+  expect listen(record(edit synth, 0.09)[..window_size], sample_rate) is :pitch(heard)
+    and is_in_tune(heard, 400.0)
+}
