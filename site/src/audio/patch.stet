@@ -37,6 +37,10 @@ pub fn Patch.new(instrument: Instrument) -> Patch {
       and identical(result.operators[at].ratio, instrument.tuned(body.speed).to_float())
   }
 
+  claim if courses(instrument) returns limited {
+    every at, course in limited { result.operators[at].course == course }
+  }
+
   (system, faded, played) = (instrument.system, instrument.faded(), courses(instrument))
   var reach = 0.0
   for planet in system.planets() { reach = max(reach, reach_of(system, planet)) }
@@ -74,7 +78,9 @@ pub fn Patch.strengths(self, envelope: Envelope) -> List<F64> {
 // A note can't be heard once all of its planets have fallen away, whatever is left of its touch.
 pub fn Patch.is_heard(self, envelope: Envelope) -> Bool {
   @operators.any(it => {
-    it.rank == :planet and it.strength > 0.0 and it.course.fall_at(envelope.age) * envelope.level >= faintest_level
+    it.rank == :planet
+      and it.strength > 0.0
+      and it.course.fall_at(envelope.age) * envelope.level >= faintest_level
   })
 }
 

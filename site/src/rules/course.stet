@@ -15,6 +15,10 @@ pub type Limit =
 pub data Course { own: Shape, limit: Limit }
 
 pub fn Course.fall_at(self, age: F64) -> F64 {
+  // Whatever its own shape, a moon never sinks through its floor, nor a planet outlasts its root.
+  claim if @limit is :floor(lowest, full) { not (result < F64(lowest) / F64(full)) }
+  claim if @limit is :under_root(root) | :with_root(root) { not (result > root.fall_at(age)) }
+
   match @limit {
     :free => @own.fall_at(age)
     :floor(lowest, full) => max(@own.fall_at(age), F64(lowest) / F64(full))
@@ -43,8 +47,62 @@ pub fn Course.moves(self) -> Bool {
   }
 }
 
+spec fn is_heard_planet(body: Body) -> Bool { body.rank == :planet and body.orbit > 0 }
+
+spec fn is_slower(a: Body, b: Body) -> Bool {
+  a.speed.top * b.speed.bottom < b.speed.top * a.speed.bottom
+}
+
+// The root is the slowest planet that sounds, with ties going to the loudest and then the first.
+spec fn is_root(bodies: [Body], at: Int) -> Bool {
+  0 <= at < bodies.size and is_heard_planet(bodies[at]) and every i, other in bodies {
+    if is_heard_planet(other) and not is_slower(bodies[at], other) {
+      not is_slower(other, bodies[at])
+        and (other.orbit < bodies[at].orbit or (other.orbit == bodies[at].orbit and at <= i))
+    }
+  }
+}
+
 // Returns each body's course, in the order of the system's outline.
 pub fn courses(played: Instrument) -> List<Course> {
+  spec bodies = played.system.bodies
+  spec is_clear = played.tone is some(heard) and heard.verdict.is_clear
+
+  // Every body keeps its own shape, and so its rise.
+  claim result.size == bodies.size
+  claim every at, body in bodies { result[at].own == body.shape }
+
+  // Only a clear note is limited.
+  claim if not is_clear {
+    every course in result { course.limit == :free }
+  }
+
+  // A moon has a floor at index 1.5, or at its own if that's less, just when the note leans on it.
+  claim if played.leans_on_moons() returns is_leaning {
+    every at, body in bodies {
+      if body.rank != :planet and played.system.sounds_at(at) {
+        result[at].limit == if is_leaning { :floor(min(body.orbit, 15), body.orbit) } else { :free }
+      }
+    }
+  }
+
+  claim if played.tone is some(heard) and heard.verdict.is_clear {
+    any root_at, root in bodies {
+      is_root(bodies, root_at) and every at, body in bodies {
+        if is_heard_planet(body) {
+          result[at].limit
+            == if root.speed != heard.fundamental {
+              :with_root(root.shape)
+            } else if is_slower(root, body) {
+              :under_root(root.shape)
+            } else {
+              :free
+            }
+        }
+      }
+    }
+  }
+
   system = played.system
   tone = played.tone else return unlimited(system)
   if not tone.verdict.is_clear { return unlimited(system) }
@@ -74,10 +132,21 @@ fn planet_limit(planet: Body, root: Body, fundamental: Fraction) -> Limit {
   if root.speed.is_below(planet.speed) { :under_root(root.shape) } else { :free }
 }
 
-// The root is the slowest planet that sounds, with ties going to the loudest and then the first.
 fn root_of(system: System) -> Body? {
+  claim (result is none) == every body in system.bodies { not is_heard_planet(body) }
+  claim if result is some(found) {
+    any at, body in system.bodies { body == found and is_root(system.bodies, at) }
+  }
+
   var root: Body? = none
-  for body in system.bodies {
+  for done, body in system.bodies {
+    invariant match root {
+      none => every earlier in system.bodies[..done] { not is_heard_planet(earlier) }
+      some(best) => any at in 0..done {
+        system.bodies[at] == best and is_root(system.bodies[..done], at)
+      }
+    }
+
     if body.rank != :planet or body.orbit == 0 { continue }
     if root is some(best) and not comes_before(body, best) { continue }
     root = body
@@ -87,9 +156,6 @@ fn root_of(system: System) -> Body? {
 }
 
 fn comes_before(planet: Body, other: Body) -> Bool {
-  if planet.speed == other.speed {
-    planet.orbit > other.orbit
-  } else {
-    planet.speed.is_below(other.speed)
-  }
+  if other.speed.is_below(planet.speed) { return false }
+  planet.speed.is_below(other.speed) or planet.orbit > other.orbit
 }

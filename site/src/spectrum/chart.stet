@@ -6,7 +6,7 @@ import ../rules/bars { Bar }
 import ../rules/fraction { Fraction }
 import ../rules/instrument { Instrument }
 import ../rules/sidebands { full_amplitude }
-import ../rules/tone { faintest_bar, spectrum_of }
+import ../rules/tone { faintest_bar, is_spectrum_of, spectrum_of }
 import ../sky/point { Point }
 
 const highest_hertz = 20_000.0
@@ -71,6 +71,25 @@ pub fn Chart.new(instrument: Instrument, key_hertz: F64) -> Chart {
 
 // Returns the chart of a note that's frozen where its envelope has got to.
 pub fn Chart.frozen(instrument: Instrument, key_hertz: F64, envelope: Envelope) -> Chart {
+  // The axis is that of full orbits.
+  claim if Chart(instrument, key_hertz) returns full {
+    result.span == full.span and result.fundamental == full.fundamental
+  }
+
+  // The bars come from the strengths in the synthesizer's patch. They fold, merge and drop out as
+  // the full ones do, and each is listed once, at its multiple of the fundamental.
+  spec listed = result.overtones + result.too_high
+  claim if instrument.tone is some(tone)
+      and Patch(instrument).strengths(envelope) returns heard
+      and sidebands.predict_with(instrument.system, tone.fundamental, heard) returns predicted {
+    is_spectrum_of(listed.map(overtone => overtone.bar), predicted)
+  }
+
+  claim every i in 1..listed.size { listed[i - 1].bar.harmonic < listed[i].bar.harmonic }
+  claim every overtone in listed {
+    identical(overtone.ratio, F64(overtone.bar.harmonic) * result.fundamental.to_float())
+  }
+
   full = Chart(instrument, key_hertz)
   tone = instrument.tone else return full
   strengths = Patch(instrument).strengths(envelope)
