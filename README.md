@@ -1,15 +1,23 @@
 # Orbits Within Orbits
 
-An FM synthesizer whose oscillators are planets and moons. Planets are heard, and moons wobble
-whatever they orbit. The page predicts the overtones, decides whether they make a clear note or a
-bell-like cluster, and retunes clear notes to the keys. A pitch finder listens to the real sound,
-whose spectrum glows behind the predicted bars.
+An FM synthesizer whose oscillators are planets and moons. Planets are heard, moons wobble whatever
+they orbit, and each can rise and fall. The page predicts the overtones, decides whether they
+make a clear note or a bell-like cluster, and retunes clear notes to the keys. A pitch finder listens
+to the real sound, whose spectrum glows behind the predicted bars.
 
 It's written in Stet, whose pages are experimental, and it has only been tried in Chromium.
 
     stet run --watch                  # serves the page, and needs Node 22.15 or later
     stet prove --thorough
     stet test --thorough --scripts
+
+## A question for the owner
+
+**Should a faint root hold up the planets above it?** The two limits on falls let a faster planet die
+sooner than its root. Take planets at speeds 1, 2, 3 and 4, with loudnesses of 2%, 40%, 20% and 20%.
+That's a clear note, but if the third falls away, what's left all but repeats an octave up, and the
+pitch finder reads it there. The limits are kept just as the ticket gives them, since the finder would
+read that steady wave high too. Making all the planets fall together when the root is faint would stop it.
 
 ## Playing it
 
@@ -18,9 +26,12 @@ It's written in Stet, whose pages are experimental, and it has only been tried i
   a focused key anew each time, for 0.6 seconds or until the next. Holding Enter strikes just once.
 - **Drag** a body, or its ring, in or out to size its orbit. That's a planet's loudness, or a moon's
   modulation index. **Wind** it round to change its speed, or type one, such as 7/5 or 1.41.
-- **Point** at a bar to see what it's made of, or list them all.
-- The tour has ten lessons, from a pure tone to a gong. Edits can be undone, and the address keeps
-  the sound, so it can be shared. The browser's Back returns from a lesson to what it replaced.
+- **Shape** a body by opening the small curve in its row, which shows its first 4 seconds. If any body
+  is heard to rise or fall, a held note is struck every 2.5 seconds, as a struck one is.
+- **Point** at a bar to see what it's made of, or list them all. The chart shows full orbits, freezes a
+  moment, or follows the newest note.
+- The tour has eleven lessons, from a pure tone to a marimba. Edits can be undone, and the address
+  keeps the sound, so it can be shared. The browser's Back returns from a lesson to what it replaced.
 
 ## The rules that it keeps
 
@@ -86,9 +97,11 @@ toward its planets alone. But a clear note *leans on its moons* unless its plane
 clear note with the same fundamental. In a note that leans on its moons, each index stops fading at
 1.5, and one of 1.5 or less doesn't fade, so the note ends as the system that was judged. That goes
 for moons of moons too, with the key down or up, and with retuning on or off. An edit brings a ringing
-note under the rule for the edited system. Fading never changes the verdict, the tuning or the bars.
-The line under the touches says whether the note on screen mellows, keeps its moons, or has none.
-- Proved: the system that a struck clear note fades toward is a clear note with the same fundamental.
+note under the rule for the edited system. Fading never changes the verdict, the tuning or the full
+bars. The line under the touches says whether the note on screen mellows, keeps its moons, has none, or
+follows its shapes.
+- Proved: the system that a struck clear note fades toward, with its planets at full orbits, is a clear
+  note with the same fundamental.
 - Only tested: which notes lean on their moons, and the fading itself. With each touch, the samples of
   random systems are compared with the plain formula. An edit under a ringing note doesn't click.
 - Only tested: the pitch finder hears a struck note on its key until it's gone, with the exceptions
@@ -100,7 +113,12 @@ the orbit grows evenly from nothing to full over the rise. Its *fall*, the share
 sinks toward the rest, halving the gap every half-life. Both multiply what the touch does, with the key
 down or up. Each note keeps its own time, and an edit reaches it at its present age, without a click.
 With default shapes, a system sounds as it did before there were any. The verdict, its reason, the
-tuning, the drawn wave and the turning down of loud planets go by full orbits.
+tuning, the drawn wave and the turning down of loud planets go by full orbits. In the address, a shape
+follows its orbit, as in `rose-moon-1-40-20-30-25`. A body with none gets the default, and an impossible
+one makes the link damaged.
+- Proved: setting a shape changes just that body.
+- Only tested: all the rest. With each touch, the samples of random shaped systems are compared with the
+  plain formula, and with default shapes a short tune is compared with what the earlier program made.
 
 **Once every body has risen, a clear note keeps its pitch.** Rises are always obeyed, and so are a
 cluster's falls. A clear note's falls have two limits:
@@ -111,11 +129,25 @@ cluster's falls. A clear note's falls have two limits:
    root's, at each moment. Otherwise every planet takes the root's fall.
 
 A limited body keeps its settings, but its row says so, and its curve shows the shape that's played.
+It counts as limited if its fall ever differs from its own. The curves leave out the touch, so a moon
+that only reaches its floor with Struck's help isn't marked. A fall that's limited to nothing doesn't
+make a held note strike again.
+- Proved: which planet is the root, and which limit each body that sounds has in the synthesizer's patch,
+  given whether the note leans on its moons. Nothing but a clear note has any. A fall never goes through
+  its floor, or above that of the root that limits it.
+- Only tested: which rows say that they're limited, how a fall and the touch are put together, and that
+  the limits keep the pitch. The pitch finder listens to 265 random shaped clear notes over all 53 keys,
+  from a fifth of a second after the last rise. It reads about 1 in 70 high, as it does for steady notes.
 
 **The bars for a moment are the overtones heard at that moment.** *Moment* freezes a held note at up to
 4 seconds, touch included. *Follow* tracks the newest note through its release, and shows full orbits
 between notes, or if the system is too tangled to follow. In both, the full bars stay as outlines and
-the axis holds still. The view isn't an edit, and isn't in the address.
+the axis holds still. The view isn't an edit, and isn't in the address. If the newest note ends while
+an older one still sounds, Follow goes back to that.
+- Proved: a moment's bars are merged from the sidebands of the patch's strengths at that moment. They
+  fold, merge and drop out by the same rule as the full ones, and are on the same axis.
+- Only tested: that they're what is heard, to half a percentage point, for random shapes with each touch.
+  So is Follow, which goes by the page's clock and not by the audio thread's.
 
 **The reason for a verdict agrees with the bars on screen.** It names only harmonics whose real bars
 are strong. If those bars alone would make a clear note a cluster, or a cluster a clear note, it says
@@ -139,7 +171,8 @@ has been tried, only a click with no pointer.
   have none of their own. A speed is from 1/8 to 16, with a denominator of up to 100. A typed number
   has up to nine digits, and up to eight after its point.
 - Overtones under a thousandth of full loudness are left out. Those above 20 kHz, or hidden by a
-  taller one within about a pixel, are listed but not drawn.
+  taller one within about a pixel, are listed but not drawn. Nor is a moment's bar that's past the
+  end of the full bars' axis, though none was in 1,500 random tries.
 - There are just two verdicts, so a nearly pure tone can be a cluster. So can two nearly equal planets
   that an ear would take for one beating note.
 - Every planet that sounds counts in full, however quiet, because the fundamental has to be exact. One
@@ -147,19 +180,23 @@ has been tried, only a click with no pointer.
   past hearing.
 - The verdict counts an index as 1.5 at most, which keeps the tuning from leaping during a drag. So
   about 1 random clear note in 70 stays retuned while the pitch finder reads it above the key.
-- The bars are for a note at its peak. A blown note swells up to them, and a struck one fades
-  from them. A key counts as down for at least 30 ms.
+- The full bars leave out the shapes and the touch, so a shaped note may never match them. A key counts
+  as down for at least 30 ms.
+- Follow redraws up to 40 times a second. A system is too tangled for it if its full orbits have over
+  10,000 sidebands before they merge, whatever the device. The gong has about 2,700.
 - Eight notes sound at once, at 48 kHz. A bright sound is made at up to 32 times that rate, and notes
   that overlap share the work. Overtones make stray tones, which aren't predicted, if they're past
   1.5 MHz in one note, 740 kHz in two, 350 kHz in three or four, or 160 kHz in more. Played alone,
   about 1 in 400 random clear notes of six bodies goes that high on C4, and 1 in 10 on E6. Strays can
   make the pitch finder read below the key, or find no pitch.
 - The pitch finder follows one note at a time, from 27 Hz to 16 kHz. It names no pitch while struck
-  notes overlap, and each rings for about three seconds after its key comes up. It reads above the
+  notes overlap, and each rings for up to three seconds after its key comes up. It reads above the
   key if a clear note's wave all but repeats sooner, as when a wide moon leaves mostly even harmonics.
   A struck note that fades through such a wave reads high, or has no pitch, for a moment. About 1
-  random clear note in 250 ends on such a wave, and reads high until it's gone.
-- The most tangled systems are slow to drag, at about 5 frames a second in headless Chromium.
+  random clear note in 250 ends on such a wave, and reads high until it's gone. A very quick fall
+  isn't a steady wave, so it can have no pitch while it lasts.
+- The most tangled systems are slow to drag, at about 5 frames a second in headless Chromium, or 3 in
+  Moment.
 - After some fifty edits in quick succession, the address can lag by half a second. Back in that time
   misses the latest edits, though Undo has them, and lessons opened in that time share one step.
 
@@ -169,6 +206,8 @@ In site/src, rules/ has the proved arithmetic and the prediction, and audio/ has
 the pitch finder. sky/, spectrum/, pitch/ and keys/ are the parts of the screen, and workbench.stet
 holds the instrument that they share, which is the system with its tone and its tuning.
 
-It uses Stet's look, icons, dialog, toasts, tooltips, shortcuts, undo and data table. It leaves out
+It uses Stet's look, icons, dialog, tabs, toasts, tooltips, shortcuts, undo and data table. It leaves out
 extra/gestures, which pans and zooms a whole picture, where this turns one body about another. The
-piano doesn't use widgets/shortcuts, since it needs each key's position and its release.
+piano doesn't use widgets/shortcuts, since it needs each key's position and its release. A shape
+opens in its row and not in a popover from widgets/menus, which would close whenever the other hand
+touched the piano or the chart.
