@@ -13,11 +13,12 @@ It's written in Stet, whose pages are experimental, and it has only been tried i
 
 ## A question for the owner
 
-**Should a faint root hold up the planets above it?** The two limits on falls let a faster planet die
-sooner than its root. Take planets at speeds 1, 2, 3 and 4, with loudnesses of 2%, 40%, 20% and 20%.
-That's a clear note, but if the third falls away, what's left all but repeats an octave up, and the
-pitch finder reads it there. The limits are kept just as the ticket gives them, since the finder would
-read that steady wave high too. Making all the planets fall together when the root is faint would stop it.
+**Should the tuning hold still while a body is muted?** Muting should disturb the rest as little as it
+can, but only a fundamental that's heard as the pitch may be retuned, and a clear note goes on its key.
+They clash when muting changes the fundamental or the verdict, and there the older rules win. So on
+lesson 7, muting Rose moves Azure from ×6 to ×1, and the note stays on its key. Of two planets at 1 and
+2, either one alone is played at ×1. Holding the tuning would leave them at ×6 and ×2, retuned to a
+fundamental that's no longer there. With retuning off, muting moves no frequency.
 
 ## Playing it
 
@@ -28,6 +29,7 @@ read that steady wave high too. Making all the planets fall together when the ro
   modulation index. **Wind** it round to change its speed, or type one, such as 7/5 or 1.41.
 - **Shape** a body by opening the small curve in its row, which shows its first 4 seconds. If any body
   is heard to rise or fall, a held note is struck every 2.5 seconds, as a struck one is.
+- **Mute** a body with the speaker in its row, to hear what it adds.
 - **Point** at a bar to see what it's made of, or list them all. The chart shows full orbits, freezes a
   moment, or follows the newest note.
 - The tour has eleven lessons, from a pure tone to a marimba. Edits can be undone, and the address
@@ -149,6 +151,16 @@ an older one still sounds, Follow goes back to that.
 - Only tested: that they're what is heard, to half a percentage point, for random shapes with each touch.
   So is Follow, which goes by the page's clock and not by the audio thread's.
 
+**Muting takes a body out of the sound, and loses nothing.** A muted planet isn't heard, and a muted
+moon wobbles nothing. All that it carries goes quiet and is dimmed with it, but keeps its own button.
+Speeds, orbits and shapes stay, and can be edited, so unmuting brings back the system that was there,
+with those edits. A muted planet still counts when loud planets are turned down. All else goes by the
+bodies that still sound: the bars, the list, the drawn wave, the verdict, the tuning, the limits on falls
+and whether a held note is struck again. A ringing note carries on at its present age, without a click.
+The page says so when muting is why there's nothing to hear. Muting is an edit, and in the address it
+ends a body, as in `rose-moon-1-40-muted`. Old links, lessons and new bodies start unmuted, and with
+nothing muted a system sounds as it did before.
+
 **The reason for a verdict agrees with the bars on screen.** It names only harmonics whose real bars
 are strong. If those bars alone would make a clear note a cluster, or a cluster a clear note, it says
 why the verdict stays. This is only tested.
@@ -180,6 +192,9 @@ has been tried, only a click with no pointer.
   past hearing.
 - The verdict counts an index as 1.5 at most, which keeps the tuning from leaping during a drag. So
   about 1 random clear note in 70 stays retuned while the pitch finder reads it above the key.
+- A faint root doesn't hold up the planets above it. Planets at speeds 1, 2, 3 and 4, with loudnesses of
+  2%, 40%, 20% and 20%, are a clear note. But if the third falls away, what's left all but repeats an
+  octave up, and the pitch finder reads it there.
 - The full bars leave out the shapes and the touch, so a shaped note may never match them. A key counts
   as down for at least 30 ms.
 - Follow redraws up to 40 times a second. A system is too tangled for it if its full orbits have over

@@ -180,7 +180,7 @@ test "once it has risen, a clear note with any shapes is on its key as often as 
   expect readings.count(is_on_key => is_on_key) >= 50 * readings.count(is_on_key => not is_on_key)
 }
 
-// README.md asks the owner about this.
+// This is one of README.md's Limits.
 test "a faint root can be left under planets that all but repeat sooner" {
   played = Instrument(
     notation.known("azure-planet-1-1_rose-planet-2-20_jade-planet-3-10-0-10-0_amber-planet-4-10")
