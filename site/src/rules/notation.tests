@@ -43,3 +43,16 @@ test "an impossible shape is refused" {
   )
   expect parse("azure-planet-1-40-{written}") is none
 }
+
+test "a muted body says so last, and any other isn't muted" {
+  text =
+    "azure-planet-1-50-muted_rose-moon-1-40-20-30-25-muted_jade-moon-2-9-0-2-100_amber-planet-2-9"
+  expect known(text).bodies.map(body => body.is_muted) == [true, true, false, false]
+  expect known(text).bodies[1].shape == Shape { rise: 20, half_life: 30, rest: 25 }
+  expect write(known(text)) == text
+}
+
+test "a mute that's cut short, doubled or out of place is refused" {
+  written = each("40-mut", "40muted", "40-muted-muted", "40-muted-20-30-25", "40-20-muted", "muted")
+  expect parse("azure-planet-1-{written}") is none
+}

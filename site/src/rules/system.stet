@@ -28,7 +28,14 @@ pub type Orbit = Int where 0 <= it <= widest_orbit
 // they couldn't all be predicted during a drag.
 pub const max_moons_per_planet = 3
 
-pub data Body { key name: Name, rank: Rank, speed: Speed, orbit: Orbit, shape: Shape = Shape {} }
+pub data Body {
+  key name: Name,
+  rank: Rank,
+  speed: Speed,
+  orbit: Orbit,
+  shape: Shape = Shape {},
+  is_muted: Bool = false,
+}
 
 // A planet's loudness, from 0 to 1, or a moon's modulation index, from 0 to 5 radians.
 pub fn Body.strength(self) -> F64 {
@@ -219,6 +226,14 @@ pub fn System.set_shape(edit self, name: Name, shape: Shape) {
 
   at = @position(name) else return
   @bodies[at].shape = shape
+}
+
+pub fn System.set_muted(edit self, name: Name, is_muted: Bool) {
+  claim @bodies
+    == (old @bodies).map(body => if body.name == name { Body { ..body, is_muted } } else { body })
+
+  at = @position(name) else return
+  @bodies[at].is_muted = is_muted
 }
 
 fn System.unused_name(self) -> Name? { Name.all.first_where(name => @position(name) is none) }

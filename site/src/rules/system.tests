@@ -46,19 +46,40 @@ test "a silent body doesn't silence the ones beside it" {
   expect system.sounding().map(body => body.name) == [:azure, :jade, :violet]
 }
 
-type Edit = add_planet | add_moon(Name) | remove(Name) | resize(Name, Orbit) | reshape(Name, Shape)
+type Edit =
+  | add_planet
+  | add_moon(Name)
+  | remove(Name)
+  | resize(Name, Orbit)
+  | reshape(Name, Shape)
+  | mute(Name, Bool)
+
+fn make(edit system: System, change: Edit) {
+  match change {
+    :add_planet => _ = system.add_planet()
+    :add_moon(name) => _ = system.add_moon(name)
+    :remove(name) => system.remove(name)
+    :resize(name, orbit) => system.set_orbit(name, orbit)
+    :reshape(name, shape) => system.set_shape(name, shape)
+    :mute(name, is_muted) => system.set_muted(name, is_muted)
+  }
+}
 
 test "whatever can be built can be written down and read back" (edits: List<Edit>) {
   var system = System()
   for change in edits {
-    match change {
-      :add_planet => _ = system.add_planet()
-      :add_moon(name) => _ = system.add_moon(name)
-      :remove(name) => system.remove(name)
-      :resize(name, orbit) => system.set_orbit(name, orbit)
-      :reshape(name, shape) => system.set_shape(name, shape)
-    }
-
+    make(edit system, change)
     expect notation.parse(notation.write(system)) == system
   }
+}
+
+test "unmuting gives the system that the other edits would have made" (edits: List<Edit>) {
+  var system = notation.known(two_planets), never_muted = notation.known(two_planets)
+  for change in edits {
+    make(edit system, change)
+    if change is not :mute(_, _) { make(edit never_muted, change) }
+  }
+
+  for name in Name.all { system.set_muted(name, false) }
+  expect system == never_muted
 }
