@@ -47,7 +47,9 @@ pub fn Course.moves(self) -> Bool {
   }
 }
 
-spec fn is_heard_planet(body: Body) -> Bool { body.rank == :planet and body.orbit > 0 }
+spec fn is_heard_planet(body: Body) -> Bool {
+  body.rank == :planet and body.orbit > 0 and not body.is_muted
+}
 
 spec fn is_slower(a: Body, b: Body) -> Bool {
   a.speed.top * b.speed.bottom < b.speed.top * a.speed.bottom
@@ -147,7 +149,7 @@ fn root_of(system: System) -> Body? {
       }
     }
 
-    if body.rank != :planet or body.orbit == 0 { continue }
+    if body.rank != :planet or body.orbit == 0 or body.is_muted { continue }
     if root is some(best) and not comes_before(body, best) { continue }
     root = body
   }

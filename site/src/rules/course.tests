@@ -52,3 +52,14 @@ test "a cluster's falls are obeyed, and a silent body isn't limited" {
     == "100 100 100 25"
   expect falls("azure-planet-1-0-0-50-0", 1.0) == "25"
 }
+
+test "a muted planet is no root, and a note can come to lean on the moons that are left" {
+  falling = Shape { rest: 0 }
+  next_root = notation.known("azure-planet-1-30-muted_rose-planet-1-10-0-50-0_jade-planet-2-10")
+  expect courses(Instrument(next_root))[2].limit == :under_root(falling)
+
+  var clarinet = notation.known("azure-planet-3-30_rose-moon-2-20-0-50-0_jade-planet-1-20")
+  expect courses(Instrument(clarinet))[1].limit == :free
+  clarinet.set_muted(:jade, true)
+  expect courses(Instrument(clarinet))[1].limit == :floor(15, 20)
+}

@@ -41,3 +41,14 @@ pub fn with_shapes(edit dice: random.Rng, system: System) -> System {
 
   shaped
 }
+
+// Returns the system with at least one body muted, and at least one planet that isn't.
+pub fn with_mutes(edit dice: random.Rng, system: System) -> System {
+  require system.bodies.size >= 2
+
+  loop {
+    var muted = copy system
+    for body in system.bodies { muted.set_muted(body.name, dice.below(3) == 0) }
+    if muted != system and muted.planets().any(planet => not planet.is_muted) { return muted }
+  }
+}

@@ -60,10 +60,10 @@ pub spec fn System.is_in_family(self, outer: Int, inner: Int) -> Bool {
     and every i in outer + 1..=inner { @bodies[i].rank.depth > @bodies[outer].rank.depth }
 }
 
-// A body sounds unless its orbit is zero, or that of something that carries it is.
+// A body sounds unless it, or something that carries it, is muted or has an orbit of zero.
 pub spec fn System.sounds_at(self, at: Int) -> Bool {
   every outer, body in @bodies {
-    if @is_in_family(outer, at) { body.orbit > 0 }
+    if @is_in_family(outer, at) { body.orbit > 0 and not body.is_muted }
   }
 }
 
@@ -122,14 +122,16 @@ pub fn System.moons(self, name: Name) -> List<Body> {
   @bodies.filter(body => @parent(body.name)?.name == name)
 }
 
-// A body whose orbit has shrunk to nothing has no part in the sound, and nor have its moons.
+// A body that's muted, or whose orbit has shrunk to nothing, has no part in the sound, and nor have
+// its moons.
 pub fn System.is_sounding(self, body: Body) -> Bool {
   claim every at, other in @bodies {
     if other == body { result == @sounds_at(at) }
   }
 
-  parent = @parent(body.name) else return body.orbit > 0
-  body.orbit > 0 and @is_sounding(parent)
+  if body.orbit == 0 or body.is_muted { return false }
+  parent = @parent(body.name) else return true
+  @is_sounding(parent)
 }
 
 pub fn System.sounding(self) -> List<Body> {
@@ -139,7 +141,8 @@ pub fn System.sounding(self) -> List<Body> {
   @bodies.filter(body => @is_sounding(body))
 }
 
-// Several loud planets are turned down together, so that their sum stays within 1.
+// Several loud planets are turned down together, so that their sum stays within 1. A muted one
+// still counts, or the others would swell.
 pub fn System.gain(self) -> F64 { 1.0 / max(1.0, @planets().sum(planet => planet.strength())) }
 
 // Returns the same system, but with no moon or moonlet further out than `limit`.

@@ -46,6 +46,15 @@ test "a silent body doesn't silence the ones beside it" {
   expect system.sounding().map(body => body.name) == [:azure, :jade, :violet]
 }
 
+test "a muted body silences what it carries, and nothing beside or above it" {
+  var system = notation.known(two_planets)
+  system.set_muted(:rose, true)
+  expect system.sounding().map(body => body.name) == [:azure, :violet]
+  system.set_muted(:azure, true)
+  system.set_muted(:rose, false)
+  expect system.sounding().map(body => body.name) == [:violet]
+}
+
 type Edit =
   | add_planet
   | add_moon(Name)

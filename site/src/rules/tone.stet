@@ -31,7 +31,9 @@ pub type Tone {
   // No two bars share a frequency.
   claim every i in 1..@bars.size { @bars[i - 1].harmonic < @bars[i].harmonic }
 
-spec fn is_heard_planet(body: Body) -> Bool { body.rank == :planet and body.orbit > 0 }
+spec fn is_heard_planet(body: Body) -> Bool {
+  body.rank == :planet and body.orbit > 0 and not body.is_muted
+}
 
 spec fn is_at_most(a: Fraction, b: Fraction) -> Bool { a.top * b.bottom <= b.top * a.bottom }
 

@@ -64,6 +64,23 @@ test "a silent moon has no say in the fundamental, and nor does its own moon" {
   expect analyze(notation.known("azure-planet-1-0_rose-moon-1-20")) is none
 }
 
+test "a muted planet has no bar, and the others don't swell" {
+  found = tone("azure-planet-1-50_rose-planet-2-50-muted")
+  expect found.bars == [Bar { harmonic: 1, direct: 500_000 }]
+  expect analyze(notation.known("azure-planet-1-40-muted_rose-moon-1-20")) is none
+}
+
+// README.md asks the owner about this.
+test "the verdict and the tuning go by what muting leaves" {
+  (text, is_clear, tuning) = each(
+    ("azure-planet-1-35_rose-moon-1/6-10-muted", true, "1"),
+    ("azure-planet-1-50-muted_rose-planet-2-50", true, "1/2"),
+    ("azure-planet-1-25_rose-moon-3/2-15_jade-planet-141/100-25-muted", true, "2"),
+    ("azure-planet-1/5-25-muted_rose-planet-1-25_jade-planet-7/5-25", false, "1"),
+  )
+  expect tone(text).verdict.is_clear == is_clear and tone(text).tuning(true).written() == tuning
+}
+
 test "the distance is measured from the slowest planet that sounds" {
   expect tone("azure-planet-14-40_rose-planet-3-20_jade-planet-2-0").distance == 3
 }
@@ -104,10 +121,11 @@ fn measure(period: [F64], harmonic: Int) -> F64 {
 }
 
 type Halves = Int where 1 <= it <= 6
-data Addition { parent: Name?, halves: Halves, orbit: Orbit }
+data Addition { parent: Name?, halves: Halves, orbit: Orbit, is_muted: Bool }
 
 test "the bars are the harmonics that are really in the wave" (additions: [Addition; 5]) {
   var system = System()
+  are_mutes_kept = each(false, true)
   for addition in additions {
     added = match addition.parent {
       some(parent) => system.add_moon(system.bodies[Int(parent) % system.bodies.size].name)
@@ -117,6 +135,7 @@ test "the bars are the harmonics that are really in the wave" (additions: [Addit
     name = added else continue
     system.set_speed(name, Fraction(addition.halves, 2))
     system.set_orbit(name, addition.orbit)
+    system.set_muted(name, are_mutes_kept and addition.is_muted)
   }
 
   found = analyze(system) else panic("the first planet sounds")

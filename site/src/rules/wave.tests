@@ -20,7 +20,7 @@ pub fn height_at(system: System, turns: F64, size: fn(Body) -> F64) -> F64 {
   var total = 0.0, loudness = 0.0
   for at, body in system.bodies {
     if body.rank != :planet { continue }
-    total += size(body) * swing(system.bodies, at, turns, size)
+    if not body.is_muted { total += size(body) * swing(system.bodies, at, turns, size) }
     loudness += F64(body.orbit) / 50.0
   }
 
@@ -33,7 +33,7 @@ fn swing(bodies: [Body], at: Int, turns: F64, size: fn(Body) -> F64) -> F64 {
   for next in at + 1..bodies.size {
     levels_down = bodies[next].rank.depth - body.rank.depth
     if levels_down <= 0 { break }
-    if levels_down == 1 {
+    if levels_down == 1 and not bodies[next].is_muted {
       wobble += size(bodies[next]) * swing(bodies, next, turns, size)
     }
   }
