@@ -7,17 +7,19 @@ import ./envelope { Envelope, faintest_level }
 
 // `ratio` is its frequency over the key's. A moon's strength is in turns, as phases are, and in a
 // struck note it fades no further than `floor`.
-pub data Operator { rank: Rank, ratio: F64, strength: F64, floor: F64, course: Course }
+pub data Operator { rank: Rank, ratio: F64, strength: F64, floor: F64, course: Course, is_hushed: Bool }
 
 // All that scales an operator's sine wave at one moment, apart from the touch.
 pub data Swing { strength: F64, floor: F64, rise: F64, fall: F64 }
 
 pub fn Operator.swing_at(self, age: F64) -> Swing {
+  // Muting takes away the fall and not the strength. It also lifts any limit on the fall, so a body
+  // that had died away would otherwise swell up for a moment as the two glided past each other.
   Swing {
     strength: @strength,
-    floor: @floor,
+    floor: if @is_hushed { 0.0 } else { @floor },
     rise: @course.own.rise_at(age),
-    fall: @course.fall_at(age),
+    fall: if @is_hushed { 0.0 } else { @course.fall_at(age) },
   }
 }
 
@@ -55,6 +57,7 @@ pub fn Patch.new(instrument: Instrument) -> Patch {
         strength: body.strength() * if body.rank == :planet { system.gain() } else { 1.0 / tau },
         floor: if body.rank == :planet { 0.0 } else { faded.bodies[at].strength() / tau },
         course: played[at],
+        is_hushed: system.is_hushed(body),
       }
     }),
   }
@@ -80,7 +83,7 @@ pub fn Patch.is_heard(self, envelope: Envelope) -> Bool {
   @operators.any(it => {
     it.rank == :planet
       and it.strength > 0.0
-      and it.course.fall_at(envelope.age) * envelope.level >= faintest_level
+      and it.swing_at(envelope.age).fall * envelope.level >= faintest_level
   })
 }
 

@@ -52,7 +52,9 @@ fn Model.planet_fall(self, planet: Body, time: F64) -> F64 {
   tone = @played.tone else panic("it sounds")
   if not tone.verdict.is_clear { return own_fall(planet, time) }
   root = @played.system.bodies
-    .filter(body => body.rank == :planet and body.speed == tone.slowest_planet)
+    .filter(
+      body => body.rank == :planet and not body.is_muted and body.speed == tone.slowest_planet
+    )
     .sorted_by(body => -body.orbit)[0]
   if root.speed != tone.fundamental { return own_fall(root, time) }
   if planet.speed == root.speed { return own_fall(planet, time) }
@@ -71,11 +73,38 @@ fn Model.size(self, body: Body, time: F64, level: F64) -> F64 {
   risen * if @touch == :struck { max(fallen * level, floor) } else { max(fallen, floor) * level }
 }
 
+// Plays a note for `seconds`, lets it go, and compares the samples with the plain formula.
+pub fn expect_plain_formula(played: Instrument, touch: Touch, seconds: F64) {
+  (decay, release) = match touch {
+    :steady => (0.0, 25.0)
+    :blown => (0.0, 14.0)
+    :struck => (0.9, 2.2)
+  }
+
+  model = Model { played, touch, is_leaning: leans_on_moons(played.system) }
+
+  // It's played low enough for the filter to pass all of it.
+  hertz = min(200.0, 12_000.0 / Patch(played).reach)
+  var synth = playing(played, hertz, touch)
+  var sound = record(edit synth, seconds)
+  held = F64(sound.size) / sample_rate
+  synth.receive(:release(hertz))
+  sound += record(edit synth, 0.2)
+
+  // A shape is exact at the end of each block, and runs straight between them.
+  for blocks in 45..sound.size / 128 {
+    time = F64(blocks) * block
+    level = (-decay * (min(time, held) - block) - release * max(time - held, 0.0)).exp()
+    turns = time * hertz * played.tuning.to_float()
+    height = wave.height_at(played.system, turns, body => model.size(body, time, level))
+    at = ((time + delay) * sample_rate).round().to_int_clamped()
+    expect (sound[at] / note_height).is_near(height, 0.01)
+  }
+}
+
 test "with any shapes and any touch, the samples follow the plain formula, key down and key up" {
   set_time_limit(120s)
-  size = each(1..=6)
-  (touch, decay, release) =
-    each((Touch.steady, 0.0, 25.0), (Touch.blown, 0.0, 14.0), (Touch.struck, 0.9, 2.2))
+  (size, touch) = (each(1..=6), Touch.all[each(0..Touch.all.size)])
   var dice = random.new(u64(10 * size + Int(touch)))
   for round in 0..12 {
     plain = if round % 3 == 0 {
@@ -85,26 +114,8 @@ test "with any shapes and any touch, the samples follow the plain formula, key d
     }
 
     played = Instrument(random_system.with_shapes(edit dice, plain))
-    model = Model { played, touch, is_leaning: leans_on_moons(plain) }
     expect played.tone == Instrument(plain).tone and played.tuning == Instrument(plain).tuning
-
-    // It's played low enough for the filter to pass all of it.
-    hertz = min(200.0, 12_000.0 / Patch(played).reach)
-    var synth = playing(played, hertz, touch)
-    var sound = record(edit synth, [0.3, 1.1][round % 2])
-    held = F64(sound.size) / sample_rate
-    synth.receive(:release(hertz))
-    sound += record(edit synth, 0.2)
-
-    // A shape is exact at the end of each block, and runs straight between them.
-    for blocks in 45..sound.size / 128 {
-      time = F64(blocks) * block
-      level = (-decay * (min(time, held) - block) - release * max(time - held, 0.0)).exp()
-      turns = time * hertz * played.tuning.to_float()
-      height = wave.height_at(played.system, turns, body => model.size(body, time, level))
-      at = ((time + delay) * sample_rate).round().to_int_clamped()
-      expect (sound[at] / note_height).is_near(height, 0.01)
-    }
+    expect_plain_formula(played, touch, [0.3, 1.1][round % 2])
   }
 }
 

@@ -122,6 +122,13 @@ pub fn System.moons(self, name: Name) -> List<Body> {
   @bodies.filter(body => @parent(body.name)?.name == name)
 }
 
+// A body is hushed if it's muted, or if something that carries it is.
+pub fn System.is_hushed(self, body: Body) -> Bool {
+  if body.is_muted { return true }
+  parent = @parent(body.name) else return false
+  @is_hushed(parent)
+}
+
 // A body that's muted, or whose orbit has shrunk to nothing, has no part in the sound, and nor have
 // its moons.
 pub fn System.is_sounding(self, body: Body) -> Bool {
