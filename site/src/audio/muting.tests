@@ -6,8 +6,9 @@ import ../rules/random_system
 import ./envelope { Envelope, Touch }
 import ./fading { block, playing }
 import ./patch { Patch }
-import ./recording { peak, record }
+import ./recording { amplitude_at, peak, record }
 import ./shapes { expect_plain_formula }
+import ./synth { note_height }
 
 fn instrument(text: Str) -> Instrument { Instrument(notation.known(text)) }
 
@@ -76,4 +77,40 @@ test "a note isn't heard once the planets that aren't muted have fallen away" {
   (text, late) = ("azure-planet-1-25-0-2-0_rose-planet-141/100-25", Envelope.held_for(:struck, 1.0))
   expect Patch(instrument(text)).is_heard(late)
   expect not Patch(instrument("{text}-muted")).is_heard(late)
+}
+
+test "editing a muted moon, or what it carries, changes no sample until it's unmuted" {
+  before = instrument("azure-planet-1-45_rose-moon-1-20-muted_jade-moonlet-2-10")
+  after = each(
+    "azure-planet-1-45_rose-moon-1-42-muted_jade-moonlet-2-10",
+    "azure-planet-1-45_rose-moon-1-20-30-9-50-muted_jade-moonlet-2-10",
+    "azure-planet-1-45_rose-moon-3-20-muted_jade-moonlet-2-10",
+    "azure-planet-1-45_rose-moon-1-20-muted_jade-moonlet-5-10",
+  )
+  var edited = playing(before, 220.0, :steady), unedited = playing(before, 220.0, :steady)
+  _ = (record(edit edited, 0.3), record(edit unedited, 0.3))
+  edited.receive(:load(Patch(instrument(after))))
+  expect record(edit edited, 0.3) == record(edit unedited, 0.3)
+
+  // The bodies come back in line, or merged overtones wouldn't add up as they're predicted to.
+  unmuted = instrument(after.replace("-muted", ""))
+  edited.receive(:load(Patch(unmuted)))
+  var never_muted = playing(unmuted, 220.0, :steady)
+  _ = (record(edit edited, 0.8), record(edit never_muted, 1.4))
+  (sound, expected) = (record(edit edited, 0.1), record(edit never_muted, 0.1))
+  for harmonic in 1..=8 {
+    hertz = 220.0 * F64(harmonic)
+    expect amplitude_at(sound, hertz).is_near(amplitude_at(expected, hertz), 1e-4)
+  }
+}
+
+test "a bright moon leaves no stray tones as it's muted" {
+  text = "azure-planet-1-50_rose-moon-16-50-muted_jade-moonlet-16-50"
+  var synth = playing(instrument(text.replace("-muted", "")), 1100.0, :steady)
+  _ = record(edit synth, 0.1)
+  synth.receive(:load(Patch(instrument(text))))
+  sound = record(edit synth, 0.02)
+
+  // At the least oversampling, ×175 and ×177 would come back down to these.
+  for hertz in [500.0, 2700.0] { expect amplitude_at(sound, hertz) / note_height < 0.001 }
 }

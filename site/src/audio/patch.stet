@@ -87,6 +87,20 @@ pub fn Patch.is_heard(self, envelope: Envelope) -> Bool {
   })
 }
 
+// Returns this patch as it reaches a note that's playing `earlier`. A hushed body keeps the speed
+// that it had there, so that editing it disturbs nothing, and keeps its reach while it fades.
+pub fn Patch.following(self, earlier: Patch) -> Patch {
+  var next = copy self
+  for at, operator in @operators {
+    if operator.is_hushed and earlier.operators.get(at) is some(was) {
+      next.operators[at].ratio = was.ratio
+      next.reach = max(@reach, earlier.reach)
+    }
+  }
+
+  next
+}
+
 pub fn Patch.has_same_speeds(self, other: Patch) -> Bool {
   @operators.map(it => (it.rank, it.ratio)) == other.operators.map(it => (it.rank, it.ratio))
 }

@@ -43,8 +43,9 @@ fn Synth.load(edit self, patch: Patch) {
   var fresh = List<Voice>()
   for edit voice in @voices {
     if voice.is_leaving { continue }
-    if voice.patch.has_same_speeds(patch) {
-      voice.patch = patch
+    next = patch.following(voice.patch)
+    if voice.patch.has_same_speeds(next) {
+      voice.patch = next
     } else {
       voice.is_leaving = true
       fresh.push(Voice(voice.hertz, voice.envelope, patch))
