@@ -35,7 +35,7 @@ main {
     "bodies sky pitch" minmax(15.8rem, 1fr)
     "spectrum spectrum spectrum" minmax(12.2rem, 26vh)
     "keys keys keys" auto
-    / 20rem minmax(0, 1fr) 20rem;
+    / 21rem minmax(0, 1fr) 20rem;
   gap: 0.5rem;
   box-sizing: border-box;
   height: 100dvh;

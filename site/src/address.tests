@@ -113,7 +113,8 @@ fn shown(tab: BrowserTab) -> Shown {
     rank = Rank.all.first_where(it => tab.count(css(".orbiter.{name}.{it.name}")) == 1)
       else panic("it's in the sky")
     (speed, orbit) = (tab.value("{label}'s speed"), tab.value("{label}'s orbit"))
-    bodies.push("{name}-{rank.name}-{speed}-{orbit}{shown_shape(tab, label)}")
+    mute = if tab.attribute("Mute {label}", "aria-pressed") == "true" { "-muted" } else { "" }
+    bodies.push("{name}-{rank.name}-{speed}-{orbit}{shown_shape(tab, label)}{mute}")
   }
 
   Shown {
@@ -143,7 +144,7 @@ fn expect_sound_and_address_to_agree(tab: BrowserTab) {
 }
 
 type Step = change(Change) | pick(Lesson) | arrow | back | forward | reload | undo
-type Change = speed | orbit | shape | planet | touch | retuning
+type Change = speed | orbit | shape | mute | planet | touch | retuning
 
 fn draw_step(edit dice: random.Rng) -> Step {
   change = Change.all[dice.below(Change.all.size)]
@@ -170,6 +171,7 @@ fn make(tab: BrowserTab, change: Change) {
       if not tab.is_visible("Azure's rise") { tab.click("Azure's shape") }
       tab.press_in("Azure's rise", "right")
     }
+    :mute => tab.click("Mute Azure")
     :planet => if not tab.is_disabled("Add a planet") { tab.click("Add a planet") }
     :touch => tab.click(if shown(tab).touch == "blown" { "Struck" } else { "Blown" })
     :retuning => tab.click("Retune clear notes to the keys")

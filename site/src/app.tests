@@ -1,4 +1,4 @@
-import test_tabs { css, open_tab }
+import test_tabs { css, open_blank_tab, open_tab }
 import ./audio/fake_speaker { FakeSpeaker }
 
 with test_tabs, Speaker = FakeSpeaker()
@@ -32,6 +32,31 @@ test "six shaped bodies still fit, with a shape open and with each view of the c
     if width > 1000 {
       keys = tab.bounding_box(css(".keys"))
       expect panel.y + panel.height <= keys.y and keys.y + keys.height <= F64(height)
+    }
+  }
+}
+
+test "each row's heading and buttons stay within it, with five bodies or six, muted or not" {
+  set_time_limit(120s)
+  (width, height) = each((360, 740), (1024, 768), (1366, 660))
+  tab = open_blank_tab()
+  if width < 1000 { tab.add_touch_screen() }
+  tab.set_frame_rate(4)
+  tab.resize(width, height)
+
+  // These are the longest names, and until there are six bodies a moon has an extra button.
+  five =
+    "violet-planet-3-45_amber-moon-2-50-muted_azure-moonlet-2-50_jade-planet-4-20_pearl-moon-1-20"
+  for system in [five, "{five}_rose-moonlet-16-50"] {
+    tab.visit("/?system={system}")
+    expect not tab.overflows_horizontally(css("html"))
+    (headers, removes) = (
+      tab.bounding_boxes(css(".body header")),
+      tab.bounding_boxes(css(".body header > :last-child")),
+    )
+    for i, header in headers {
+      expect removes[i].x + removes[i].width <= header.x + header.width + 0.5
+      expect header.height.is_near(removes[i].height, 0.5)
     }
   }
 }

@@ -13,8 +13,15 @@ ul { margin: 0; padding: 0; overflow-y: auto; list-style: none; outline: none; s
 .moon { margin-left: 0.75rem; }
 .moonlet { margin-left: 1.5rem; }
 
+/* The Mute button stays bright, to show which body it is that's muted. */
+.hushed { background: color-mix(in srgb, var(--raised) 40%, transparent); }
+.hushed > :not(header), .hushed > header > :not(.mute) { opacity: 0.6; }
+.mute[aria-pressed="true"] { background: var(--sun); color: var(--night); }
+
 .body header [aria-label^="Add"] { gap: 0.15rem; padding: 0 0.3rem; }
-h3 { margin: 0; color: var(--tint); font: 600 0.85rem var(--font-sans); white-space: nowrap; }
+h3 { margin: 0; color: var(--tint); font: 600 0.85rem / 1 var(--font-sans); }
+h3 small { white-space: nowrap; }
+.body header button { flex: none; }
 small { color: var(--dim); font-size: 0.72rem; font-weight: 400; }
 
 .controls { display: grid; grid-template-columns: auto minmax(0, 1fr) 3rem; align-items: center; gap: 0 0.4rem; }

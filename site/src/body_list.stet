@@ -36,7 +36,11 @@ view BodyRow(body: Body, course: Course) {
   var shows_shape = false
   live label = body.name.label
 
-  <li class="body {body.rank.name}" style.--tint={body.name.color}>
+  <li
+    class="body {body.rank.name}"
+    class.hushed={workbench.system.is_hushed(body)}
+    style.--tint={body.name.color}
+  >
     <header>
       <h3>
         "{@label} "
@@ -59,6 +63,15 @@ view BodyRow(body: Body, course: Course) {
         </button>
       }
       <ShapeButton name={body.name} course={course} is_open={edit @shows_shape}/>
+      <button
+        class="ghost small icon mute"
+        aria-label="Mute {@label}"
+        aria-pressed={body.is_muted}
+        data-tip="Mute"
+        on.click={workbench.set_muted(body.name, not body.is_muted)}
+      >
+        <Icon name={if body.is_muted { icons.volume_x } else { icons.volume_2 }}/>
+      </button>
       <button
         class="ghost small icon"
         aria-label="Remove {@label}"

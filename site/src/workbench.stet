@@ -84,6 +84,7 @@ fn change(make: fn(edit Setup)) {
 
 pub fn set_speed(name: Name, speed: Speed) { change(it => it.system.set_speed(name, speed)) }
 pub fn reset_shape(name: Name) { change(it => it.system.set_shape(name, Shape {})) }
+pub fn set_muted(name: Name, is_muted: Bool) { change(it => it.system.set_muted(name, is_muted)) }
 pub fn add_planet() { change(it => _ = it.system.add_planet()) }
 pub fn add_moon(parent: Name) { change(it => _ = it.system.add_moon(parent)) }
 pub fn remove(name: Name) { change(it => it.system.remove(name)) }

@@ -7,7 +7,14 @@ import ./envelope { Envelope, faintest_level }
 
 // `ratio` is its frequency over the key's. A moon's strength is in turns, as phases are, and in a
 // struck note it fades no further than `floor`.
-pub data Operator { rank: Rank, ratio: F64, strength: F64, floor: F64, course: Course, is_hushed: Bool }
+pub data Operator {
+  rank: Rank,
+  ratio: F64,
+  strength: F64,
+  floor: F64,
+  course: Course,
+  is_hushed: Bool,
+}
 
 // All that scales an operator's sine wave at one moment, apart from the touch.
 pub data Swing { strength: F64, floor: F64, rise: F64, fall: F64 }

@@ -31,6 +31,7 @@ text {
 .sun { transition: scale 600ms ease-out; }
 .singing { scale: 1.4; transition-duration: 80ms; }
 .trail { opacity: 0.35; }
+.trail.hushed { opacity: 0.12; }
 .ring { fill: none; stroke: currentColor; opacity: 0.45; }
 .halo { fill: currentColor; opacity: 0.14; }
 .globe { fill: currentColor; }

@@ -88,7 +88,13 @@ pub view Sky() {
     >
       <Backdrop/>
       for i, trail in @model.trails(workbench.system) key i {
-        <polygon class="trail" points={svg_points(trail)} fill={@places[i].body.name.color}/>
+        body = @places[i].body
+        <polygon
+          class="trail"
+          class.hushed={workbench.system.is_hushed(body)}
+          points={svg_points(trail)}
+          fill={body.name.color}
+        />
       }
       for i, place in @places key place.body.name {
         <Orbiter place={place} label={@label_middles[i]}/>

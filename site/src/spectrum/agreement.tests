@@ -6,7 +6,7 @@ import ../audio/synth { note_height }
 
 with test_tabs, Speaker = FakeSpeaker()
 
-fn listen_for(windows: Int) -> List<F64> {
+pub fn listen_for(windows: Int) -> List<F64> {
   var samples = List<F64>()
   for _ in 0..windows {
     samples += Speaker.recent_sound()?.samples else panic("it's playing")

@@ -204,7 +204,7 @@ view Folds() {
 
 // A dot marks each planet's own frequency, which its overtones fan out from.
 view Planets() {
-  for planet in workbench.system.planets() if planet.orbit > 0 {
+  for planet in workbench.system.planets() if workbench.system.is_sounding(planet) {
     <div
       class="carrier"
       style.left="{@full.x(workbench.instrument.tuned(planet.speed).to_float())}%"

@@ -22,7 +22,7 @@ pub fn listed(tab: BrowserTab) -> List<Text> {
   List.filled_by(ratios.size, i => "{ratios[i]} {percents[i]}")
 }
 
-fn heading(tab: BrowserTab) -> Text { tab.texts(css("#spectrum-title"))[0] }
+pub fn heading(tab: BrowserTab) -> Text { tab.texts(css("#spectrum-title"))[0] }
 fn view_chosen(tab: BrowserTab) -> Text { tab.texts(css("[role=tab][aria-selected=true]"))[0] }
 
 test "Moment lists the bars of a held note, frozen at the slider's time" {
