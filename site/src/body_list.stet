@@ -1,5 +1,6 @@
 // The list of bodies, with exact controls for all that can be dragged in the sky.
 import icons { Icon }
+import ./keys/player
 import ./rules/course { Course }
 import ./rules/speed
 import ./rules/system { Body, Orbit, Rank, widest_orbit }
@@ -63,15 +64,7 @@ view BodyRow(body: Body, course: Course) {
         </button>
       }
       <ShapeButton name={body.name} course={course} is_open={edit @shows_shape}/>
-      <button
-        class="ghost small icon mute"
-        aria-label="Mute {@label}"
-        aria-pressed={body.is_muted}
-        data-tip="Mute"
-        on.click={workbench.set_muted(body.name, not body.is_muted)}
-      >
-        <Icon name={if body.is_muted { icons.volume_x } else { icons.volume_2 }}/>
-      </button>
+      <MuteButton body={body}/>
       <button
         class="ghost small icon"
         aria-label="Remove {@label}"
@@ -88,6 +81,27 @@ view BodyRow(body: Body, course: Course) {
       <p class="limited">"Its fall is limited to keep the pitch."</p>
     }
   </li>
+}
+
+view MuteButton(body: Body) {
+  // A tap may make no click while another finger holds a key, so then it counts as it lifts.
+  var was_second_finger = false
+
+  fn toggle() { workbench.set_muted(body.name, not body.is_muted) }
+
+  <button
+    class="ghost small icon mute"
+    aria-label="Mute {body.name.label}"
+    aria-pressed={body.is_muted}
+    data-tip="Mute"
+    on.pointerup={
+      @was_second_finger = event.touch and player.is_under_pointer
+      if @was_second_finger { toggle() }
+    }
+    on.click={if event.click_count == 0 or not @was_second_finger { toggle() }}
+  >
+    <Icon name={if body.is_muted { icons.volume_x } else { icons.volume_2 }}/>
+  </button>
 }
 
 view SpeedField(body: Body) {

@@ -144,6 +144,25 @@ test "the button works by the keyboard, and each press is one step for Undo" {
   expect muted(tab).is_empty() and tab.is_disabled("Undo")
 }
 
+test "each tap counts once, whether a finger, the mouse or nothing is holding a key" {
+  tab = open_tab("/")
+  tab.set_frame_rate(4)
+  tab.finger_down(css("#piano"), 10.0, 70.0)
+  tab.finger_down("Mute Rose", 8.0, 8.0, finger: 2)
+  tab.finger_up(finger: 2)
+  expect muted(tab) == ["Rose"] and tab.count(css(".key.down")) == 1
+  tab.press_in("Mute Rose", "enter")
+  expect muted(tab).is_empty()
+  tab.finger_up()
+  tab.tap("Mute Rose")
+  expect muted(tab) == ["Rose"]
+
+  tab.point_at(css("#piano"), 10.0, 70.0)
+  tab.pointer_down()
+  tab.tap("Mute Rose")
+  expect muted(tab).is_empty()
+}
+
 // README.md asks the owner about this.
 test "what's left of a clear note stays on its key, and nothing moves with retuning off" {
   tab = on_lesson("7. A pitch that isn't there")
