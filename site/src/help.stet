@@ -44,6 +44,12 @@ pub view Help(children: view(), on.close) {
       "all the planets fall as it does."
     </p>
     <p>
+      <strong>"Mute a body to hear what it adds. "</strong>
+      "Hold a note, and press the Mute button, the speaker in its row. Whatever it carries goes "
+      "quiet too, and all of them keep their settings. The verdict and the tuning go by what's left, "
+      "so switch off retuning to keep the other bodies just where they were."
+    </p>
+    <p>
       <strong>"Watch a note change. "</strong>
       "Full orbits charts every body at its full size. Moment freezes a held note at any time up to "
       "4 seconds, and Follow tracks the newest note as you play. The full bars stay as outlines."

@@ -1,7 +1,7 @@
 // Mutes bodies from their rows, under a held C4.
 import test_tabs { BrowserTab, css, open_tab, wait }
 import ./audio/fake_speaker { FakeSpeaker }
-import ./audio/recording { amplitude_at }
+import ./audio/recording { amplitude_at, peak }
 import ./audio/speaker { Speaker }
 import ./audio/synth { note_height }
 import ./rules/notes
@@ -105,6 +105,53 @@ test "Moment and Follow show what's left" {
   tab.click("Mute Rose")
   expect heading(tab) == "Predicted for C4 at 0.20 s"
   expect listed(tab) == ["×1 37.6%", "×2 1.0%", "×4 1.0%"]
+}
+
+const reason = "Muting has left nothing to hear. Unmute a planet to bring it back."
+
+test "with its only planet muted, the keys are silent and the page says why" {
+  tab = on_lesson("2. A lone planet")
+  tab.click("Mute Azure")
+  expect tab.count(css(".bar")) == 0 and tab.texts(css(".why, .readout")) == [reason, reason]
+  tab.click("List them")
+  expect tab.has_text(css("dialog"), reason)
+  tab.click("Close")
+
+  tab.key_down("g")
+  _ = listen_for(3)
+  expect peak(listen_for(1)) < 1e-5
+  tab.key_up("g")
+  tab.click("Undo")
+  expect listed(tab) == ["×1 80.0%"] and heard() == ["80.0", "0.0"] and not tab.is_visible(reason)
+}
+
+test "muting is given as the reason just when unmuting would end the silence" {
+  (system, is_the_reason) = each(
+    ("azure-planet-1-40-muted_rose-planet-2-0", true),
+    ("azure-planet-1-40-muted_rose-moon-2-20", true),
+    ("azure-planet-1-0-muted", false),
+    ("azure-planet-1-0_rose-moon-2-20-muted", false),
+  )
+  tab = open_tab("/?system={system}")
+  expect tab.is_visible("Silence") and tab.is_visible(reason) == is_the_reason
+}
+
+test "a held steady note stops tolling while the only body that moves is muted" {
+  tab = open_tab("/?system=azure-planet-1-50_rose-moon-1-40-20-30-25")
+  tab.set_frame_rate(1)
+  tab.click("Hold the note")
+  tab.click("Mute Rose")
+  wait(3s)
+  tab.click("Mute Rose")
+  expect strikes() == 1
+  wait(3s)
+  expect strikes() == 2
+}
+
+test "the help mentions the button" {
+  tab = open_tab("/")
+  tab.click("How it works")
+  expect tab.has_text(css("dialog"), "press the Mute button")
 }
 
 test "Back and a link keep a mute, and a lesson has none" {

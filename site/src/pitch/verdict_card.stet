@@ -25,7 +25,13 @@ pub view VerdictCard() {
       <p class="why">"{wording.working(workbench.system, tone)} {wording.reason(tone)}"</p>
     } else {
       <p class="name" role="status">"Silence"</p>
-      <p class="why">"Only planets are heard. Pull one away from the sun to give it a voice."</p>
+      <p class="why">
+        if workbench.system.is_silenced_by_muting() {
+          {wording.muted_silence}
+        } else {
+          "Only planets are heard. Pull one away from the sun to give it a voice."
+        }
+      </p>
     }
     <footer>
       <label>

@@ -5,6 +5,8 @@ import ../rules/system { System }
 import ../rules/tone { Tone }
 import ../rules/verdict { Verdict, judge, strong_low_harmonics }
 
+pub const muted_silence = "Muting has left nothing to hear. Unmute a planet to bring it back."
+
 pub fn working(system: System, tone: Tone) -> Text {
   var speeds = List<Fraction>()
   for body in system.sounding() {

@@ -148,6 +148,12 @@ pub fn System.sounding(self) -> List<Body> {
   @bodies.filter(body => @is_sounding(body))
 }
 
+// Whether nothing sounds, though something would if nothing were muted.
+pub fn System.is_silenced_by_muting(self) -> Bool {
+  voiced = @planets().filter(planet => planet.orbit > 0)
+  not voiced.is_empty() and voiced.all(planet => planet.is_muted)
+}
+
 // Several loud planets are turned down together, so that their sum stays within 1. A muted one
 // still counts, or the others would swell.
 pub fn System.gain(self) -> F64 { 1.0 / max(1.0, @planets().sum(planet => planet.strength())) }

@@ -2,6 +2,8 @@
 import fields
 import extra/data_table { column }
 import widgets/dialog { Dialog }
+import ../pitch/wording
+import ../workbench
 import ./chart { Chart }
 
 data Row { ratio: Text, hertz: Int, direct: F64, folded: F64, merged: F64 }
@@ -38,7 +40,9 @@ pub view OvertoneTable(layout: Chart, at_time: Str, on.close) {
       table={@table}
       label="Overtones"
       empty={
-        if at_time.is_empty() {
+        if workbench.system.is_silenced_by_muting() {
+          wording.muted_silence
+        } else if at_time.is_empty() {
           "A silent system has no overtones."
         } else {
           "Nothing is heard at this moment."

@@ -1,6 +1,7 @@
 // The predicted overtones, fanned out below the sky.
 import widgets/tabs
 import ../pitch/listener
+import ../pitch/wording
 import ../rules/notes
 import ../sky/point { svg_points }
 import ../workbench
@@ -62,6 +63,8 @@ pub view Spectrum() {
         <p class="readout">
           if @pointed is some(overtone) {
             {@layout.describe(overtone)}
+          } else if workbench.system.is_silenced_by_muting() {
+            {wording.muted_silence}
           } else {
             {@layout.summary()}
           }
