@@ -58,6 +58,12 @@ pub fn Voice.advance(edit self, seconds: F64) {
     // A shape is followed with no lag. All that glides away is the gap that an edit has left.
     swing.rise = to.rise + (swing.rise - from.rise) * (1.0 - step)
     swing.fall = to.fall + (swing.fall - from.fall) * (1.0 - step)
+
+    // Left to dwindle under a held note, these would become subnormal, and slow to multiply.
+    if operator.is_hushed and max(swing.fall, swing.floor) < 1e-12 {
+      (swing.fall, swing.floor) = (0.0, 0.0)
+      @oscillators[i].gain = 0.0
+    }
   }
 }
 
