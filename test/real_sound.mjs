@@ -3,7 +3,7 @@
 // pitch finder hears from the real Web Audio output. Nor does a page test limit how often the
 // address changes, so this also copies a link, and goes Back from a lesson, after a burst of edits.
 // And it clicks a key with no pointer, as a screen reader does, which a page test can't. It follows a
-// shaped note too, by the browser's own clocks.
+// shaped note too, by the browser's own clocks, and mutes a planet under a held note.
 import assert from "node:assert"
 import { spawn, spawnSync } from "node:child_process"
 import { once } from "node:events"
@@ -108,6 +108,20 @@ async function followShape({ run, key, awaitAnswer, awaitReading, close }) {
   await close()
 }
 
+// With retuning off, each planet is heard at its own speed when the other is muted.
+async function mutePlanets({ run, key, awaitReading, close }) {
+  const mute = name => run(`document.querySelector('[aria-label="Mute ${name}"]').click()`)
+  await key("keyDown", "h")
+  await awaitReading("A4 440.0 Hz, on the key")
+  await mute("Azure")
+  await awaitReading("A5 880.0 Hz, 12 semitones above the key")
+  await mute("Rose")
+  await awaitReading("Play a key, and it listens to the real sound.")
+  await mute("Azure")
+  await awaitReading("A4 440.0 Hz, on the key")
+  await close()
+}
+
 async function copyAfterBurst({ run }) {
   const copied = await run(`new Promise(async resolve => {
     navigator.clipboard.writeText = async text => resolve(text)
@@ -171,6 +185,7 @@ try {
   for (const rate of [44_100, 192_000]) await inTab(tab => play(tab, rate))
   await inTab(clickWithoutPointer)
   await inTab(followShape, "?system=azure-planet-1-50_rose-moon-1-40-20-30-25")
+  await inTab(mutePlanets, "?system=azure-planet-1-50_rose-planet-2-50&retune=off")
   await inTab(copyAfterBurst)
   await inTab(goBackAfterBurst)
 } finally {

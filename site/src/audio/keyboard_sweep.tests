@@ -87,6 +87,22 @@ test "a clear note of any shape is heard on its key, unless its wave all but rep
   expect on_key >= 50 * above_key
 }
 
+test "a clear note that muting leaves is heard on its key as often as any other" {
+  set_time_limit(240s)
+  var readings = List<Bool>()
+  for size in 2..=6 {
+    var dice = random.new(u64(size))
+    for note in 36..=88 {
+      played = Instrument(random_system.with_mutes(edit dice, random_system.draw(edit dice, size)))
+      if played.tone?.verdict.is_clear != true { continue }
+      readings.push(is_heard_on_key(played, without_strays(notes.hertz(note), played.system)))
+    }
+  }
+
+  expect readings.size > 100
+  expect readings.count(is_on_key => is_on_key) >= 50 * readings.count(is_on_key => not is_on_key)
+}
+
 // Listens to a struck note at each second until it's gone, and returns whether it was on its key.
 fn follow_struck(played: Instrument, key_hertz: F64, is_held: Bool) -> List<Bool> {
   var synth = Synth(sample_rate), readings = List<Bool>()

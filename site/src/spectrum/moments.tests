@@ -12,6 +12,7 @@ import ../rules/instrument { Instrument }
 import ../rules/notation
 import ../rules/notes
 import ../rules/random_system
+import ../rules/system { System }
 import ./chart { Chart, percent, share }
 
 const c4 = notes.hertz(60)
@@ -102,27 +103,44 @@ test "with default shapes, a steady note's bars are the full ones once it has sp
   expect frozen(played, :steady, 0.01) == Chart(played, c4)
 }
 
+// Speeds in halves keep the period short, so that the note hardly changes while it's measured.
+fn draw_in_halves(edit dice: random.Rng, size: Int) -> System {
+  var plain = random_system.draw(edit dice, size)
+  for body in copy plain.bodies { plain.set_speed(body.name, Fraction(1 + dice.below(7), 2)) }
+  random_system.with_shapes(edit dice, plain)
+}
+
+fn expect_heard_as_charted(played: Instrument, touch: Touch, hundredths: Int) {
+  // A rise or an attack ends in a corner on a whole hundredth, which a measurement would blur.
+  time = (1.5 + F64(hundredths)) / 100.0
+  charted = frozen(played, touch, time)
+
+  // It's measured over two periods, which take 4 ms, as far up as the filter passes everything.
+  (period, hertz) = (96, 500.0)
+  sound = sound_around(played, hertz / charted.fundamental.to_float(), touch, time, 2 * period)
+  for harmonic in 1..=36 {
+    bar = (charted.overtones + charted.too_high).first_where(it => it.bar.harmonic == harmonic)
+    expected = share(bar?.bar.amplitude() else 0)
+    expect amplitude_at(sound, F64(harmonic) * hertz).is_near(expected, 0.005)
+  }
+}
+
 test "at any moment, with any shapes and touch, the bars are the overtones that are heard" {
   set_time_limit(120s)
   (size, touch) = (each(1..=6), Touch.all[each(0..Touch.all.size)])
   var dice = random.new(u64(10 * size + Int(touch)))
   for round in 0..9 {
-    // Speeds in halves keep the period short, so that the note hardly changes while it's measured.
-    var plain = random_system.draw(edit dice, size)
-    for body in copy plain.bodies { plain.set_speed(body.name, Fraction(1 + dice.below(7), 2)) }
-    played = Instrument(random_system.with_shapes(edit dice, plain))
+    played = Instrument(draw_in_halves(edit dice, size))
+    expect_heard_as_charted(played, touch, dice.below([30, 150, 400][round % 3]))
+  }
+}
 
-    // A rise or an attack ends in a corner on a whole hundredth, which a measurement would blur.
-    time = (1.5 + F64(dice.below([30, 150, 400][round % 3]))) / 100.0
-    charted = frozen(played, touch, time)
-
-    // It's measured over two periods, which take 4 ms, as far up as the filter passes everything.
-    (period, hertz) = (96, 500.0)
-    sound = sound_around(played, hertz / charted.fundamental.to_float(), touch, time, 2 * period)
-    for harmonic in 1..=36 {
-      bar = (charted.overtones + charted.too_high).first_where(it => it.bar.harmonic == harmonic)
-      expected = share(bar?.bar.amplitude() else 0)
-      expect amplitude_at(sound, F64(harmonic) * hertz).is_near(expected, 0.005)
-    }
+test "with any bodies muted, a moment's bars are still the overtones that are heard" {
+  set_time_limit(120s)
+  (size, touch) = (each(2..=6), Touch.all[each(0..Touch.all.size)])
+  var dice = random.new(u64(10 * size + Int(touch)))
+  for _ in 0..6 {
+    played = Instrument(random_system.with_mutes(edit dice, draw_in_halves(edit dice, size)))
+    expect_heard_as_charted(played, touch, dice.below(100))
   }
 }
