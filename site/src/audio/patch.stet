@@ -20,6 +20,8 @@ pub data Operator {
 pub data Swing { strength: F64, floor: F64, rise: F64, fall: F64 }
 
 pub fn Operator.swing_at(self, age: F64) -> Swing {
+  claim if @is_hushed { result.fall == 0.0 and result.floor == 0.0 }
+
   // Muting takes away the fall and not the strength. It also lifts any limit on the fall, so a body
   // that had died away would otherwise swell up for a moment as the two glided past each other.
   Swing {
@@ -44,6 +46,10 @@ pub fn Patch.new(instrument: Instrument) -> Patch {
   claim every at, body in instrument.system.bodies {
     result.operators[at].rank == body.rank
       and identical(result.operators[at].ratio, instrument.tuned(body.speed).to_float())
+  }
+
+  claim every at, operator in result.operators {
+    operator.is_hushed == instrument.system.is_hushed_at(at)
   }
 
   claim if courses(instrument) returns limited {
@@ -97,6 +103,18 @@ pub fn Patch.is_heard(self, envelope: Envelope) -> Bool {
 // Returns this patch as it reaches a note that's playing `earlier`. A hushed body keeps the speed
 // that it had there, so that editing it disturbs nothing, and keeps its reach while it fades.
 pub fn Patch.following(self, earlier: Patch) -> Patch {
+  // All that's heard is played as this patch has it, and with nothing muted the patch is unchanged.
+  claim result.operators.size == @operators.size
+  claim every at, operator in @operators {
+    if operator.is_hushed {
+      result.operators[at].is_hushed
+    } else {
+      identical(result.operators[at], operator)
+    }
+  }
+
+  claim if every operator in @operators { not operator.is_hushed } { identical(result, self) }
+
   var next = copy self
   for at, operator in @operators {
     if operator.is_hushed and earlier.operators.get(at) is some(was) {

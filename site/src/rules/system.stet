@@ -67,6 +67,11 @@ pub spec fn System.sounds_at(self, at: Int) -> Bool {
   }
 }
 
+// A body is hushed if it's muted, or if something that carries it is.
+pub spec fn System.is_hushed_at(self, at: Int) -> Bool {
+  any outer, body in @bodies { @is_in_family(outer, at) and body.is_muted }
+}
+
 // One planet, which is a pure tone.
 pub fn System.new() -> System {
   System { bodies: [Body { name: :azure, rank: :planet, speed: Fraction(1), orbit: 40 }] }
@@ -122,8 +127,11 @@ pub fn System.moons(self, name: Name) -> List<Body> {
   @bodies.filter(body => @parent(body.name)?.name == name)
 }
 
-// A body is hushed if it's muted, or if something that carries it is.
 pub fn System.is_hushed(self, body: Body) -> Bool {
+  claim every at, other in @bodies {
+    if other == body { result == @is_hushed_at(at) }
+  }
+
   if body.is_muted { return true }
   parent = @parent(body.name) else return false
   @is_hushed(parent)
@@ -148,15 +156,20 @@ pub fn System.sounding(self) -> List<Body> {
   @bodies.filter(body => @is_sounding(body))
 }
 
-// Whether nothing sounds, though something would if nothing were muted.
+// Whether no planet sounds, though one would if nothing were muted.
 pub fn System.is_silenced_by_muting(self) -> Bool {
+  spec is_silent = every at, body in @bodies { body.rank != :planet or not @sounds_at(at) }
+  claim result == (is_silent and any body in @bodies { body.rank == :planet and body.orbit > 0 })
+
   voiced = @planets().filter(planet => planet.orbit > 0)
   not voiced.is_empty() and voiced.all(planet => planet.is_muted)
 }
 
 // Several loud planets are turned down together, so that their sum stays within 1. A muted one
 // still counts, or the others would swell.
-pub fn System.gain(self) -> F64 { 1.0 / max(1.0, @planets().sum(planet => planet.strength())) }
+pub fn System.gain(self) -> F64 {
+  1.0 / max(1.0, @planets().map(planet => planet.strength()).sum())
+}
 
 // Returns the same system, but with no moon or moonlet further out than `limit`.
 pub fn System.with_moons_within(self, limit: Orbit) -> System {
@@ -250,6 +263,49 @@ pub fn System.set_muted(edit self, name: Name, is_muted: Bool) {
 
   at = @position(name) else return
   @bodies[at].is_muted = is_muted
+}
+
+// Unmuting brings back exactly the system that was there, with any edits made meanwhile.
+pub proof fn unmuting_loses_nothing(
+  system: System,
+  muted: Name,
+  edited: Name,
+  speed: Speed,
+  orbit: Orbit,
+  shape: Shape,
+) {
+  require every body in system.bodies {
+    if body.name == muted { not body.is_muted }
+  }
+
+  claim with_mute(with_mute(system, muted, true), muted, false) == system
+  claim with_mute(
+    with_edits(with_mute(system, muted, true), edited, speed, orbit, shape),
+    muted,
+    false,
+  ) == with_edits(system, edited, speed, orbit, shape)
+}
+
+// Loud planets are turned down just as far, whatever is muted.
+pub proof fn muting_swells_nothing(system: System, name: Name, is_muted: Bool) {
+  claim identical(with_mute(system, name, is_muted).gain(), system.gain())
+
+  (before, after) = (system.planets(), with_mute(system, name, is_muted).planets())
+  prove identical(after.map(it => it.strength()), before.map(it => it.strength()))
+}
+
+spec fn with_mute(system: System, name: Name, is_muted: Bool) -> System {
+  var changed = system
+  changed.set_muted(name, is_muted)
+  changed
+}
+
+spec fn with_edits(system: System, name: Name, speed: Speed, orbit: Orbit, shape: Shape) -> System {
+  var changed = system
+  changed.set_speed(name, speed)
+  changed.set_orbit(name, orbit)
+  changed.set_shape(name, shape)
+  changed
 }
 
 fn System.unused_name(self) -> Name? { Name.all.first_where(name => @position(name) is none) }
