@@ -15,7 +15,7 @@ ul { margin: 0; padding: 0; overflow-y: auto; list-style: none; outline: none; s
 
 /* The Mute button stays bright, to show which body it is that's muted. */
 .hushed { background: color-mix(in srgb, var(--raised) 40%, transparent); }
-.hushed > :not(header), .hushed > header > :not(.mute) { opacity: 0.6; }
+.hushed > :not(header), .hushed > header > :not(.mute), .hushed :global([aria-expanded]) { opacity: 0.6; }
 .mute[aria-pressed="true"] { background: var(--sun); color: var(--night); }
 
 .body header [aria-label^="Add"] { gap: 0.15rem; padding: 0 0.3rem; }
