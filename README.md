@@ -43,8 +43,8 @@ and tested on systems with six large denominators.
 **Speeds are exact fractions, and so is their fundamental.**
 - Proved: a fraction is always in its lowest terms. A speed's text is read exactly, and is refused
   only if it's malformed or outside the limits below. Setting a speed changes just that body.
-- Proved: a body sounds unless its orbit is zero, or that of something that carries it is. A tone's
-  fundamental goes into the speed of each body that sounds a whole number of times, and no larger
+- Proved: a body sounds unless it, or something that carries it, is muted or has an orbit of zero. A
+  tone's fundamental goes into the speed of each body that sounds a whole number of times, and no larger
   fraction does. There's a tone whenever a planet sounds.
 - Only tested: that a field passes on what's typed, and how a speed is written out again. Every
   possible speed is read back.
@@ -160,6 +160,15 @@ and whether a held note is struck again. A ringing note carries on at its presen
 The page says so when muting is why there's nothing to hear. Muting is an edit, and in the address it
 ends a body, as in `rose-moon-1-40-muted`. Old links, lessons and new bodies start unmuted, and with
 nothing muted a system sounds as it did before.
+- Proved: muting changes just that body's switch, and never how far loud planets are turned down.
+  Unmuting gives back the very same system, with any speed, orbit or shape that was set meanwhile.
+- Proved: the synthesizer's patch marks just the muted bodies and what they carry, and leaves each of
+  those no share of its orbit and no floor. Muting counts as the reason for silence just when no planet
+  sounds though one has an orbit.
+- Only tested: the sound and the sidebands that are left, adding and removing bodies meanwhile, and all
+  that the page shows. Random muted systems are compared with the plain formula and with their bars, and
+  heard on their keys. Editing a muted moon's speed, orbit or shape changes no sample of a held note. With
+  nothing muted, a short tune is compared with what the earlier program made.
 
 **The reason for a verdict agrees with the bars on screen.** It names only harmonics whose real bars
 are strong. If those bars alone would make a clear note a cluster, or a cluster a clear note, it says
