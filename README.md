@@ -37,8 +37,10 @@ fundamental that's no longer there. With retuning off, muting moves no frequency
 
 ## The rules that it keeps
 
-Each proof is about calls that return. That the arithmetic doesn't overflow is checked as it runs,
-and tested on systems with six large denominators.
+The proofs stop at the figures that are handed to the chart, and at the synthesizer's settings, which
+are called its *patch*. The controls, Undo, the address, all that's drawn, the sound and the pitch finder
+are only tested. No proof says that a calculation finishes. That the arithmetic doesn't overflow is
+checked as it runs, and tested on systems with six large denominators.
 
 **Speeds are exact fractions, and so is their fundamental.**
 - Proved: a fraction is always in its lowest terms. A speed's text is read exactly, and is refused
@@ -49,14 +51,15 @@ and tested on systems with six large denominators.
 - Only tested: that a field passes on what's typed, and how a speed is written out again. Every
   possible speed is read back.
 
-**Overtones on one frequency make one bar.**
+**Overtones on one frequency make one bar.** Before they merge, they're called *sidebands*.
 - Proved: no two bars share a frequency. Merging loses no sideband but the silent one at zero, and
   each bar is just the sum of those that land on it, with the folded ones upside down.
-- Proved: a tone's bars are merged from the sidebands of the real indexes. A bar is left out just when
-  its sum is under a thousandth of full loudness, and the chart is given each of the others once.
-- Only tested: the sidebands themselves, which come from Bessel functions, and which bars are too
-  high or too crowded to draw. The bars are compared with a Fourier analysis of the plain formula,
-  and of the synthesizer's samples.
+- Proved: a bar is left out just when its sum is under a thousandth of full loudness, and the chart is
+  given each of the others once.
+- Only tested: where the sidebands fall and how strong they are, which comes from Bessel functions. So
+  every bar's height, and every verdict below, rests on those tests. The bars are compared with a
+  Fourier analysis of the plain formula, and of the synthesizer's samples. Which bars are too high or
+  too crowded to draw is only tested too.
 
 **Only a fundamental that's heard as the pitch is retuned.** The brief doesn't say how close that
 is, so this page uses a rule of thumb. It judges the same system with every moon's index counted as
@@ -80,12 +83,10 @@ and so the tuning.
 - The rule hasn't been tried on listeners.
 
 **What's played is in tune with what's charted.**
-- Proved: the synthesizer's patch has each body that sounds at its predicted harmonic of the chart's
-  fundamental, and the chart has each bar at its own. The compiler checks that only the workbench
-  makes the instrument that both come from.
-- Only tested: all that follows those exact fractions, which is rounding them to floats, a key's
-  frequency, sending each new patch to the synthesizer, and the sound itself. A page test listens for
-  each listed overtone while the tuning changes under a held key.
+- Proved: for any one system, the patch and the chart have the same tuning. Each body that sounds, and
+  each bar, is at its predicted multiple of the same fundamental.
+- Only tested: turning those exact fractions into hertz, and that each edit reaches both the chart and
+  the synthesizer. A page test listens for each listed overtone while the tuning changes under a held key.
 - Only tested: on all 53 keys, a random clear note sounds its bars and no stray tone, within the limit
   below.
 - Only tested: the pitch finder hears a steady, retuned note on its key, with the exceptions under
@@ -102,10 +103,11 @@ for moons of moons too, with the key down or up, and with retuning on or off. An
 note under the rule for the edited system. Fading never changes the verdict, the tuning or the full
 bars. The line under the touches says whether the note on screen mellows, keeps its moons, has none, or
 follows its shapes.
-- Proved: the system that a struck clear note fades toward, with its planets at full orbits, is a clear
-  note with the same fundamental.
-- Only tested: which notes lean on their moons, and the fading itself. With each touch, the samples of
-  random systems are compared with the plain formula. An edit under a ringing note doesn't click.
+- Proved: the indexes that a struck clear note is meant to end on still make a clear note with the same
+  fundamental, if its planets are at full orbits.
+- Only tested: which notes lean on their moons, and that the sound fades to those indexes and stops
+  there. With each touch, the samples of random systems are compared with the plain formula. An edit
+  under a ringing note doesn't click.
 - Only tested: the pitch finder hears a struck note on its key until it's gone, with the exceptions
   under Limits. It follows 265 random clear notes, held or tapped, over all 53 keys.
 
@@ -134,22 +136,25 @@ A limited body keeps its settings, but its row says so, and its curve shows the 
 It counts as limited if its fall ever differs from its own. The curves leave out the touch, so a moon
 that only reaches its floor with Struck's help isn't marked. A fall that's limited to nothing doesn't
 make a held note strike again.
-- Proved: which planet is the root, and which limit each body that sounds has in the synthesizer's patch,
-  given whether the note leans on its moons. Nothing but a clear note has any. A fall never goes through
-  its floor, or above that of the root that limits it.
-- Only tested: which rows say that they're limited, how a fall and the touch are put together, and that
-  the limits keep the pitch. The pitch finder listens to 265 random shaped clear notes over all 53 keys,
-  from a fifth of a second after the last rise. It reads about 1 in 70 high, as it does for steady notes.
+- Proved: the right planet is the root, each body that sounds is given the limit that these rules call
+  for, and a cluster is given none. The fall that's worked out for a limited moon never goes below its
+  floor, and that for a limited planet never goes above its root's.
+- Only tested: which notes lean on their moons, and so get a floor. So are each fall's exact curve, that
+  the sound follows it with each touch, and which rows say that they're limited.
+- Only tested: that the limits keep the pitch. The pitch finder listens to 265 random shaped clear notes
+  over all 53 keys, from a fifth of a second after the last rise. It reads about 1 in 70 high, as it does
+  for steady notes.
 
 **The bars for a moment are the overtones heard at that moment.** *Moment* freezes a held note at up to
 4 seconds, touch included. *Follow* tracks the newest note through its release, and shows full orbits
 between notes, or if the system is too tangled to follow. In both, the full bars stay as outlines and
 the axis holds still. The view isn't an edit, and isn't in the address. If the newest note ends while
 an older one still sounds, Follow goes back to that.
-- Proved: a moment's bars are merged from the sidebands of the patch's strengths at that moment. They
-  fold, merge and drop out by the same rule as the full ones, and are on the same axis.
-- Only tested: that they're what is heard, to half a percentage point, for random shapes with each touch.
-  So is Follow, which goes by the page's clock and not by the audio thread's.
+- Proved: a moment's bars fold, merge and drop out by the same rule as the full ones, and are on the
+  same axis.
+- Only tested: each body's loudness or index at that moment, and so that the bars are what is heard. They
+  agree to half a percentage point, for random shapes with each touch. Follow is only tested too, and
+  goes by the page's clock and not by the audio thread's.
 
 **Muting takes a body out of the sound, and loses nothing.** A muted planet isn't heard, and a muted
 moon wobbles nothing. All that it carries goes quiet and is dimmed with it, but keeps its own button.
@@ -160,13 +165,14 @@ and whether a held note is struck again. A ringing note carries on at its presen
 The page says so when muting is why there's nothing to hear. Muting is an edit, and in the address it
 ends a body, as in `rose-moon-1-40-muted`. Old links, lessons and new bodies start unmuted, and with
 nothing muted a system sounds as it did before.
-- Proved: muting changes just that body's switch, and never how far loud planets are turned down.
-  Unmuting gives back the very same system, with any speed, orbit or shape that was set meanwhile.
-- Proved: the synthesizer's patch marks just the muted bodies and what they carry, and leaves each of
-  those no share of its orbit and no floor. Muting counts as the reason for silence just when no planet
-  sounds though one has an orbit.
-- Only tested: the sound and the sidebands that are left, adding and removing bodies meanwhile, and all
-  that the page shows. Random muted systems are compared with the plain formula and with their bars, and
+- Proved: muting changes no setting but that body's button. Unmuting gives back the very same system,
+  with any speed, orbit or shape that was set meanwhile.
+- Proved: muting never changes how far loud planets are turned down. Another planet can still get louder,
+  since a muted root no longer limits its fall.
+- Proved: the patch switches off just the muted bodies and what they carry. Muting counts as the reason
+  for silence just when unmuting would make a planet sound again.
+- Only tested: the sound and the bars that are left, their loudness included, and adding and removing
+  bodies meanwhile. Random muted systems are compared with the plain formula and with their bars, and
   heard on their keys. Editing a muted moon's speed, orbit or shape changes no sample of a held note. With
   nothing muted, a short tune is compared with what the earlier program made.
 
@@ -181,8 +187,7 @@ a held note takes on the restored sound. The screen, the sound and the address t
 reload only gives the sound, so there an edited lesson is called "Your own system". This is only
 tested, with random runs of edits, lessons, Back, Forward, reloads and Undo.
 
-It's also proved that every moon has something to orbit, and that no two bodies share a name. The
-synthesizer, the pitch finder, the gestures, Undo, the address and all that's drawn are only tested.
+It's also proved that every moon has something to orbit, and that no two bodies share a name.
 test/real_sound.mjs plays the built site through Chromium's real audio thread. No real screen reader
 has been tried, only a click with no pointer.
 
