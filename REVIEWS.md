@@ -58,3 +58,71 @@ README.md allows each of these. I tried them, and each could mislead a learner.
 - **A clear note with a faint root can end an octave up.** With
   `?system=azure-planet-1-1_rose-planet-2-20_jade-planet-3-10-0-10-0_violet-planet-4-10`, a held C4 reads
   as C5 beside "It's already on the key." The last ticket accepted this.
+
+## 2027-01-08, second review, of commit e75f16b
+
+The code is the same as above, so those bugs stand, and I looked elsewhere. I played the built page in
+headless Chromium. Touches and high contrast were emulated, and nobody listened.
+
+I found nothing wrong in these:
+- 1,300 random clicks, drags, keys, Backs and Forwards. The rows agreed with the address at every tenth
+  step, no note stuck, and nothing panicked.
+- Letting go of a key after the focused button was removed or disabled, and opening the help in a drag.
+- Leaving for another page and coming back, with and without the browser's cache of the page.
+- The real sound through 18 mutes, edits, Undos and changes of touch or lesson, which had no clicks.
+- The pitch finder at both ends of its range, with retuning off.
+- Listing and sorting 14,396 overtones, which took a quarter of a second each.
+- Tapping Mute over and over on a phone and a tablet. The button stays under the finger.
+
+### Bugs, worst first
+
+1. **Ctrl+Z in a speed's field shows the old speed, but doesn't bring it back.**
+   - Input: on lesson 8, type `3/2` in Rose's speed field, press Enter, and press Ctrl+Z. Then click Undo.
+   - Right: Rose is at 7/5 after Ctrl+Z, in the field and in the sound, and the bell is a cluster again.
+     The edit was accepted, and the help gives Ctrl+Z as Undo.
+   - Seen: the field says 7/5, with no error, but the verdict, the tuning and the address are those of
+     3/2. The click on Undo then sets the field back to 3/2, so two Undos have undone nothing. After a
+     step with the Up arrow in that field, Ctrl+Z does nothing at all.
+2. **With a high contrast theme, the chart has no bars.**
+   - Input: emulate `forced-colors: active`, which Windows' contrast themes set, and open lesson 3.
+   - Right: seven bars, as the caption says. Showing the overtones is what the page is for.
+   - Seen: an empty grid under "7 overtones, 0 with a folded part". The legend's marks are gone too. On
+     another system, with a dark theme, the bars and the pitch finder's needle were missing, though the
+     dotted overtones below zero and the glow of the real sound were drawn.
+3. **Back in the middle of a drag writes the lesson's body into your own sound.**
+   - Input: open `?system=azure-planet-2-33_rose-moon-5/4-17`, and click "Next lesson". Pull Rose outward
+     in the sky, go Back with the mouse still down, move it one pixel, and let go.
+   - Right: Rose keeps its speed of 5/4. Back restores what the lesson replaced, and nothing was wound.
+   - Seen: 5/4 comes back, and then Rose jumps to the lesson's 3/2, at the dragged index of 3.0. That's
+     saved over your own step in the history. Ctrl+Z in a drag is lost at the next pixel too. This may
+     share a cause with the first review's bug 1.
+4. **A tap on Mute is lost if the finger on the key lifts first.**
+   - Input: at 1180 by 820, hold G4 with one finger, and put another on "Mute Rose". Lift the first, and
+     30 ms later the second.
+   - Right: Rose is muted, as it is when the fingers lift in the other order.
+   - Seen: nothing happens. The other way round, a second finger that lands on Mute, slides 140 pixels
+     away and lifts there does mute Rose.
+5. **The click that leaves a refused or a mended speed is lost.** This one is small.
+   - Input: on lesson 1, type `20` in Rose's speed field, without Enter, and click "Mute Jade". Or type
+     `20`, press Enter, change it to `2`, and click "Mute Jade".
+   - Right: Jade is muted, as it is after typing just `2`.
+   - Seen: Jade's row moves by 39 pixels as the error comes or goes, and Jade isn't muted. After `20`,
+     clicks on Jade's stepper and Remove were lost too.
+6. **On a touch screen, the gong's speed is cut off in its field.** This one is small.
+   - Input: open lesson 10's system at 390 by 800, or at 1024 by 690, with touch.
+   - Right: Rose's field reads 141/100, as it does on a laptop. That's 1.41, the page's own example.
+   - Seen: it reads "141/1…".
+
+### For the owner to decide
+
+- **Scrolling a phone can change the sound.** At 390 by 800 on lesson 1, scroll to the rows, and swipe
+  straight down from the left end of Azure's slider. The page scrolls, and Azure goes from 90% to 0%,
+  with Undo far off the screen. A plain slider does the same in Chromium, but here each row has one.
+- **A reload just after a burst of edits loses the last of them for good.** Limits gives the address's
+  lag, but names only Back, where Undo still has them. Hold Left and then Right on Azure's slider for a
+  second each, press Home, and reload at once. Azure was at 0%, and came back at 76% to 90%.
+- **In a bright chord, half of what's heard can be unpredicted.** Limits allows this, but the page gives
+  no warning. Open `?system=azure-planet-1-50_rose-moon-16-50_jade-moonlet-16-50`, and press X. A alone
+  has no strays. With A, D, G, J and K down, 51% of the power under 20 kHz is on no harmonic of any key.
+- **Playing the held key again can strike it twice.** On lesson 11, press Q, wait 2.1 seconds, and press
+  A. The note is struck again 0.4 seconds later. Any other key starts the 2.5 seconds anew.
