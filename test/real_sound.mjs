@@ -5,78 +5,12 @@
 // And it clicks a key with no pointer, as a screen reader does, which a page test can't. It follows a
 // shaped note too, by the browser's own clocks, and mutes a planet under a held note.
 import assert from "node:assert"
-import { spawn, spawnSync } from "node:child_process"
-import { once } from "node:events"
-import { mkdtempSync, readFile, rmSync, writeFileSync } from "node:fs"
-import { createServer } from "node:http"
-import { tmpdir } from "node:os"
-import { extname, join } from "node:path"
-import { setTimeout as sleep } from "node:timers/promises"
-
-const chromium = [process.env.CHROME_PATH, "chromium", "chromium-browser", "google-chrome"]
-  .find(name => name && spawnSync(name, ["--version"]).status === 0)
-if (!chromium) {
-  writeFileSync(process.env.SKIP_FILE, "Chromium isn't installed.")
-  process.exit(0)
-}
-
-async function serve(folder) {
-  const types = { ".html": "text/html", ".js": "text/javascript", ".svg": "image/svg+xml" }
-  const server = createServer((request, response) => {
-    const { pathname } = new URL(request.url, "file:///")
-    const file = join(folder, pathname === "/" ? "index.html" : pathname)
-    readFile(file, (error, body) => {
-      response.writeHead(error ? 404 : 200, { "content-type": types[extname(file)] ?? "text/plain" })
-      response.end(body)
-    })
-  })
-  await once(server.listen(0, "127.0.0.1").unref(), "listening")
-  return `http://127.0.0.1:${server.address().port}/`
-}
-
-// Returns a function that sends one command of the DevTools protocol, and awaits its answer.
-function connect(browser) {
-  const waiting = []
-  let unread = ""
-  browser.stdio[4].setEncoding("utf8").on("data", text => {
-    const replies = (unread + text).split("\0")
-    unread = replies.pop()
-    for (const reply of replies.map(it => JSON.parse(it))) waiting[reply.id]?.(reply.result)
-  })
-  return (method, params, sessionId) => new Promise(resolve => {
-    const id = waiting.push(resolve) - 1
-    browser.stdio[3].write(JSON.stringify({ id, method, params, sessionId }) + "\0")
-  })
-}
+import { inChromium } from "./support/chromium.mjs"
 
 // A context that doesn't ask for a sample rate gets the device's. This pretends that's another.
 const onDeviceAt = rate => `AudioContext = class extends AudioContext {
   constructor(options) { super({ ...options, sampleRate: options?.sampleRate ?? ${rate} }) }
 }`
-
-async function open(send, url) {
-  const { targetId } = await send("Target.createTarget", { url })
-  const { sessionId } = await send("Target.attachToTarget", { targetId, flatten: true })
-  const run = expression => send("Runtime.evaluate", { expression, awaitPromise: true }, sessionId)
-  const key = (type, key) =>
-    send("Input.dispatchKeyEvent", { type, key, code: `Key${key.toUpperCase()}` }, sessionId)
-  async function pressIn(label, key, windowsVirtualKeyCode) {
-    await run(`document.querySelector(\`[aria-label="${label}"]\`).focus()`)
-    for (const type of ["keyDown", "keyUp"]) {
-      await send("Input.dispatchKeyEvent", { type, key, windowsVirtualKeyCode }, sessionId)
-    }
-  }
-
-  async function awaitAnswer(question, expected) {
-    console.log(`Waiting for "${expected}"`)
-    while ((await run(question))?.result?.value !== expected) await sleep(100, null, { ref: false })
-  }
-
-  const awaitReading = text => awaitAnswer("document.querySelector('.reading')?.textContent", text)
-  await awaitReading("Play a key, and it listens to the real sound.")
-  const close = () => send("Target.closeTarget", { targetId })
-  return { run, key, pressIn, awaitAnswer, awaitReading, close }
-}
 
 async function play({ run, key, awaitReading, close }, deviceRate) {
   await run(onDeviceAt(deviceRate))
@@ -170,27 +104,11 @@ async function clickWithoutPointer({ run, close }) {
   await close()
 }
 
-const profile = mkdtempSync(join(tmpdir(), "orbits-"))
-const flags = ["--headless", "--mute-audio", "--remote-debugging-pipe", `--user-data-dir=${profile}`]
-
-// Chromium's own sandbox can't be used by root, which is who runs tests in a container.
-if (process.getuid?.() === 0) flags.push("--no-sandbox")
-const stdio = ["ignore", "ignore", "ignore", "pipe", "pipe"]
-const browser = spawn(chromium, flags, { stdio, detached: true })
-const exited = once(browser, "exit")
-try {
-  const timeLimit = sleep(50_000, null, { ref: false }).then(() => { throw Error("It timed out.") })
-  const [send, url] = [connect(browser), await serve(process.env.SITE)]
-  const inTab = (steps, query = "") => Promise.race([open(send, url + query).then(steps), timeLimit])
+await inChromium(async inTab => {
   for (const rate of [44_100, 192_000]) await inTab(tab => play(tab, rate))
   await inTab(clickWithoutPointer)
   await inTab(followShape, "?system=azure-planet-1-50_rose-moon-1-40-20-30-25")
   await inTab(mutePlanets, "?system=azure-planet-1-50_rose-planet-2-50&retune=off")
   await inTab(copyAfterBurst)
   await inTab(goBackAfterBurst)
-} finally {
-  // Its helpers are ended with it, or they could still be writing to the profile.
-  process.kill(-browser.pid, "SIGKILL")
-  await exited
-  rmSync(profile, { recursive: true, force: true, maxRetries: 10 })
-}
+})
