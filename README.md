@@ -11,15 +11,6 @@ It's written in Stet, whose pages are experimental, and it has only been tried i
     stet prove --thorough
     stet test --thorough --scripts
 
-## A question for the owner
-
-**Should the tuning hold still while a body is muted?** Muting should disturb the rest as little as it
-can, but only a fundamental that's heard as the pitch may be retuned, and a clear note goes on its key.
-They clash when muting changes the fundamental or the verdict, and there the older rules win. So on
-lesson 7, muting Rose moves Azure from ×6 to ×1, and the note stays on its key. Of two planets at 1 and
-2, either one alone is played at ×1. Holding the tuning would leave them at ×6 and ×2, retuned to a
-fundamental that's no longer there. With retuning off, muting moves no frequency.
-
 ## Playing it
 
 - **Play** with the row from A to ; and the row above it, or on the piano. Z and X change the
@@ -175,6 +166,11 @@ nothing muted a system sounds as it did before.
   bodies meanwhile. Random muted systems are compared with the plain formula and with their bars, and
   heard on their keys. Editing a muted moon's speed, orbit or shape changes no sample of a held note. With
   nothing muted, a short tune is compared with what the earlier program made.
+
+**The verdict, the tuning and the limits on falls go by what's left after muting,** even where another
+planet then moves or gets louder. So on lesson 7, muting Rose moves Azure from ×6 to ×1, and the note
+stays on its key. Of two planets at 1 and 2, either one alone is played at ×1. With retuning off, muting
+moves no frequency. The proofs above cover muted systems too, and these examples are tested.
 
 **The reason for a verdict agrees with the bars on screen.** It names only harmonics whose real bars
 are strong. If those bars alone would make a clear note a cluster, or a cluster a clear note, it says

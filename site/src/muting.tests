@@ -210,7 +210,6 @@ test "each tap counts once, whether a finger, the mouse or nothing is holding a 
   expect muted(tab).is_empty()
 }
 
-// README.md asks the owner about this.
 test "what's left of a clear note stays on its key, and nothing moves with retuning off" {
   tab = on_lesson("7. A pitch that isn't there")
   tab.click("Mute Rose")

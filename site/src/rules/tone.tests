@@ -70,7 +70,6 @@ test "a muted planet has no bar, and the others don't swell" {
   expect analyze(notation.known("azure-planet-1-40-muted_rose-moon-1-20")) is none
 }
 
-// README.md asks the owner about this.
 test "the verdict and the tuning go by what muting leaves" {
   (text, is_clear, tuning) = each(
     ("azure-planet-1-35_rose-moon-1/6-10-muted", true, "1"),
