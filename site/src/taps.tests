@@ -1,5 +1,5 @@
 // Taps with a second finger, on a tablet.
-import test_tabs { BrowserTab, css, open_blank_tab, wait }
+import test_tabs { BoundingBox, BrowserTab, css, open_blank_tab, wait }
 import ./audio/fake_speaker { FakeSpeaker }
 import ./audio/speaker { Speaker }
 
@@ -57,4 +57,51 @@ test "a finger that slides off a button presses nothing, even if it comes back" 
   if each(false, true) { tab.finger_move("Mute Rose", 12.0, 12.0, finger: 2) }
   tab.finger_up(finger: 2)
   expect not is_muted(tab) and tab.is_disabled("Undo") and keys_down(tab) == ["G4"]
+}
+
+// What holds the key during a tap. A lone finger's tap is the browser's own, so that one is right.
+type Company = computer_key | finger_that_stays | finger_that_leaves | finger_that_joins
+
+fn tap_at(tab: BrowserTab, part: Str, box: BoundingBox, company: Company) {
+  corner = tab.bounding_box(css(part))
+  (x, y) = (box.x - corner.x + box.width / 2.0, box.y - corner.y + box.height / 2.0)
+
+  // A dialog covers the piano, so then the other finger rests on its heading.
+  (rest, down) = if part == "dialog" { ("dialog h2", 8.0) } else { (".key:nth-child(8)", 70.0) }
+  if company == :computer_key { tab.key_down("g") }
+  if company is :finger_that_stays | :finger_that_leaves { tab.finger_down(css(rest), 20.0, down) }
+  tab.finger_down(css(part), x, y, finger: 2)
+  if company == :finger_that_joins { tab.finger_down(css(rest), 20.0, down) }
+  if company == :finger_that_leaves { tab.finger_up() }
+  tab.finger_up(finger: 2)
+  if company is :finger_that_stays | :finger_that_joins { tab.finger_up() }
+  if company == :computer_key { tab.key_up("g") }
+}
+
+// Taps every control that's in `part`, last first, and returns what each tap left on the screen.
+fn tap_all(tab: BrowserTab, part: Str, company: Company) -> List<Text> {
+  controls = css("{part} :is(button, label, input):not(.key, [type=range], :disabled)")
+  var seen = List<Text>()
+  for i in reverse 0..tab.bounding_boxes(controls).size {
+    tap_at(tab, part, tab.bounding_boxes(controls).get(i) else continue, company)
+    focused = if tab.count(css(":focus")) == 1 { tab.name_of(css(":focus")) } else { "nothing" }
+    seen.push("The focus is on {focused}, with {tab.count(css(".key.down"))} down. {tab.screen()}")
+    if part != "dialog" and tab.count(css("dialog")) > 0 {
+      seen.append(tap_all(tab, "dialog", company))
+    }
+  }
+
+  seen
+}
+
+test "each control takes a tap just as it does from a lone finger, whichever lands or lifts first" {
+  set_time_limit(120s)
+  part = each(".top", ".bodies", ".sky", ".pitch", ".spectrum", ".keys")
+  right = tap_all(open_tablet(), part, :computer_key)
+  for company in Company.all[1..] {
+    tab = open_tablet(browser: company.name)
+    seen = tap_all(tab, part, company)
+    for i, expected in right { expect seen[i] == expected }
+    tab.close()
+  }
 }
