@@ -183,6 +183,11 @@ a held note takes on the restored sound. The screen, the sound and the address t
 reload only gives the sound, so there an edited lesson is called "Your own system". This is only
 tested, with random runs of edits, lessons, Back, Forward, reloads and Undo.
 
+**A tap does the same thing, once, whether or not another finger holds a key,** and whichever of them
+lands or lifts first. The key stays down as long as its finger does. A finger that slides more than 15
+pixels, or scrolls the page, presses nothing. This is only tested, with emulated touches, by comparing
+each control's answer with the one that it gives a lone finger.
+
 It's also proved that every moon has something to orbit, and that no two bodies share a name.
 test/real_sound.mjs plays the built site through Chromium's real audio thread. No real screen reader
 has been tried, only a click with no pointer.
@@ -229,7 +234,8 @@ has been tried, only a click with no pointer.
 
 In site/src, rules/ has the proved arithmetic and the prediction, and audio/ has the synthesizer and
 the pitch finder. sky/, spectrum/, pitch/ and keys/ are the parts of the screen, and workbench.stet
-holds the instrument that they share, which is the system with its tone and its tuning.
+holds the instrument that they share, which is the system with its tone and its tuning. taps.stet makes
+the clicks that a browser leaves out when there are several fingers on the screen.
 
 It uses Stet's look, icons, dialog, tabs, toasts, tooltips, shortcuts, undo and data table. It leaves out
 extra/gestures, which pans and zooms a whole picture, where this turns one body about another. The

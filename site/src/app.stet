@@ -7,6 +7,7 @@ import ./pitch/verdict_card { VerdictCard }
 import ./rules/instrument { Instrument }
 import ./sky/sky { Sky }
 import ./spectrum/spectrum { Spectrum }
+import ./taps
 import ./toolbar { Toolbar }
 import ./tour { Tour }
 import ./workbench

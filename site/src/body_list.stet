@@ -1,6 +1,5 @@
 // The list of bodies, with exact controls for all that can be dragged in the sky.
 import icons { Icon }
-import ./keys/player
 import ./rules/course { Course }
 import ./rules/speed
 import ./rules/system { Body, Orbit, Rank, widest_orbit }
@@ -84,21 +83,12 @@ view BodyRow(body: Body, course: Course) {
 }
 
 view MuteButton(body: Body) {
-  // A tap may make no click while another finger holds a key, so then it counts as it lifts.
-  var was_second_finger = false
-
-  fn toggle() { workbench.set_muted(body.name, not body.is_muted) }
-
   <button
     class="ghost small icon mute"
     aria-label="Mute {body.name.label}"
     aria-pressed={body.is_muted}
     data-tip="Mute"
-    on.pointerup={
-      @was_second_finger = event.touch and player.is_under_pointer
-      if @was_second_finger { toggle() }
-    }
-    on.click={if event.click_count == 0 or not @was_second_finger { toggle() }}
+    on.click={workbench.set_muted(body.name, not body.is_muted)}
   >
     <Icon name={if body.is_muted { icons.volume_x } else { icons.volume_2 }}/>
   </button>

@@ -30,7 +30,6 @@ pub var last_note = 60
 pub live down = Set.of(@held.values())
 pub live sounding = @held.values() + @ringing
 pub live is_latched = @held.has(:latch)
-pub live is_under_pointer = @held.any((holder, _) => holder is :pointer(_))
 
 live patch = Patch(workbench.instrument)
 
