@@ -103,3 +103,61 @@ test "a second finger doesn't take over a drag, and an interrupted touch lets go
   tab.cancel_touch()
   expect tab.count(css(".dial")) == 0
 }
+
+fn still_lesson_3() -> BrowserTab {
+  tab = still_tab()
+  tab.type("Lesson", "3. The first moon")
+  tab
+}
+
+// Presses the mouse on Rose, and returns the middle of its orbit and where it is.
+fn grab_rose(tab: BrowserTab) -> (Point, Point) {
+  (planet, moon) = (position(tab, "azure"), position(tab, "rose"))
+  point_at(tab, moon)
+  tab.pointer_down()
+  (planet, moon)
+}
+
+fn outward(planet: Point, moon: Point, by: F64) -> Point { moon.toward(planet.angle_to(moon), by) }
+
+test "a drag goes on from a speed that was typed without Enter" {
+  tab = still_lesson_3()
+  tab.type("Rose's speed", "7/5")
+  (planet, moon) = grab_rose(tab)
+  point_at(tab, outward(planet, moon, 21.0))
+  tab.pointer_up()
+  expect tab.value("Rose's speed") == "7/5" and number(tab.value("Rose's orbit")) > 6.0
+  tab.click("Undo")
+  expect settings(tab, "Rose") == "7/5 at 6"
+  tab.click("Undo")
+  expect settings(tab, "Rose") == "1 at 6"
+
+  tab.type("Rose's speed", "7/5")
+  _ = grab_rose(tab)
+  angle = planet.angle_to(moon) + grip.angle_per_stop
+  point_at(tab, planet.toward(angle, planet.distance_to(moon)))
+  tab.pointer_up()
+  expect settings(tab, "Rose") == "3/2 at 6"
+}
+
+test "Back in the middle of a drag leaves my own sound as it was" {
+  tab = open_tab("/?system=azure-planet-2-33_rose-moon-5/4-17")
+  tab.click("Pause motion")
+  tab.click("Next lesson")
+  (planet, moon) = grab_rose(tab)
+  point_at(tab, outward(planet, moon, 20.0))
+  tab.back()
+  point_at(tab, outward(planet, moon, 40.0))
+  tab.pointer_up()
+  expect settings(tab, "Rose") == "5/4 at 17" and tab.address().contains("rose-moon-5%2F4-17&")
+}
+
+test "Undo in the middle of a drag isn't overwritten" {
+  tab = still_lesson_3()
+  (planet, moon) = grab_rose(tab)
+  point_at(tab, outward(planet, moon, 20.0))
+  tab.press("ctrl+z")
+  point_at(tab, outward(planet, moon, 40.0))
+  tab.pointer_up()
+  expect settings(tab, "Rose") == "1 at 6"
+}
