@@ -188,6 +188,11 @@ lands or lifts first. The key stays down as long as its finger does. A finger th
 pixels, or scrolls the page, presses nothing. This is only tested, with emulated touches, by comparing
 each control's answer with the one that it gives a lone finger.
 
+**A drag never overwrites another edit.** It goes on from the body as it now is, including a typed speed,
+which is accepted as the body is taken hold of. Undo, Redo, Back, Forward or opening a lesson ends a drag,
+in the sky or on a body's slider, and that pointer changes nothing more until it's pressed again. Removing
+the body ends it too. This is only tested, by mouse and by finger.
+
 It's also proved that every moon has something to orbit, and that no two bodies share a name.
 test/real_sound.mjs plays the built site through Chromium's real audio thread. No real screen reader
 has been tried, only a click with no pointer.

@@ -39,7 +39,7 @@ small { color: var(--dim); font-size: 0.72rem; font-weight: 400; }
   text-align: center;
 }
 
-input[type="range"] { width: 100%; min-height: 0; --primary: var(--tint); }
+.orbit { width: 100%; min-height: 0; --primary: var(--tint); }
 .amount { display: grid; font-variant-numeric: tabular-nums; line-height: 1.05; text-align: center; }
 .limited { margin: 0.15rem 0 0; color: var(--sun); font-size: 0.72rem; line-height: 1.2; }
 .note { margin: auto 0 0; padding-top: 0.5rem; color: var(--dim); font-size: 0.75rem; line-height: 1.35; }

@@ -4,6 +4,7 @@ import ./rules/course { Course }
 import ./rules/speed
 import ./rules/system { Body, Orbit, Rank, widest_orbit }
 import ./shape_editor { ShapeButton, ShapeEditor }
+import ./slider { Slider }
 import ./workbench
 
 pub view BodyList() {
@@ -105,7 +106,7 @@ view SpeedField(body: Body) {
   }
 
   task follow_speed {
-    restart on body.speed, workbench.restorations
+    restart on body.speed, workbench.jumps
 
     forget_draft()
   }
@@ -164,16 +165,14 @@ view OrbitSlider(body: Body) {
     body.strength().to_fixed(1)
   }
 
-  <input
-    type="range"
+  <Slider
+    class="orbit"
     aria-label="{body.name.label}'s orbit"
     aria-valuetext="{orbit_meaning(body.rank)} {@amount}"
     min="0"
     max={widest_orbit}
-    value={body.orbit}
-    on.input={if Orbit.of(value) is some(orbit) { workbench.slide_orbit(body.name, orbit) }}
-    on.change={workbench.settle()}
-    on.pointercancel={workbench.settle()}
+    current={body.orbit}
+    on.slide={if Orbit.of(value) is some(orbit) { workbench.slide_orbit(body.name, orbit) }}
   />
   <span class="amount">{@amount}<small>{orbit_meaning(body.rank)}</small></span>
 }

@@ -67,3 +67,11 @@ test "whatever is in a speed's field, its arrow keys and its buttons take the sa
   expect tab.value("Azure's speed") == expected and tab.count(role(:alert)) == 0
   expect tab.texts(css(".orbiter text")) == ["×{expected}"]
 }
+
+test "a refused speed doesn't stay in its field in the next lesson" {
+  tab = open_tab("/")
+  tab.type("Azure's speed", "20")
+  tab.press("enter")
+  tab.click("Next lesson")
+  expect tab.value("Azure's speed") == "1" and tab.count(role(:alert)) == 0
+}

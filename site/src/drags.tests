@@ -141,3 +141,13 @@ test "a drag doesn't pass from a body that's removed to a new one of the same na
   hand.lift(tab)
   expect (tab.value("Rose's speed"), orbit(tab)) == added
 }
+
+test "a slider that was let go far from its track still answers the keyboard after Undo" {
+  tab = between_lessons()
+  var hand = grab(tab, each(Pointer.mouse, Pointer.finger), "Rose's orbit")
+  for _ in 0..8 { hand.pull(tab) }
+  hand.lift(tab)
+  tab.press("ctrl+z")
+  tab.press_in("Rose's orbit", "right")
+  expect orbit(tab) == 7
+}

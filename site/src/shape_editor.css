@@ -18,7 +18,7 @@ polyline {
 .times { display: flex; justify-content: space-between; color: var(--dim); font-size: 0.62rem; }
 .setting { display: grid; grid-template-columns: 1fr auto; padding-top: 0.1rem; line-height: 1.1; }
 .setting b { font-variant-numeric: tabular-nums; font-weight: 600; }
-input { grid-column: 1 / -1; width: 100%; min-height: 0; }
+.slider { grid-column: 1 / -1; width: 100%; min-height: 0; }
 footer { display: flex; align-items: center; gap: 0.4rem; }
 p { flex: 1; margin: 0; color: var(--dim); font-size: 0.7rem; line-height: 1.2; }
 .limited { color: var(--sun); }

@@ -3,6 +3,7 @@ import ./rules/course { Course }
 import ./rules/shape { HalfLife, Rest, Rise, Shape, seconds }
 import ./rules/system { Name }
 import ./sky/point { Point, svg_points }
+import ./slider { Slider }
 import ./workbench
 
 const seconds_drawn = 4
@@ -119,15 +120,13 @@ view Setting(title: Str, name: Name, amount: Str, current: Int, on.slide: Int, .
   <div class="setting">
     <span>{title}</span>
     <b>{amount}</b>
-    <input
-      type="range"
+    <Slider
+      class="slider"
       aria-label="{name.label}'s {title.lower_ascii()}"
       aria-valuetext={amount}
       ...
-      value={current}
-      on.input={on.slide(value)}
-      on.change={workbench.settle()}
-      on.pointercancel={workbench.settle()}
+      current={current}
+      on.slide={on.slide(value)}
     />
   </div>
 }

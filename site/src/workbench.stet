@@ -17,8 +17,9 @@ pub var settled = setup_in_address()
 var current = @settled
 var history = History<Setup>.new()
 
-// How many times Back or Forward has restored a setup.
-pub var restorations = 0
+// Counts the jumps to another setup, by Undo, Redo, Back, Forward or a lesson. Each ends any drag,
+// and drops any speed that's only been typed.
+pub var jumps = 0
 
 pub live system = @current.system
 pub live touch = @current.touch
@@ -57,7 +58,7 @@ task follow_back_and_forward {
   record()
   @current = setup_in_address()
   record()
-  @restorations += 1
+  @jumps += 1
 }
 
 // A drag makes many of these changes, and then calls `settle` to make them one step for Undo.
@@ -98,16 +99,19 @@ pub fn open_lesson(chosen: Lesson) {
 
   @current = Setup.for_lesson(chosen)
   if record() { address.step_to(@settled) }
+  @jumps += 1
 }
 
 pub fn undo() {
   settle()
   if @history.undo(edit @settled) { address.save(@settled) }
   @current = @settled
+  @jumps += 1
 }
 
 pub fn redo() {
   settle()
   if @history.redo(edit @settled) { address.save(@settled) }
   @current = @settled
+  @jumps += 1
 }

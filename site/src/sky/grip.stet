@@ -2,7 +2,7 @@
 // speed through the stops, like a dial.
 import math { pi, tau }
 import ../rules/speed { Speed }
-import ../rules/system { Name, Orbit, widest_orbit }
+import ../rules/system { Body, Name, Orbit, widest_orbit }
 import ./orrery { Place }
 import ./point { Point }
 
@@ -42,6 +42,12 @@ pub fn Grip.new(place: Place, pointer: Point) -> Grip {
 }
 
 pub fn Grip.name(self) -> Name { @start.body.name }
+
+// If the body has been changed some other way, this takes hold of it anew, where the pointer is.
+pub fn Grip.resumed(self, body: Body) -> Grip {
+  if body.speed == @speed() and body.orbit == @orbit() { return self }
+  Grip { ..self, start: Place { ..@start, body }, start_distance: @distance, wound: 0.0 }
+}
 
 pub fn Grip.move(edit self, pointer: Point) {
   angle = @start.center.angle_to(pointer)

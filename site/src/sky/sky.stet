@@ -1,4 +1,5 @@
 // The picture of the system, with its bodies going round.
+import browser
 import random
 import ../keys/player
 import ../workbench
@@ -50,13 +51,18 @@ fn sky_point(event: PointerEvent) -> Point {
 fn take_hold(event: PointerEvent) {
   if @drag is not none or event.button != 0 { return }
   place = grip.target(@places, sky_point(event)) else return
+
+  // Leaving a speed's field accepts what's been typed. A mouse would do that, but not a finger.
+  document.active_element?.blur()
   @drag = Drag { pointer_id: event.id, grip: Grip(place, sky_point(event)) }
   follow(event)
 }
 
 fn follow(event: PointerEvent) {
   if not event.touch { @hover = sky_point(event) }
+  place = @active else return
   if edit @drag is some(drag) and drag.pointer_id == event.id {
+    drag.grip = drag.grip.resumed(place.body)
     drag.grip.move(sky_point(event))
     name = drag.grip.name()
     @model.angles[Int(name)] = drag.grip.angle
@@ -69,6 +75,19 @@ fn let_go(event: PointerEvent) {
   if @drag?.pointer_id != event.id { return }
   @drag = none
   workbench.settle()
+}
+
+task let_go_at_jump {
+  restart on workbench.jumps
+
+  @drag = none
+}
+
+// Or the drag would pass to the next body that's given its name.
+task let_go_of_removed_body {
+  run while @drag is not none and @active is none
+
+  @drag = none
 }
 
 pub view Sky() {
@@ -99,7 +118,9 @@ pub view Sky() {
       for i, place in @places key place.body.name {
         <Orbiter place={place} label={@label_middles[i]}/>
       }
-      if @drag is some(drag) and @active is some(place) { <Dial held={drag.grip} place={place}/> }
+      if @drag is some(drag) and @active is some(place) {
+        <Dial held={drag.grip.resumed(place.body)} place={place}/>
+      }
     </svg>
     <p class="hint">
       if @active is some(place) {
