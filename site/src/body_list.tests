@@ -1,4 +1,4 @@
-import test_tabs { css, open_tab, role }
+import test_tabs { BrowserTab, css, open_tab, role }
 
 with test_tabs
 
@@ -74,4 +74,32 @@ test "a refused speed doesn't stay in its field in the next lesson" {
   tab.press("enter")
   tab.click("Next lesson")
   expect tab.value("Azure's speed") == "1" and tab.count(role(:alert)) == 0
+}
+
+fn expect_rose_at(tab: BrowserTab, written: Str) {
+  expect tab.value("Rose's speed") == written and tab.texts(css(".rose text")) == ["×{written}"]
+  expect tab.address().replace("%2F", "/").contains("rose-moon-{written}-")
+}
+
+test "in a speed's field, Ctrl+Z undoes the speed, or drops what hasn't been accepted" {
+  tab = open_tab("/")
+  tab.type("Lesson", "8. Bell")
+  tab.type("Rose's speed", "3/2")
+  tab.press("enter")
+  expect tab.is_visible("A clear note")
+  tab.press("ctrl+z")
+  expect_rose_at(tab, "7/5")
+  expect tab.is_visible("A bell-like cluster")
+  tab.press("ctrl+shift+z")
+  expect_rose_at(tab, "3/2")
+  tab.press("up")
+  expect_rose_at(tab, "8/5")
+  tab.press("ctrl+z")
+  expect_rose_at(tab, "3/2")
+
+  tab.type("Rose's speed", "2")
+  tab.press("ctrl+z")
+  expect_rose_at(tab, "3/2")
+  tab.press("ctrl+z")
+  expect_rose_at(tab, "7/5")
 }
