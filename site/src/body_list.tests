@@ -1,3 +1,4 @@
+import random
 import test_tabs { BrowserTab, css, open_tab, role }
 
 with test_tabs
@@ -102,4 +103,86 @@ test "in a speed's field, Ctrl+Z undoes the speed, or drops what hasn't been acc
   expect_rose_at(tab, "3/2")
   tab.press("ctrl+z")
   expect_rose_at(tab, "7/5")
+}
+
+type Step = type_in | enter | escape | leave | down | undo_keys | redo_keys | undo_button
+
+// What a speed's field should do, with Undo's history as plain lists. The speeds that it meets
+// are whole, and one apart on the dial.
+data Field { speed: Int, draft: Int? = none, past: List<Int> = [], future: List<Int> = [] }
+
+fn Field.set(edit self, to: Int) {
+  @draft = none
+  if to == @speed { return }
+  @past.push(@speed)
+  (@speed, @future) = (to, [])
+}
+
+fn Field.accept(edit self) {
+  if @draft is some(typed) and typed <= 16 { @set(typed) }
+}
+
+fn Field.undo(edit self) {
+  earlier = @past.pop() else return
+  @future.push(@speed)
+  (@speed, @draft) = (earlier, none)
+}
+
+fn Field.redo(edit self) {
+  later = @future.pop() else return
+  @past.push(@speed)
+  @speed = later
+}
+
+test "whatever is done in a speed's field, it shows the speed that sounds or what's being typed" {
+  set_time_limit(120s)
+  tab = open_tab("/?system=azure-planet-1-40_rose-moon-15-5")
+  tab.set_frame_rate(1)
+  var right = Field { speed: 15 }, dice = random.new(each(1..=4))
+  for _ in 0..60 {
+    match Step.all[dice.below(Step.all.size)] {
+      :type_in => {
+        // This may be the speed that it has already. Over 16, it's refused.
+        typed = 14 + dice.below(4)
+        tab.type("Rose's speed", "{typed}")
+        right.draft = typed
+      }
+      :enter => {
+        tab.press_in("Rose's speed", "enter")
+        right.accept()
+      }
+      :escape => {
+        tab.press_in("Rose's speed", "escape")
+        right.draft = none
+      }
+      :leave => {
+        tab.focus("Mute Azure")
+        right.accept()
+      }
+      :down => if right.speed > 7 {
+        tab.press_in("Rose's speed", "down")
+        right.set(
+          if right.draft is some(typed) and typed <= 16 { typed - 1 } else { right.speed - 1 }
+        )
+      }
+      :undo_keys => {
+        tab.press_in("Rose's speed", "ctrl+z")
+        if right.draft is none { right.undo() } else { right.draft = none }
+      }
+      :redo_keys => {
+        tab.press_in("Rose's speed", "ctrl+shift+z")
+        if right.draft is none { right.redo() }
+      }
+      :undo_button => if not right.past.is_empty() {
+        tab.click("Undo")
+        right.accept()
+        right.undo()
+      }
+    }
+
+    expect tab.value("Rose's speed") == "{right.draft else right.speed}"
+    expect tab.texts(css(".rose text")) == ["×{right.speed}"]
+    expect tab.is_disabled("Undo") == right.past.is_empty()
+    expect tab.is_disabled("Redo") == right.future.is_empty()
+  }
 }
