@@ -193,6 +193,11 @@ which is accepted as the body is taken hold of. Undo, Redo, Back, Forward or ope
 in the sky or on a body's slider, and that pointer changes nothing more until it's pressed again. Removing
 the body ends it too. This is only tested, by mouse and by finger.
 
+**Once a speed is accepted or undone, its field shows the speed that sounds.** Enter or leaving the field
+accepts it. In the field, the shortcuts for Undo and Redo do what their buttons do, unless it holds text
+that hasn't been accepted. Then Undo's drops that text, as Escape does, and Redo's does nothing. This is
+only tested, against a plain model.
+
 It's also proved that every moon has something to orbit, and that no two bodies share a name.
 test/real_sound.mjs plays the built site through Chromium's real audio thread. No real screen reader
 has been tried, only a click with no pointer.

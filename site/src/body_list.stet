@@ -5,6 +5,7 @@ import ./rules/speed
 import ./rules/system { Body, Orbit, Rank, widest_orbit }
 import ./shape_editor { ShapeButton, ShapeEditor }
 import ./slider { Slider }
+import ./toolbar
 import ./workbench
 
 pub view BodyList() {
@@ -127,6 +128,15 @@ view SpeedField(body: Body) {
     forget_draft()
   }
 
+  fn key_down(event: KeyEvent) {
+    match toolbar.undo_or_redo(event) {
+      some(:undo) if @draft is not none => forget_draft()
+      some(:undo) => workbench.undo()
+      some(:redo) if @draft is none => workbench.redo()
+      else => {}
+    }
+  }
+
   <div class="stepper">
     <button class="ghost small icon" aria-label="Slow {body.name.label} down" on.click={step(-1)}>
       <Icon name={icons.chevron_left}/>
@@ -138,6 +148,10 @@ view SpeedField(body: Body) {
       value={@draft else body.speed.written()}
       on.input={@draft = value}
       on.change={accept()}
+      // There's no change if the same text has been typed again.
+      on.blur={accept()}
+      on.keydown.enter={accept()}
+      on.keydown={key_down(event)}
       on.keydown.escape={forget_draft()}
       on.keydown.up.prevent={step(1)}
       on.keydown.down.prevent={step(-1)}

@@ -186,3 +186,22 @@ test "whatever is done in a speed's field, it shows the speed that sounds or wha
     expect tab.is_disabled("Redo") == right.future.is_empty()
   }
 }
+
+test "Ctrl+Z in the field of a body that it takes away is just one Undo" {
+  tab = open_tab("/")
+  tab.click("Speed Rose up")
+  tab.click("Add a planet")
+  tab.press_in("Violet's speed", each("ctrl+z", "meta+z"))
+  expect tab.count(css(".body")) == 3 and tab.value("Rose's speed") == "8/5"
+  tab.press("ctrl+z")
+  expect_rose_at(tab, "3/2")
+}
+
+test "typing the same speed again, and accepting it, leaves nothing for Ctrl+Z to drop" {
+  tab = open_tab("/")
+  tab.click("Speed Rose up")
+  tab.type("Rose's speed", "8/5")
+  tab.press(each("enter", "tab"))
+  tab.press_in("Rose's speed", "ctrl+z")
+  expect_rose_at(tab, "3/2")
+}

@@ -9,7 +9,7 @@ import ./address
 import ./help { Help }
 import ./workbench
 
-type Shortcut = undo | redo | help
+pub type Shortcut = undo | redo | help
 
 const commands: List<Command<Shortcut>> = [
   Command { id: :undo, label: "Undo", keys: "mod+z" },
@@ -27,6 +27,11 @@ pub fn key_down(event: KeyEvent) {
     some(:help) => @shows_help = true
     none => {}
   }
+}
+
+// A text field keeps Undo's and Redo's keys for its own text, unless it asks for them here.
+pub fn undo_or_redo(event: KeyEvent) -> Shortcut? {
+  @listener.press(KeyEvent { ..event, in_text_field: false }, commands.filter(it => it.id != :help))
 }
 
 action copy_link() {
