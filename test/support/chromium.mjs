@@ -50,10 +50,31 @@ async function open(send, url) {
   const run = expression => command("Runtime.evaluate", { expression, awaitPromise: true })
   const key = (type, key) =>
     command("Input.dispatchKeyEvent", { type, key, code: `Key${key.toUpperCase()}` })
+  const ask = async expression => (await run(expression)).result.value
+
+  // `more` may have the text that the key types, or its modifiers.
+  async function press(key, windowsVirtualKeyCode, more = {}) {
+    for (const type of ["keyDown", "keyUp"]) {
+      await command("Input.dispatchKeyEvent", { type, key, windowsVirtualKeyCode, ...more })
+    }
+  }
+
   async function pressIn(label, key, windowsVirtualKeyCode) {
     await run(`document.querySelector(\`[aria-label="${label}"]\`).focus()`)
-    for (const type of ["keyDown", "keyUp"]) {
-      await command("Input.dispatchKeyEvent", { type, key, windowsVirtualKeyCode })
+    await press(key, windowsVirtualKeyCode)
+  }
+
+  const middleOf = async selector => JSON.parse(await ask(`{
+    const element = document.querySelector(${JSON.stringify(selector)})
+    element.scrollIntoView({ block: "nearest" })
+    const { x, y, width, height } = element.getBoundingClientRect()
+    JSON.stringify({ x: x + width / 2, y: y + height / 2 })
+  }`))
+
+  async function click(selector, button = "left") {
+    const at = await middleOf(selector)
+    for (const type of ["mousePressed", "mouseReleased"]) {
+      await command("Input.dispatchMouseEvent", { type, ...at, button, clickCount: 1 })
     }
   }
 
@@ -65,7 +86,7 @@ async function open(send, url) {
   const awaitReading = text => awaitAnswer("document.querySelector('.reading')?.textContent", text)
   await awaitReading("Play a key, and it listens to the real sound.")
   const close = () => send("Target.closeTarget", { targetId })
-  return { command, run, key, pressIn, awaitAnswer, awaitReading, close }
+  return { command, run, ask, key, press, pressIn, middleOf, click, awaitAnswer, awaitReading, close }
 }
 
 // Gives `script` a function that takes some steps in a new tab, at the address with a given query.
