@@ -246,3 +246,15 @@ test "the line under the touches allows for shapes" {
   )
   expect open_tab("/?system={system}&touch={touch}").texts(css(".side p")) == [expected]
 }
+
+test "the browser's menu lets go of the computer's keys, and of nothing else" {
+  tab = open_tab("/")
+  tab.key_down("a")
+  tab.finger_down("G4", 20.0, 70.0)
+
+  // The piano has no menu.
+  tab.right_click("E4")
+  expect played() == "+C4 +G4"
+  tab.right_click(css("h1"))
+  expect played() == "+C4 +G4 -C4"
+}
