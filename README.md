@@ -198,6 +198,9 @@ accepts it. In the field, the shortcuts for Undo and Redo do what their buttons 
 that hasn't been accepted. Then Undo's drops that text, as Escape does, and Redo's does nothing. This is
 only tested, against a plain model.
 
+**With no key down and "Hold the note" off, every note ends.** This is only tested, for each way of
+playing a key, and with a key that comes up in a dialog, in another window or in an open list.
+
 It's also proved that every moon has something to orbit, and that no two bodies share a name.
 test/real_sound.mjs plays the built site through Chromium's real audio thread. No real screen reader
 has been tried, only a click with no pointer.
@@ -237,6 +240,9 @@ has been tried, only a click with no pointer.
   isn't a steady wave, so it can have no pitch while it lasts.
 - The most tangled systems are slow to drag, at about 5 frames a second in headless Chromium, or 3 in
   Moment.
+- The page can't know which keys come up while the Lesson list is open, so opening it releases the
+  computer's keys. So does the overtones' list of page sizes, the browser's own menu, or dragging selected
+  text. A key that's still down has to be pressed again. "Hold the note" and fingers carry on.
 - After some fifty edits in quick succession, the address can lag by half a second. Back in that time
   misses the latest edits, though Undo has them, and lessons opened in that time share one step.
 

@@ -82,5 +82,5 @@ await inChromium(async inTab => {
   }
 
   await inTab(tab => tryEachWay(tab, null, ".tour select"))
-  await inTab(tab => tryEachWay(tab, ".spectrum header > button", "dialog select"))
+  await inTab(tab => tryEachWay(tab, ".spectrum header > button", "dialog label:not(.table-order) select"))
 })

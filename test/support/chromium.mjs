@@ -64,12 +64,15 @@ async function open(send, url) {
     await press(key, windowsVirtualKeyCode)
   }
 
-  const middleOf = async selector => JSON.parse(await ask(`{
+  // A dialog takes a moment to come to rest.
+  const middleOf = async selector => JSON.parse(await ask(`(async () => {
+    await Promise.allSettled(document.querySelector("dialog")?.getAnimations().map(it => it.finished) ?? [])
     const element = document.querySelector(${JSON.stringify(selector)})
     element.scrollIntoView({ block: "nearest" })
+    for (let i = 0; i < 2; i++) await new Promise(requestAnimationFrame)
     const { x, y, width, height } = element.getBoundingClientRect()
-    JSON.stringify({ x: x + width / 2, y: y + height / 2 })
-  }`))
+    return JSON.stringify({ x: x + width / 2, y: y + height / 2 })
+  })()`))
 
   async function click(selector, button = "left") {
     const at = await middleOf(selector)

@@ -1,4 +1,5 @@
 // The piano and the controls beside it.
+import browser
 import icons { Icon }
 import ../audio/envelope { Touch }
 import ../audio/speaker
@@ -37,6 +38,34 @@ pub fn key_down(event: KeyEvent) {
 }
 
 pub fn key_up(event: KeyEvent) { player.release(:computer_key(event.code)) }
+
+// The page isn't told of keys that come up while the browser has a list or a menu open, or while
+// it's dragging some text. So each of those lets go of them as it begins. The events are captured,
+// since a dialog keeps some to itself.
+task release_keys_for_browser {
+  document.on_mousedown(event => release_if(is_in("select", event)), capture: true)
+  document.on_click(event => release_if(is_in("select", event)), capture: true)
+  document.on_keydown(event => release_if(is_in("select", event) and opens(event)), capture: true)
+  document.on_contextmenu(event => release_if(not is_in("#piano", event)), capture: true)
+  document.on_dragstart(_ => player.release_computer_keys(), capture: true)
+}
+
+fn release_if(takes_keys: Bool) {
+  if takes_keys { player.release_computer_keys() }
+}
+
+fn is_in(selector: Str, event: Event) -> Bool {
+  event.target_element?.closest(selector) is not none
+}
+
+// Whether this key opens a list that has the focus.
+fn opens(event: KeyboardEvent) -> Bool {
+  match event.key {
+    " " | "Enter" | "F4" => true
+    "ArrowUp" | "ArrowDown" => event.alt_key or navigator.platform.starts_with("Mac")
+    else => false
+  }
+}
 
 fn press_under(event: PointerEvent) {
   key = layout.key_at(event.x / event.width, event.y / event.height) else return

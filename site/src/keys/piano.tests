@@ -255,6 +255,8 @@ test "the browser's menu lets go of the computer's keys, and of nothing else" {
   // The piano has no menu.
   tab.right_click("E4")
   expect played() == "+C4 +G4"
-  tab.right_click(css("h1"))
+  in_help = each(false, true)
+  if in_help { tab.press_in("How it works", "enter") }
+  tab.right_click(css(if in_help { "dialog h2" } else { "h1" }))
   expect played() == "+C4 +G4 -C4"
 }

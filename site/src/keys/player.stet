@@ -95,6 +95,12 @@ pub fn lift_hands() {
   }
 }
 
+pub fn release_computer_keys() {
+  for holder in @held.keys() {
+    if holder is :computer_key(_) { release(holder) }
+  }
+}
+
 // A key that's let go in another window is never reported.
 task lift_hands_on_leaving {
   loop {
