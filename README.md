@@ -201,6 +201,11 @@ only tested, against a plain model.
 **With no key down and "Hold the note" off, every note ends.** This is only tested, for each way of
 playing a key, and with a key that comes up in a dialog, in another window or in an open list.
 
+**With a contrast theme, the bars, the legend, the needle and the keys are plain to see.** The bars keep
+their hues, made darker or lighter to suit the theme, and a folded one is dashed. The keys are black and
+white, and orange when they're down. This is only tested, from pictures of an emulated light theme and a
+dark one, in all three views.
+
 It's also proved that every moon has something to orbit, and that no two bodies share a name.
 test/real_sound.mjs plays the built site through Chromium's real audio thread. No real screen reader
 has been tried, only a click with no pointer.
@@ -243,6 +248,8 @@ has been tried, only a click with no pointer.
 - The page can't know which keys come up while the Lesson list is open, so opening it releases the
   computer's keys. So does the overtones' list of page sizes, the browser's own menu, or dragging selected
   text. A key that's still down has to be pressed again. "Hold the note" and fingers carry on.
+- The sky, the drawn wave and the shapes' curves keep their own colors in a contrast theme, so they're
+  pale in a light one.
 - After some fifty edits in quick succession, the address can lag by half a second. Back in that time
   misses the latest edits, though Undo has them, and lessons opened in that time share one step.
 

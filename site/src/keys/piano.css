@@ -42,3 +42,11 @@ kbd { border: 0; background: #8884; color: inherit; box-shadow: none; }
   #piano { grid-area: keys; }
   .side { padding: 0; }
 }
+
+/* The keys stay black and white in any contrast theme, and one that's down is far from both. */
+@media (forced-colors: active) {
+  .key { forced-color-adjust: none; border-color: #767676; outline-color: Highlight; background: #fff; color: #000; }
+  .key small { color: inherit; }
+  .black { background: #000; color: #fff; }
+  .down { background: #c2410c; color: #fff; box-shadow: none; }
+}

@@ -27,3 +27,8 @@ strong { color: var(--sun); font: 600 1.3rem / 1 var(--font-heading); }
 @media (prefers-reduced-motion: no-preference) {
   .needle { transition: left 150ms ease-out; }
 }
+
+@media (forced-colors: active) {
+  .needle { background: CanvasText; }
+  .unsure { background: Canvas; }
+}

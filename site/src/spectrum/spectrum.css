@@ -112,3 +112,31 @@ header button { margin-left: auto; }
   .tick small { display: none; }
   .tick span { font-size: 0.62rem; }
 }
+
+/* A contrast theme would drop the backgrounds that the marks are drawn with, and make the grid as
+   strong as the bars. So they keep their hues, mixed with the theme's ink to stand out from it. */
+@media (forced-colors: active) {
+  .plot > *, .legend li::before { forced-color-adjust: none; }
+  .below-zero, .tick span { forced-color-adjust: auto; }
+  .level, .tick { border-color: color-mix(in srgb, CanvasText 25%, Canvas); }
+
+  .direct { --tint: color-mix(in srgb, #00b4f0 60%, CanvasText); }
+  .folded, .fallen, .arc { --tint: color-mix(in srgb, #ff2a10 70%, CanvasText); }
+  .both { --tint: color-mix(in srgb, #ffc400 60%, CanvasText); }
+  .heard { --tint: color-mix(in srgb, #8f6cff 85%, CanvasText); }
+  .full, .outline { --tint: color-mix(in srgb, CanvasText 65%, Canvas); }
+  .pointed { --tint: CanvasText; }
+
+  .bar { min-height: 4px; border-radius: 0; background: var(--tint); }
+  .legend li::before { width: 5px; height: 0.9rem; vertical-align: middle; }
+  .carrier { border: 2px solid CanvasText; }
+  .sketch path { opacity: 1; }
+  .arc { opacity: 0.6; }
+
+  /* Red and gold look alike to some eyes, so a folded bar is also broken, as its ghost is. */
+  .bar.folded, .legend .folded::before {
+    background: repeating-linear-gradient(to top, var(--tint) 0 5px, Canvas 5px 7px);
+  }
+
+  .sketch .folded { stroke-dasharray: 5 2; }
+}
