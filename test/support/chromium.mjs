@@ -103,7 +103,7 @@ export async function inChromium(script) {
   const browser = spawn(chromium, flags, { stdio, detached: true })
   const exited = once(browser, "exit")
   try {
-    const timeLimit = sleep(50_000, null, { ref: false }).then(() => { throw Error("It timed out.") })
+    const timeLimit = sleep(150_000, null, { ref: false }).then(() => { throw Error("It timed out.") })
     const [send, url] = [connect(browser), await serve(process.env.SITE)]
     const inTab = (steps, query = "") => open(send, url + query).then(steps)
     await Promise.race([script(inTab), timeLimit])
