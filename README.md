@@ -199,7 +199,8 @@ that hasn't been accepted. Then Undo's drops that text, as Escape does, and Redo
 only tested, against a plain model.
 
 **With no key down and "Hold the note" off, every note ends.** This is only tested, for each way of
-playing a key, and with a key that comes up in a dialog, in another window or in an open list.
+playing a key, and with a key that comes up in a dialog, in another window or in an open list. Dragging
+text hasn't been tried, and nor has a Mac, where the arrow keys open a list too.
 
 **With a contrast theme, the bars, the legend, the needle and the keys are plain to see.** The bars keep
 their hues, made darker or lighter to suit the theme, and a folded one is dashed. The keys are black and
@@ -245,6 +246,8 @@ has been tried, only a click with no pointer.
   isn't a steady wave, so it can have no pitch while it lasts.
 - The most tangled systems are slow to drag, at about 5 frames a second in headless Chromium, or 3 in
   Moment.
+- If the octave changes under a finger, its note carries on until the finger next moves, and then becomes
+  the key that's now under it.
 - The page can't know which keys come up while the Lesson list is open, so opening it releases the
   computer's keys. So does the overtones' list of page sizes, the browser's own menu, or dragging selected
   text. A key that's still down has to be pressed again. "Hold the note" and fingers carry on.
