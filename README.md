@@ -254,7 +254,13 @@ has been tried, only a click with no pointer.
 - The sky, the drawn wave and the shapes' curves keep their own colors in a contrast theme, so they're
   pale in a light one.
 - After some fifty edits in quick succession, the address can lag by half a second. Back in that time
-  misses the latest edits, though Undo has them, and lessons opened in that time share one step.
+  misses the latest edits, though Undo has them, and lessons opened in that time share one step. A reload
+  in that time loses the last of them.
+- The click that leaves a refused or a mended speed can be lost, as the rows move.
+- On a touch screen, 141/100 is cut off in its field.
+- Scrolling a phone from a slider changes that orbit.
+- Playing the held key again doesn't restart its 2.5 seconds.
+- If a finger holds a key before anything else has been pressed on the page, that first note is silent.
 
 ## The code
 
