@@ -205,3 +205,17 @@ test "typing the same speed again, and accepting it, leaves nothing for Ctrl+Z t
   tab.press_in("Rose's speed", "ctrl+z")
   expect_rose_at(tab, "3/2")
 }
+
+test "a question mark opens the help, but in a speed's field it's only text" {
+  tab = open_tab("/")
+  tab.press("?")
+  expect tab.is_visible("Planets are heard.")
+  tab.click("Close")
+  tab.type("Rose's speed", "2")
+  tab.press("?")
+  expect not tab.is_visible("Planets are heard.") and tab.value("Rose's speed") == "2?"
+  tab.press("enter")
+  expect tab.count(role(:alert)) == 1 and tab.texts(css(".rose text")) == ["×3/2"]
+  tab.press("escape")
+  expect tab.count(role(:alert)) == 0 and tab.value("Rose's speed") == "3/2"
+}

@@ -43,6 +43,15 @@ test "a damaged link says so, and opens the first lesson" {
   expect tab.value("Azure's speed") == "1"
 }
 
+test "a link with an unknown touch or switch, or the wrong lesson, opens without a warning" {
+  tab = open_tab(
+    "/?system=azure-planet-1-50_rose-moon-7/5-46&touch=plucked&retune=maybe&lesson=gong"
+  )
+  expect not tab.is_visible("That link's system couldn't be read, so this is the first lesson.")
+  expect tab.value("Lesson") == "bell" and tab.attribute("Steady", "aria-pressed") == "true"
+  expect tab.is_checked("Retune clear notes to the keys") and tab.is_visible("A bell-like cluster")
+}
+
 test "the help gives the figures that a verdict goes by" {
   tab = open_tab("/")
   tab.click("How it works")

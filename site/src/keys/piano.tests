@@ -1,5 +1,5 @@
 import random
-import test_tabs { BrowserTab, css, open_tab, wait }
+import test_tabs { BrowserTab, css, open_blank_tab, open_tab, wait }
 import ../audio/fake_speaker { FakeSpeaker }
 import ../audio/speaker { Speaker }
 
@@ -259,4 +259,43 @@ test "the browser's menu lets go of the computer's keys, and of nothing else" {
   if in_help { tab.press_in("How it works", "enter") }
   tab.right_click(css(if in_help { "dialog h2" } else { "h1" }))
   expect played() == "+C4 +G4 -C4"
+}
+
+test "Command lets go of the keys, but not of a note that's held by the latch" {
+  tab = open_tab("/")
+  tab.set_frame_rate(4)
+  tab.key_down("a")
+  wait(500ms)
+  tab.key_down("meta")
+  expect tab.count(css(".key.down")) == 0
+  wait(1s)
+  expect tab.texts(css(".reading")) == ["Play a key, and it listens to the real sound."]
+  tab.key_up("a")
+  tab.key_up("meta")
+
+  tab.press("q")
+  tab.key_down("g")
+  tab.key_down("meta")
+  wait(1s)
+  expect tab.texts(css(".key.down small")) == ["G4"]
+  expect tab.texts(css(".reading")) == ["G4 392.0 Hz, on the key"]
+}
+
+test "a finger's note carries on through a change of octave, until the finger moves" {
+  tab = open_blank_tab()
+  tab.add_touch_screen()
+  tab.resize(1180, 820)
+  tab.set_frame_rate(4)
+  tab.visit("/")
+  tab.tap("G4")
+  wait(1s)
+  tab.finger_down("G4", 20.0, 75.0)
+  tab.press("x")
+  wait(500ms)
+  expect tab.texts(css(".reading")) == ["G4 392.0 Hz, on the key"]
+  tab.finger_move("G5", 20.0, 57.0)
+  wait(500ms)
+  expect tab.texts(css(".reading")) == ["G5 784.0 Hz, on the key"]
+  tab.finger_up()
+  expect played() == "+G4 -G4 +G4 -G4 +G5 -G5"
 }

@@ -1,4 +1,4 @@
-import test_tabs { BrowserTab, css, open_tab, wait }
+import test_tabs { BrowserTab, css, open_blank_tab, open_tab, wait }
 
 with test_tabs
 
@@ -28,6 +28,18 @@ test "each body goes round its parent at its own speed, until it's paused" {
 
   wait(1s)
   expect degrees(tab) == after
+}
+
+test "if the browser asks for reduced motion, the bodies start still" {
+  tab = open_blank_tab()
+  tab.set_reduced_motion(true)
+  tab.visit("/")
+  before = degrees(tab)
+  wait(1s)
+  expect degrees(tab) == before
+  tab.click("Resume motion")
+  wait(1s)
+  expect (degrees(tab)[0] - before[0]).is_near(15.0, 2.0)
 }
 
 fn still_tab() -> BrowserTab {

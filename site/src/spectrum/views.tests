@@ -61,6 +61,16 @@ test "a moment includes the touch, and follows an edit" {
   expect listed(tab) == ["×1 47.9%"]
 }
 
+test "a moon's floor is for its fall with Steady, and for its fall and the touch with Struck" {
+  tab = open_tab("/?system=azure-planet-3-45_rose-moon-2-20-0-10-0")
+  freeze(tab, 100)
+  (touch, expected) =
+    each(("Steady", "×1 71.1%, ×3 51.6%, ×5 49.2%"), ("Struck", "×1 29.0%, ×3 21.0%, ×5 20.0%"))
+  tab.click(touch)
+  expect listed(tab)[..3].join(", ") == expected
+  expect tab.texts(css(".body.moon .limited")) == ["Its fall is limited to keep the pitch."]
+}
+
 test "the outlines stand where the full bars did, and the axis holds still" {
   tab = open_tab(swelling)
   (full, ticks) = (tab.bounding_boxes(css(".bar")), tab.bounding_boxes(css(".tick")))
@@ -187,6 +197,20 @@ test "Follow doesn't go back to a note that the synthesizer dropped to make room
   for letter in letters[1..] { tab.key_up(letter) }
   wait(400ms)
   expect heading(tab) == "Predicted for C4"
+}
+
+test "a ninth note takes the place of one that's only ringing, in the chart and in the sound" {
+  tab = following("/?system=azure-planet-1-50&touch=struck")
+  tab.key_down("a")
+  for letter in "s d f g h j k l".words() {
+    wait(100ms)
+    tab.press(letter)
+  }
+
+  expect heading(tab) == "Predicted for D5 at 0.00 s"
+  wait(4s)
+  expect heading(tab) == "Predicted for C4 at 4.80 s"
+  expect tab.texts(css(".reading")) == ["C4 261.6 Hz, on the key"]
 }
 
 const too_tangled =
