@@ -2,7 +2,6 @@
 import random
 import ../lessons { Lesson }
 import ../rules/instrument { Instrument }
-import ../rules/notation
 import ../rules/random_system
 import ../rules/shape { Shape }
 import ../rules/system { System }
@@ -10,19 +9,10 @@ import ../rules/tone { analyze }
 import ../rules/wave
 import ./envelope { Touch }
 import ./patch { Patch }
-import ./recording { amplitude_at, peak, record, sample_rate }
-import ./synth { Synth, note_height }
-
-pub fn playing(played: Instrument, hertz: F64, touch: Touch) -> Synth {
-  var synth = Synth(sample_rate)
-  synth.receive(:load(Patch(played)))
-  synth.receive(:press(hertz, touch))
-  synth
+import ./recording {
+  amplitude_at, block, delay, load, peak, playing, record, sample_rate, with_retuning,
 }
-
-// The synthesizer works in blocks of this many seconds, and its filter delays the sound a little.
-pub const block = 128.0 / sample_rate
-pub const delay = 11.0 / sample_rate
+import ./synth { note_height }
 
 // Plays a note, lets it go, and compares the samples with the plain formula before and after. No
 // index should fade below `lowest_index`.
@@ -108,8 +98,8 @@ test "a struck clarinet settles on the overtones of index 1.5" {
 // Returns two systems in either order, of which only one leans on its moon. With Azure at 4% the
 // planets alone are a cluster, and at 20% they're a clear note.
 fn edit_across_the_rule(moon: Str, is_toward_leaning: Bool) -> (Instrument, Instrument) {
-  leaning = Instrument(notation.known("azure-planet-1-2_rose-planet-4-40_jade-moon-{moon}-20"))
-  mellowing = Instrument(notation.known("azure-planet-1-10_rose-planet-4-40_jade-moon-1-20"))
+  leaning = with_retuning("azure-planet-1-2_rose-planet-4-40_jade-moon-{moon}-20")
+  mellowing = with_retuning("azure-planet-1-10_rose-planet-4-40_jade-moon-1-20")
   expect leaning.leans_on_moons() and not mellowing.leans_on_moons()
   if is_toward_leaning { (mellowing, leaning) } else { (leaning, mellowing) }
 }
@@ -126,7 +116,7 @@ test "an edit under a ringing note brings it under the rule for the edited syste
   }
 
   _ = (record(edit edited, 1.0), record(edit unedited, 1.0))
-  edited.receive(:load(Patch(after)))
+  edited.receive(load(after))
   (sound, expected) = (record(edit edited, 0.3), record(edit unedited, 0.3))
   for i in 10_000..sound.size { expect sound[i].is_near(expected[i], 1e-5) }
 }
@@ -136,7 +126,7 @@ test "an edit that changes whether a ringing note leans on its moons doesn't cli
   var synth = playing(before, 20.0, :struck)
   _ = record(edit synth, 2.0)
   var sound = record(edit synth, F64(each(1..=10)) * 0.005)
-  synth.receive(:load(Patch(after)))
+  synth.receive(load(after))
   sound += record(edit synth, 0.1)
 
   // A click is a sudden bend in the wave.

@@ -3,22 +3,19 @@ import math { tau }
 import random
 import ../lessons { Lesson }
 import ../rules/instrument { Instrument }
-import ../rules/notation
 import ../rules/notes
 import ../rules/random_system
 import ../rules/system { System }
 import ../rules/verdict
-import ./patch { Patch }
-import ./pitch_finder { listen, window_size }
-import ./recording { amplitude_at, record, sample_rate }
-import ./synth { Synth, skip }
+import ./pitch_finder { listen }
+import ./recording {
+  amplitude_at, playing, record, record_window, sample_rate, steady_note, with_retuning,
+}
+import ./synth { skip }
 
 fn play(played: Instrument, hertz: F64, rate: F64) -> List<F64> {
-  var synth = Synth(rate)
-  synth.receive(:load(Patch(played)))
-  synth.receive(:press(hertz, :steady))
-  _ = record(edit synth, 0.02)
-  record(edit synth, 0.09)[..window_size]
+  var synth = steady_note(played, hertz, rate: rate)
+  record_window(edit synth)
 }
 
 fn is_in_tune(heard: F64, key_hertz: F64) -> Bool {
@@ -105,14 +102,12 @@ test "a clear note that muting leaves is heard on its key as often as any other"
 
 // Listens to a struck note at each second until it's gone, and returns whether it was on its key.
 fn follow_struck(played: Instrument, key_hertz: F64, is_held: Bool) -> List<Bool> {
-  var synth = Synth(sample_rate), readings = List<Bool>()
-  synth.receive(:load(Patch(played)))
-  synth.receive(:press(key_hertz, :struck))
+  var synth = playing(played, key_hertz, :struck), readings = List<Bool>()
   _ = record(edit synth, 0.02)
   if not is_held { synth.receive(:release(key_hertz)) }
 
   loop {
-    sound = record(edit synth, 0.09)[..window_size]
+    sound = record_window(edit synth)
     match listen(sound, sample_rate) {
       :silence => return readings
       :pitch(heard) if is_in_tune(heard, key_hertz) => readings.push(true)
@@ -152,7 +147,7 @@ test "a struck clear note of any shape is on its key to the end, as often as a s
 
 test "a tapped note whose fundamental fades through nothing is soon back on its key" {
   // At index 2.4 the planet's own bar vanishes, and all the others are above 8 kHz.
-  played = Instrument(notation.known("azure-planet-1/5-19_rose-moon-14-25"))
+  played = with_retuning("azure-planet-1/5-19_rose-moon-14-25")
   expect follow_struck(played, notes.hertz(48), false) == [false, true, true]
 }
 
@@ -165,9 +160,7 @@ test "once it has risen, a clear note with any shapes is on its key as often as 
       plain = random_system.draw_clear_note(edit dice, size).system
       played = Instrument(random_system.with_shapes(edit dice, plain))
       key_hertz = without_strays(notes.hertz(note), plain)
-      var synth = Synth(sample_rate)
-      synth.receive(:load(Patch(played)))
-      synth.receive(:press(key_hertz, if note % 2 == 0 { :steady } else { :struck }))
+      var synth = playing(played, key_hertz, if note % 2 == 0 { :steady } else { :struck })
       skip(edit synth, 0.02)
 
       // It's heard a fifth of a second after the last rise, and then twice more.
@@ -176,7 +169,7 @@ test "once it has risen, a clear note with any shapes is on its key as often as 
         0.2 + F64(played.system.bodies.map(it => it.shape.rise).max() else 0) / 100.0,
       )
       for _ in 0..3 {
-        sound = record(edit synth, 0.09)[..window_size]
+        sound = record_window(edit synth)
         match listen(sound, sample_rate) {
           :silence => {}
           :pitch(heard) if is_in_tune(heard, key_hertz) => readings.push(true)
@@ -198,14 +191,11 @@ test "once it has risen, a clear note with any shapes is on its key as often as 
 
 // This is one of README.md's Limits.
 test "a faint root can be left under planets that all but repeat sooner" {
-  played = Instrument(
-    notation.known("azure-planet-1-1_rose-planet-2-20_jade-planet-3-10-0-10-0_amber-planet-4-10")
-  )
-  var synth = Synth(sample_rate)
-  synth.receive(:load(Patch(played)))
-  synth.receive(:press(200.0, :steady))
+  played =
+    with_retuning("azure-planet-1-1_rose-planet-2-20_jade-planet-3-10-0-10-0_amber-planet-4-10")
+  var synth = playing(played, 200.0, :steady)
   _ = record(edit synth, 2.0)
   expect played.tone?.verdict.is_clear == true
-  expect listen(record(edit synth, 0.09)[..window_size], sample_rate) is :pitch(heard)
+  expect listen(record_window(edit synth), sample_rate) is :pitch(heard)
     and is_in_tune(heard, 400.0)
 }

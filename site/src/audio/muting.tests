@@ -1,16 +1,12 @@
 // Listens to notes whose bodies are muted and unmuted.
 import random
 import ../rules/instrument { Instrument }
-import ../rules/notation
 import ../rules/random_system
 import ./envelope { Envelope, Touch }
-import ./fading { block, playing }
 import ./patch { Patch }
-import ./recording { amplitude_at, peak, record }
+import ./recording { amplitude_at, block, load, peak, playing, record, with_retuning }
 import ./shapes { expect_plain_formula }
 import ./synth { note_height }
-
-fn instrument(text: Str) -> Instrument { Instrument(notation.known(text)) }
 
 test "with any bodies muted, the samples follow the plain formula" {
   set_time_limit(120s)
@@ -34,7 +30,7 @@ fn either_side_of_a_mute(kind: Int, is_unmuting: Bool) -> (Instrument, Instrumen
     // What's left is retuned, which hands over to a fresh voice.
     "azure-planet-1-25-muted_rose-planet-2-25-0-30-20",
   ][kind]
-  (whole, muted) = (instrument(text.replace("-muted", "")), instrument(text))
+  (whole, muted) = (with_retuning(text.replace("-muted", "")), with_retuning(text))
   if is_unmuting { (muted, whole) } else { (whole, muted) }
 }
 
@@ -45,7 +41,7 @@ test "a mute reaches a ringing note at its present age" {
   (hertz, touch) = (1.0 / block, each(Touch.steady, Touch.struck))
   var edited = playing(before, hertz, touch), unedited = playing(after, hertz, touch)
   _ = (record(edit edited, 0.3), record(edit unedited, 0.3))
-  edited.receive(:load(Patch(after)))
+  edited.receive(load(after))
   (sound, expected) = (record(edit edited, 0.3), record(edit unedited, 0.3))
   for i in 11_000..sound.size { expect sound[i].is_near(expected[i], 1e-5) }
 }
@@ -55,7 +51,7 @@ test "muting or unmuting under a ringing note doesn't click" {
   var synth = playing(before, 20.0, each(Touch.steady, Touch.struck))
   _ = record(edit synth, 0.3)
   var sound = record(edit synth, F64(each(1..=10)) * 0.005)
-  synth.receive(:load(Patch(after)))
+  synth.receive(load(after))
   sound += record(edit synth, 0.1)
 
   // A click is a sudden bend in the wave. This is the bound for an edit to a shape.
@@ -65,22 +61,22 @@ test "muting or unmuting under a ringing note doesn't click" {
 
 test "a planet that has died away with its root stays silent as it's muted and unmuted" {
   text = "azure-planet-1-25-0-2-0_rose-planet-2-25"
-  var synth = playing(instrument(text), 200.0, :steady)
+  var synth = playing(with_retuning(text), 200.0, :steady)
   _ = record(edit synth, 0.5)
   for next in ["{text}-muted", text] {
-    synth.receive(:load(Patch(instrument(next))))
+    synth.receive(load(with_retuning(next)))
     expect peak(record(edit synth, 0.2)) < 1e-6
   }
 }
 
 test "a note isn't heard once the planets that aren't muted have fallen away" {
   (text, late) = ("azure-planet-1-25-0-2-0_rose-planet-141/100-25", Envelope.held_for(:struck, 1.0))
-  expect Patch(instrument(text)).is_heard(late)
-  expect not Patch(instrument("{text}-muted")).is_heard(late)
+  expect Patch(with_retuning(text)).is_heard(late)
+  expect not Patch(with_retuning("{text}-muted")).is_heard(late)
 }
 
 test "editing a muted moon, or what it carries, changes no sample until it's unmuted" {
-  before = instrument("azure-planet-1-45_rose-moon-1-20-muted_jade-moonlet-2-10")
+  before = with_retuning("azure-planet-1-45_rose-moon-1-20-muted_jade-moonlet-2-10")
   after = each(
     "azure-planet-1-45_rose-moon-1-42-muted_jade-moonlet-2-10",
     "azure-planet-1-45_rose-moon-1-20-30-9-50-muted_jade-moonlet-2-10",
@@ -89,12 +85,12 @@ test "editing a muted moon, or what it carries, changes no sample until it's unm
   )
   var edited = playing(before, 220.0, :steady), unedited = playing(before, 220.0, :steady)
   _ = (record(edit edited, 0.3), record(edit unedited, 0.3))
-  edited.receive(:load(Patch(instrument(after))))
+  edited.receive(load(with_retuning(after)))
   expect record(edit edited, 0.3) == record(edit unedited, 0.3)
 
   // The bodies come back in line, or merged overtones wouldn't add up as they're predicted to.
-  unmuted = instrument(after.replace("-muted", ""))
-  edited.receive(:load(Patch(unmuted)))
+  unmuted = with_retuning(after.replace("-muted", ""))
+  edited.receive(load(unmuted))
   var never_muted = playing(unmuted, 220.0, :steady)
   _ = (record(edit edited, 0.8), record(edit never_muted, 1.4))
   (sound, expected) = (record(edit edited, 0.1), record(edit never_muted, 0.1))
@@ -106,9 +102,9 @@ test "editing a muted moon, or what it carries, changes no sample until it's unm
 
 test "a bright moon leaves no stray tones as it's muted" {
   text = "azure-planet-1-50_rose-moon-16-50-muted_jade-moonlet-16-50"
-  var synth = playing(instrument(text.replace("-muted", "")), 1100.0, :steady)
+  var synth = playing(with_retuning(text.replace("-muted", "")), 1100.0, :steady)
   _ = record(edit synth, 0.1)
-  synth.receive(:load(Patch(instrument(text))))
+  synth.receive(load(with_retuning(text)))
   sound = record(edit synth, 0.02)
 
   // At the least oversampling, ×175 and ×177 would come back down to these.

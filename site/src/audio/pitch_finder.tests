@@ -5,16 +5,11 @@ import ../rules/notation
 import ../rules/notes
 import ../rules/speed
 import ../rules/tone
-import ./patch { Patch }
-import ./recording { record, sample_rate }
-import ./synth { Synth }
+import ./recording { record_window, sample_rate, steady_note, with_retuning, without_retuning }
 
-fn hear(patch: Patch, note: Int) -> notes.Pitch? {
-  var synth = Synth(sample_rate)
-  synth.receive(:load(patch))
-  synth.receive(:press(notes.hertz(note), :steady))
-  _ = record(edit synth, 0.02)
-  :pitch(hertz) = listen(record(edit synth, 0.09)[..window_size], sample_rate) else return none
+fn hear(played: Instrument, note: Int) -> notes.Pitch? {
+  var synth = steady_note(played, notes.hertz(note))
+  :pitch(hertz) = listen(record_window(edit synth), sample_rate) else return none
   notes.nearest(hertz)
 }
 
@@ -41,7 +36,7 @@ test "each clear note on the dial is heard on its key once it's retuned" {
     predicted = tone.analyze(system) else panic("it sounds")
     if not predicted.verdict.is_clear { continue }
     clear_notes += 1
-    heard = hear(Patch(Instrument(system)), note)
+    heard = hear(Instrument(system), note)
     expect heard is some(pitch) and pitch.note == note and pitch.cents.abs() <= 2
   }
 
@@ -56,15 +51,14 @@ test "a note is heard on its key at the very first index where it's retuned" {
     system.set_orbit(:rose, orbit)
     predicted = tone.analyze(system) else panic("it sounds")
     if not predicted.verdict.is_clear { continue }
-    heard = hear(Patch(Instrument(system)), 60)
+    heard = hear(Instrument(system), 60)
     expect heard is some(pitch) and pitch.note == 60 and pitch.cents.abs() <= 2
     break
   }
 }
 
 test "without retuning, a moon at 3/2 is heard an octave low" {
-  system = notation.known("azure-planet-1-40_rose-moon-3/2-20")
-  expect hear(Patch(Instrument(system, may_retune: false)), 69)
+  expect hear(without_retuning("azure-planet-1-40_rose-moon-3/2-20"), 69)
     == notes.Pitch { note: 57, cents: 0 }
 }
 
@@ -76,14 +70,14 @@ test "a bright note isn't heard below its key" {
     ("azure-planet-1-34_rose-moon-1/6-38_jade-moon-5-23", 81),
     ("azure-planet-1/8-22_rose-moon-6-24_jade-moonlet-1/2-27", 64),
   )
-  heard = hear(Patch(Instrument(notation.known(written))), note)
+  heard = hear(with_retuning(written), note)
   expect heard is some(pitch) and pitch.note == note and pitch.cents.abs() <= 2
 }
 
 test "a pure tone is heard to the cent, from the lowest A to the top key" {
   note = each(21..=88)
-  pure = Instrument(notation.known("azure-planet-1-40"))
-  expect hear(Patch(pure), note) == notes.Pitch { note, cents: 0 }
+  pure = with_retuning("azure-planet-1-40")
+  expect hear(pure, note) == notes.Pitch { note, cents: 0 }
 }
 
 test "a note whose overtones go far past hearing is still heard on its key" {
@@ -92,21 +86,21 @@ test "a note whose overtones go far past hearing is still heard on its key" {
     ("azure-planet-1-45_rose-moon-3/2-50_jade-moonlet-12-40", 69),
     ("azure-planet-1-45_rose-moon-3/2-50_jade-moonlet-16-40", 69),
   )
-  expect hear(Patch(Instrument(notation.known(written))), note) == notes.Pitch { note, cents: 0 }
+  expect hear(with_retuning(written), note) == notes.Pitch { note, cents: 0 }
 }
 
 test "a whistle at the top of hearing isn't read as a low note" {
-  whistle = Instrument(notation.known("azure-planet-15-40"), may_retune: false)
-  expect hear(Patch(whistle), 87) is none
+  whistle = without_retuning("azure-planet-15-40")
+  expect hear(whistle, 87) is none
 }
 
 test "a pure tone that can be played is heard as it is, and only has no pitch outside the range" {
   set_time_limit(120s)
   planet = each("1/8", "1/3", "3", "13", "15", "16")
-  pure = Instrument(notation.known("azure-planet-{planet}-40"), may_retune: false)
+  pure = without_retuning("azure-planet-{planet}-40")
   for note in 36..=88 {
     hertz = notes.hertz(note) * pure.system.bodies[0].speed.to_float()
-    if hear(Patch(pure), note) is some(pitch) {
+    if hear(pure, note) is some(pitch) {
       played = notes.nearest(hertz)
       expect (100 * (pitch.note - played.note) + pitch.cents - played.cents).abs() <= 2
     } else {
@@ -122,6 +116,6 @@ test "with the switch off, each lesson that would be retuned is heard at its fun
   fundamental = played.tone?.fundamental else panic("it sounds")
   for note in 36..=88 {
     hertz = notes.hertz(note) * fundamental.to_float()
-    if hertz >= 27.5 { expect hear(Patch(played), note) == notes.nearest(hertz) }
+    if hertz >= 27.5 { expect hear(played, note) == notes.nearest(hertz) }
   }
 }

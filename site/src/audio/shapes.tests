@@ -1,28 +1,25 @@
 // Listens to bodies that rise and fall.
 import random
 import ../rules/instrument { Instrument }
-import ../rules/notation
 import ../rules/random_system
 import ../rules/system { Body }
 import ../rules/wave
 import ./envelope { Touch }
-import ./fading { block, delay, leans_on_moons, playing }
+import ./fading { leans_on_moons }
 import ./patch { Patch }
-import ./recording { peak, record, sample_rate }
-import ./synth { Message, Synth, note_height }
-
-fn load(text: Str) -> Message { :load(Patch(Instrument(notation.known(text)))) }
+import ./recording { block, delay, load, peak, playing, record, sample_rate, with_retuning }
+import ./synth { Synth, note_height }
 
 // Plays two notes through a change of size, a change of speed and a release. Returns a sum that
 // depends on every sample.
 fn fingerprint(touch: Touch) -> F64 {
   var synth = Synth(sample_rate), sound = List<F64>()
   for message in [
-    load("azure-planet-3-45_rose-moon-2-20_jade-planet-4-30"),
+    load(with_retuning("azure-planet-3-45_rose-moon-2-20_jade-planet-4-30")),
     :press(220.0, touch),
-    load("azure-planet-3-40_rose-moon-2-35_jade-planet-4-0"),
+    load(with_retuning("azure-planet-3-40_rose-moon-2-35_jade-planet-4-0")),
     :press(330.0, touch),
-    load("azure-planet-1-45_rose-moon-7/5-22_jade-moonlet-3-8"),
+    load(with_retuning("azure-planet-1-45_rose-moon-7/5-22_jade-moonlet-3-8")),
     :release(220.0),
   ] {
     synth.receive(message)
@@ -120,7 +117,7 @@ test "with any shapes and any touch, the samples follow the plain formula, key d
 }
 
 test "each note keeps its own time" {
-  played = Instrument(notation.known("azure-planet-1-50-30-40-10_rose-moon-1-40-20-30-25"))
+  played = with_retuning("azure-planet-1-50-30-40-10_rose-moon-1-40-20-30-25")
   var both = playing(played, 200.0, :steady), first = playing(played, 200.0, :steady)
   _ = (record(edit both, 1.0), record(edit first, 1.0))
   both.receive(:press(300.0, :steady))
@@ -149,7 +146,7 @@ fn either_side_of_an_edit(kind: Int, is_backward: Bool) -> (Instrument, Instrume
     ),
   ][kind]
   (before, after) = if is_backward { (other, one) } else { (one, other) }
-  (Instrument(notation.known(before)), Instrument(notation.known(after)))
+  (with_retuning(before), with_retuning(after))
 }
 
 test "an edit reaches a ringing note at its present age" {
@@ -165,7 +162,7 @@ test "an edit reaches a ringing note at its present age" {
   }
 
   _ = (record(edit edited, 0.1), record(edit unedited, 0.1))
-  edited.receive(:load(Patch(after)))
+  edited.receive(load(after))
   (sound, expected) = (record(edit edited, 0.3), record(edit unedited, 0.3))
   for i in 11_000..sound.size { expect sound[i].is_near(expected[i], 1e-5) }
 }
@@ -175,7 +172,7 @@ test "an edit to a ringing note's shape, or to its limits, doesn't click" {
   var synth = playing(before, 20.0, :steady)
   _ = record(edit synth, 0.3)
   var sound = record(edit synth, F64(each(1..=10)) * 0.005)
-  synth.receive(:load(Patch(after)))
+  synth.receive(load(after))
   sound += record(edit synth, 0.1)
 
   // A click is a sudden bend in the wave. The widest gap here is an index of 3, which bends it by

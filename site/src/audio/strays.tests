@@ -3,9 +3,8 @@ import math { tau }
 import random
 import ../rules/notes
 import ../rules/random_system
-import ./patch { Patch }
-import ./recording { record, sample_rate }
-import ./synth { Synth, note_height }
+import ./recording { record, sample_rate, steady_note }
+import ./synth { note_height }
 
 // A note is played so that a whole number of its periods fill this many samples, and each harmonic
 // can then be measured exactly. It's a prime, so that a stray tone can't land on one and hide.
@@ -36,10 +35,7 @@ test "on every key, a clear note of any shape sounds its predicted bars and no s
     if F64(bars[bars.size - 1].harmonic) * key_hertz > 1_300_000.0 { continue }
     tried += 1
 
-    var synth = Synth(sample_rate)
-    synth.receive(:load(Patch(played)))
-    synth.receive(:press(key_hertz, :steady))
-    _ = record(edit synth, 0.02)
+    var synth = steady_note(played, key_hertz)
     sound = record(edit synth, 0.11)[..length].map(sample => sample / note_height)
 
     // Between 18 and 30 kHz, the filter lets less and less through.

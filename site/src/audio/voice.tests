@@ -1,10 +1,9 @@
-import ../rules/instrument { Instrument }
-import ../rules/notation
+import ./recording { with_retuning }
 
 test "a muted body fades to exactly nothing" {
   text = "azure-planet-3-45_rose-moon-2-20"
-  var voice = Voice(220.0, Envelope(:struck), Patch(Instrument(notation.known(text)))), mix = Mix {}
-  voice.patch = Patch(Instrument(notation.known("{text}-muted")))
+  var voice = Voice(220.0, Envelope(:struck), Patch(with_retuning(text))), mix = Mix {}
+  voice.patch = Patch(with_retuning("{text}-muted"))
   for _ in 0..300 {
     voice.advance(128.0 / 48_000.0)
     mix.reset(128)

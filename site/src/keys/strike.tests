@@ -1,4 +1,4 @@
-import ../audio/fading { block }
+import ../audio/recording { block }
 
 test "a strike's envelope keeps step with the synthesizer's, whenever its key comes up" {
   touch = Touch.all[each(0..Touch.all.size)]

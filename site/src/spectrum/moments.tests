@@ -1,15 +1,13 @@
 // Checks the bars for a moment against figures worked out by hand, and against the sound.
 import random
 import ../audio/envelope { Envelope, Touch }
-import ../audio/fading { delay, playing }
 import ../audio/patch { Patch }
 import ../audio/pitch_finder { listen, window_size }
-import ../audio/recording { amplitude_at, record, sample_rate }
+import ../audio/recording { amplitude_at, delay, playing, record, sample_rate, with_retuning }
 import ../audio/synth { note_height }
 import ../lessons { Lesson }
 import ../rules/fraction { Fraction }
 import ../rules/instrument { Instrument }
-import ../rules/notation
 import ../rules/notes
 import ../rules/random_system
 import ../rules/system { System }
@@ -45,10 +43,8 @@ fn expect_on_c4(played: Instrument, time: F64) {
   expect listen(sound, sample_rate) is :pitch(heard) and heard.is_near(c4, 0.1)
 }
 
-fn instrument(text: Str) -> Instrument { Instrument(notation.known(text)) }
-
 test "a moon rises to its full index, and falls to its rest" {
-  played = instrument("azure-planet-1-50_rose-moon-1-40-20-30-25")
+  played = with_retuning("azure-planet-1-50_rose-moon-1-40-20-30-25")
   expect frozen(played, :steady, 0.0).overtones.is_empty()
   expect frozen(played, :steady, 0.1).overtones[..2].map(it => percent(it.bar.amplitude()))
     == ["12.9%", "70.6%"]
@@ -66,34 +62,34 @@ test "the electric piano and the marimba sound as they're charted" {
 }
 
 test "a clarinet's index stops at 1.5, and its rise is still obeyed" {
-  played = instrument("azure-planet-3-45_rose-moon-2-20-0-10-0")
+  played = with_retuning("azure-planet-3-45_rose-moon-2-20-0-10-0")
   for time in [1.0, 3.0] {
     expect_heard(played, :steady, time, [(1.0, 71.1), (3.0, 51.6)])
     expect_on_c4(played, time)
   }
 
-  rising = Patch(instrument("azure-planet-3-45_rose-moon-2-20-100-10-0"))
+  rising = Patch(with_retuning("azure-planet-3-45_rose-moon-2-20-100-10-0"))
   expect rising.strengths(Envelope.held_for(:struck, 0.5))[1].is_near(0.75, 1e-9)
 }
 
 test "a faster planet may die before its root but not after it, unless they're a cluster" {
-  second = instrument("azure-planet-1-20_rose-planet-2-20-0-50-0")
+  second = with_retuning("azure-planet-1-20_rose-planet-2-20-0-50-0")
   expect_heard(second, :steady, 1.0, [(1.0, 40.0), (2.0, 10.0)])
-  first = instrument("azure-planet-1-20-0-50-0_rose-planet-2-20")
+  first = with_retuning("azure-planet-1-20-0-50-0_rose-planet-2-20")
   expect_heard(first, :steady, 1.0, [(1.0, 10.0), (2.0, 10.0)])
   expect_on_c4(first, 1.0)
-  cluster = instrument("azure-planet-1-20-0-50-0_rose-planet-141/100-20")
+  cluster = with_retuning("azure-planet-1-20-0-50-0_rose-planet-141/100-20")
   expect_heard(cluster, :steady, 1.0, [(1.0, 10.0), (1.41, 40.0)])
 }
 
 test "planets that imply their fundamental fall together" {
-  played = instrument("azure-planet-2-15-0-100-0_rose-planet-3-15-0-10-0_jade-planet-4-15")
+  played = with_retuning("azure-planet-2-15-0-100-0_rose-planet-3-15-0-10-0_jade-planet-4-15")
   expect_heard(played, :steady, 1.0, [(2.0, 15.0), (3.0, 15.0), (4.0, 15.0)])
   expect_on_c4(played, 1.0)
 }
 
 test "one loud planet doesn't swell as another dies" {
-  played = instrument("azure-planet-1-50-0-50-0_rose-planet-141/100-50")
+  played = with_retuning("azure-planet-1-50-0-50-0_rose-planet-141/100-50")
   expect_heard(played, :steady, 1.0, [(1.0, 12.5), (1.41, 50.0)])
 }
 
