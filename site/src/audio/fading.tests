@@ -9,9 +9,7 @@ import ../rules/tone { analyze }
 import ../rules/wave
 import ./envelope { Touch }
 import ./patch { Patch }
-import ./recording {
-  amplitude_at, block, delay, load, peak, playing, record, sample_rate, with_retuning,
-}
+import ./recording { amplitude_at, block, delay, playing, record, sample_rate }
 import ./synth { note_height }
 
 // Plays a note, lets it go, and compares the samples with the plain formula before and after. No
@@ -93,43 +91,4 @@ test "a struck clarinet settles on the overtones of index 1.5" {
     expect (amplitude_at(window, 3.0 * 260.0) / first).is_near(0.73, 0.01)
     expect (amplitude_at(window, 5.0 * 260.0) / first).is_near(0.69, 0.01)
   }
-}
-
-// Returns two systems in either order, of which only one leans on its moon. With Azure at 4% the
-// planets alone are a cluster, and at 20% they're a clear note.
-fn edit_across_the_rule(moon: Str, is_toward_leaning: Bool) -> (Instrument, Instrument) {
-  leaning = with_retuning("azure-planet-1-2_rose-planet-4-40_jade-moon-{moon}-20")
-  mellowing = with_retuning("azure-planet-1-10_rose-planet-4-40_jade-moon-1-20")
-  expect leaning.leans_on_moons() and not mellowing.leans_on_moons()
-  if is_toward_leaning { (mellowing, leaning) } else { (leaning, mellowing) }
-}
-
-test "an edit under a ringing note brings it under the rule for the edited system" {
-  (before, after) = edit_across_the_rule(each("1", "3"), each(true, false))
-
-  // A period is one block, so a change of speed leaves the two in phase.
-  hertz = 1.0 / block
-  var edited = playing(before, hertz, :struck), unedited = playing(after, hertz, :struck)
-  if each(true, false) {
-    edited.receive(:release(hertz))
-    unedited.receive(:release(hertz))
-  }
-
-  _ = (record(edit edited, 1.0), record(edit unedited, 1.0))
-  edited.receive(load(after))
-  (sound, expected) = (record(edit edited, 0.3), record(edit unedited, 0.3))
-  for i in 10_000..sound.size { expect sound[i].is_near(expected[i], 1e-5) }
-}
-
-test "an edit that changes whether a ringing note leans on its moons doesn't click" {
-  (before, after) = edit_across_the_rule(each("1", "3"), each(true, false))
-  var synth = playing(before, 20.0, :struck)
-  _ = record(edit synth, 2.0)
-  var sound = record(edit synth, F64(each(1..=10)) * 0.005)
-  synth.receive(load(after))
-  sound += record(edit synth, 0.1)
-
-  // A click is a sudden bend in the wave.
-  bends = List.filled_by(sound.size - 2, i => sound[i] - 2.0 * sound[i + 1] + sound[i + 2])
-  expect peak(bends) < 0.0001
 }

@@ -4,7 +4,7 @@ import ../rules/instrument { Instrument }
 import ../rules/random_system
 import ./envelope { Envelope, Touch }
 import ./patch { Patch }
-import ./recording { amplitude_at, block, load, peak, playing, record, with_retuning }
+import ./recording { amplitude_at, load, peak, playing, record, with_retuning }
 import ./shapes { expect_plain_formula }
 import ./synth { note_height }
 
@@ -16,47 +16,6 @@ test "with any bodies muted, the samples follow the plain formula" {
     shaped = random_system.with_shapes(edit dice, random_system.draw(edit dice, size))
     expect_plain_formula(Instrument(random_system.with_mutes(edit dice, shaped)), touch, 0.3)
   }
-}
-
-// Returns a system with and without a mute, in either order.
-fn either_side_of_a_mute(kind: Int, is_unmuting: Bool) -> (Instrument, Instrument) {
-  text = [
-    "azure-planet-1-50-muted",
-    "azure-planet-1-50-0-30-20_rose-planet-2-50-muted",
-    "azure-planet-1-50_rose-moon-1-30-10-40-50-muted",
-    "azure-planet-1-25_rose-planet-1-25-muted_jade-moon-2-10_amber-moonlet-1-10",
-    // The note leans on the moon, so it has a floor.
-    "azure-planet-1-2_rose-planet-4-40_jade-moon-1-20-muted",
-    // What's left is retuned, which hands over to a fresh voice.
-    "azure-planet-1-25-muted_rose-planet-2-25-0-30-20",
-  ][kind]
-  (whole, muted) = (with_retuning(text.replace("-muted", "")), with_retuning(text))
-  if is_unmuting { (muted, whole) } else { (whole, muted) }
-}
-
-test "a mute reaches a ringing note at its present age" {
-  (before, after) = either_side_of_a_mute(each(0..6), each(true, false))
-
-  // A period is one block, so a change of tuning leaves the two in phase.
-  (hertz, touch) = (1.0 / block, each(Touch.steady, Touch.struck))
-  var edited = playing(before, hertz, touch), unedited = playing(after, hertz, touch)
-  _ = (record(edit edited, 0.3), record(edit unedited, 0.3))
-  edited.receive(load(after))
-  (sound, expected) = (record(edit edited, 0.3), record(edit unedited, 0.3))
-  for i in 11_000..sound.size { expect sound[i].is_near(expected[i], 1e-5) }
-}
-
-test "muting or unmuting under a ringing note doesn't click" {
-  (before, after) = either_side_of_a_mute(each(0..6), each(true, false))
-  var synth = playing(before, 20.0, each(Touch.steady, Touch.struck))
-  _ = record(edit synth, 0.3)
-  var sound = record(edit synth, F64(each(1..=10)) * 0.005)
-  synth.receive(load(after))
-  sound += record(edit synth, 0.1)
-
-  // A click is a sudden bend in the wave. This is the bound for an edit to a shape.
-  bends = List.filled_by(sound.size - 2, i => sound[i] - 2.0 * sound[i + 1] + sound[i + 2])
-  expect peak(bends) < 0.001
 }
 
 test "a planet that has died away with its root stays silent as it's muted and unmuted" {

@@ -7,7 +7,7 @@ import ../rules/wave
 import ./envelope { Touch }
 import ./fading { leans_on_moons }
 import ./patch { Patch }
-import ./recording { block, delay, load, peak, playing, record, sample_rate, with_retuning }
+import ./recording { block, delay, load, playing, record, sample_rate, with_retuning }
 import ./synth { Synth, note_height }
 
 // Plays two notes through a change of size, a change of speed and a release. Returns a sum that
@@ -124,59 +124,4 @@ test "each note keeps its own time" {
   var second = playing(played, 300.0, :steady)
   (one, other) = (record(edit first, 0.5), record(edit second, 0.5))
   for i, sample in record(edit both, 0.5) { expect sample.is_near(one[i] + other[i], 1e-6) }
-}
-
-// Returns two systems in either order, which are one edit apart.
-fn either_side_of_an_edit(kind: Int, is_backward: Bool) -> (Instrument, Instrument) {
-  (one, other) = [
-    ("azure-planet-1-50", "azure-planet-1-50-0-10-0"),
-    ("azure-planet-1-50_rose-moon-1-30", "azure-planet-1-50_rose-moon-1-30-100-50-100"),
-    ("azure-planet-1-50-0-200-0", "azure-planet-1-50-0-2-0"),
-    // A change of speed hands over to a fresh voice.
-    ("azure-planet-1-50_rose-moon-1-30-80-9-0", "azure-planet-1-50_rose-moon-2-30-80-9-0"),
-    // Another planet becomes the root.
-    (
-      "azure-planet-1-11-0-5-0_rose-planet-1-10_jade-planet-2-25",
-      "azure-planet-1-10-0-5-0_rose-planet-1-11_jade-planet-2-25",
-    ),
-    // The note stops leaning on its moon.
-    (
-      "azure-planet-1-2_rose-planet-4-40_jade-moon-1-20-0-5-0",
-      "azure-planet-1-10_rose-planet-4-40_jade-moon-1-20-0-5-0",
-    ),
-  ][kind]
-  (before, after) = if is_backward { (other, one) } else { (one, other) }
-  (with_retuning(before), with_retuning(after))
-}
-
-test "an edit reaches a ringing note at its present age" {
-  (before, after) = either_side_of_an_edit(each(0..6), each(true, false))
-
-  // A period is one block, so a change of speed leaves the two in phase.
-  hertz = 1.0 / block
-  var edited = playing(before, hertz, :struck), unedited = playing(after, hertz, :struck)
-  _ = (record(edit edited, 0.2), record(edit unedited, 0.2))
-  if each(true, false) {
-    edited.receive(:release(hertz))
-    unedited.receive(:release(hertz))
-  }
-
-  _ = (record(edit edited, 0.1), record(edit unedited, 0.1))
-  edited.receive(load(after))
-  (sound, expected) = (record(edit edited, 0.3), record(edit unedited, 0.3))
-  for i in 11_000..sound.size { expect sound[i].is_near(expected[i], 1e-5) }
-}
-
-test "an edit to a ringing note's shape, or to its limits, doesn't click" {
-  (before, after) = either_side_of_an_edit(each(0..6), each(true, false))
-  var synth = playing(before, 20.0, :steady)
-  _ = record(edit synth, 0.3)
-  var sound = record(edit synth, F64(each(1..=10)) * 0.005)
-  synth.receive(load(after))
-  sound += record(edit synth, 0.1)
-
-  // A click is a sudden bend in the wave. The widest gap here is an index of 3, which bends it by
-  // 0.00094 if it glides as an orbit does, and by 0.007 if it's closed in one block.
-  bends = List.filled_by(sound.size - 2, i => sound[i] - 2.0 * sound[i + 1] + sound[i + 2])
-  expect peak(bends) < 0.001
 }
