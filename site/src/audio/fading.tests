@@ -4,53 +4,9 @@ import ../lessons { Lesson }
 import ../rules/instrument { Instrument }
 import ../rules/random_system
 import ../rules/shape { Shape }
-import ../rules/system { System }
-import ../rules/tone { analyze }
-import ../rules/wave
-import ./envelope { Touch }
-import ./patch { Patch }
-import ./recording { amplitude_at, block, delay, playing, record, sample_rate }
-import ./synth { note_height }
-
-// Plays a note, lets it go, and compares the samples with the plain formula before and after. No
-// index should fade below `lowest_index`.
-fn expect_fade(played: Instrument, touch: Touch, lowest_index: F64) {
-  (decay, release, tail) = match touch {
-    :steady => (0.0, 25.0, 0.1)
-    :blown => (0.0, 14.0, 0.1)
-    :struck => (0.9, 2.2, 0.5)
-  }
-
-  // It's played low enough for the filter to pass all of it.
-  hertz = min(200.0, 12_000.0 / Patch(played).reach)
-  var synth = playing(played, hertz, touch)
-  var sound = record(edit synth, 0.3)
-  held = F64(sound.size) / sample_rate
-  synth.receive(:release(hertz))
-  sound += record(edit synth, tail)
-
-  for i in 6000..sound.size by 37 {
-    time = F64(i) / sample_rate - delay
-    level = (-decay * (min(time, held) - block) - release * max(time - held, 0.0)).exp()
-    turns = time * hertz * played.tuning.to_float()
-    height = wave.height_with(played.system, turns, index => {
-      if index <= lowest_index { index } else { max(index * level, lowest_index) }
-    })
-
-    expect (sound[i] / note_height).is_near(level * height, 0.01)
-  }
-}
-
-pub fn leans_on_moons(system: System) -> Bool {
-  var bare = copy system
-  for body in system.bodies {
-    if body.rank != :planet { bare.set_orbit(body.name, 0) }
-  }
-
-  (some(whole), some(planets)) = (analyze(system), analyze(bare)) else panic("it sounds")
-  whole.verdict.is_clear
-    and not (planets.verdict.is_clear and planets.fundamental == whole.fundamental)
-}
+import ../rules/system
+import ./plain_formula { expect_fade, leans_on_moons }
+import ./recording { amplitude_at, playing, record, sample_rate }
 
 test "an index stops at 1.5 in a struck note that leans on its moons, and in no other" {
   set_time_limit(120s)

@@ -4,8 +4,8 @@ import ../rules/instrument { Instrument }
 import ../rules/random_system
 import ./envelope { Envelope, Touch }
 import ./patch { Patch }
+import ./plain_formula { expect_plain_formula }
 import ./recording { amplitude_at, load, peak, playing, record, with_retuning }
-import ./shapes { expect_plain_formula }
 import ./synth { note_height }
 
 test "with any bodies muted, the samples follow the plain formula" {

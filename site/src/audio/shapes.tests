@@ -2,13 +2,10 @@
 import random
 import ../rules/instrument { Instrument }
 import ../rules/random_system
-import ../rules/system { Body }
-import ../rules/wave
 import ./envelope { Touch }
-import ./fading { leans_on_moons }
-import ./patch { Patch }
-import ./recording { block, delay, load, playing, record, sample_rate, with_retuning }
-import ./synth { Synth, note_height }
+import ./plain_formula { expect_plain_formula }
+import ./recording { load, playing, record, sample_rate, with_retuning }
+import ./synth { Synth }
 
 // Plays two notes through a change of size, a change of speed and a release. Returns a sum that
 // depends on every sample.
@@ -34,69 +31,6 @@ fn fingerprint(touch: Touch) -> F64 {
 test "with default shapes, the samples are those from before there were shapes" {
   expect Touch.all.map(touch => fingerprint(touch).to_fixed(3))
     == ["-8028.515", "-9776.136", "-15796.468"]
-}
-
-// The rules for shapes, written plainly. They use nothing from shape.stet or course.stet.
-data Model { played: Instrument, touch: Touch, is_leaning: Bool }
-
-fn own_fall(body: Body, time: F64) -> F64 {
-  (rise, rest) = (F64(body.shape.rise) / 100.0, F64(body.shape.rest) / 100.0)
-  if time < rise { return 1.0 }
-  rest + (1.0 - rest) * 0.5.pow((time - rise) * 100.0 / F64(body.shape.half_life))
-}
-
-fn Model.planet_fall(self, planet: Body, time: F64) -> F64 {
-  tone = @played.tone else panic("it sounds")
-  if not tone.verdict.is_clear { return own_fall(planet, time) }
-  root = @played.system.bodies
-    .filter(
-      body => body.rank == :planet and not body.is_muted and body.speed == tone.slowest_planet
-    )
-    .sorted_by(body => -body.orbit)[0]
-  if root.speed != tone.fundamental { return own_fall(root, time) }
-  if planet.speed == root.speed { return own_fall(planet, time) }
-  min(own_fall(planet, time), own_fall(root, time))
-}
-
-// Returns a planet's loudness or a moon's index, when the touch has reached `level`.
-fn Model.size(self, body: Body, time: F64, level: F64) -> F64 {
-  risen = if body.shape.rise == 0 { 1.0 } else { min(100.0 * time / F64(body.shape.rise), 1.0) }
-  if body.rank == :planet {
-    return F64(body.orbit) / 50.0 * risen * @planet_fall(body, time) * level
-  }
-
-  index = F64(body.orbit) / 10.0
-  (fallen, floor) = (index * own_fall(body, time), if @is_leaning { min(index, 1.5) } else { 0.0 })
-  risen * if @touch == :struck { max(fallen * level, floor) } else { max(fallen, floor) * level }
-}
-
-// Plays a note for `seconds`, lets it go, and compares the samples with the plain formula.
-pub fn expect_plain_formula(played: Instrument, touch: Touch, seconds: F64) {
-  (decay, release) = match touch {
-    :steady => (0.0, 25.0)
-    :blown => (0.0, 14.0)
-    :struck => (0.9, 2.2)
-  }
-
-  model = Model { played, touch, is_leaning: leans_on_moons(played.system) }
-
-  // It's played low enough for the filter to pass all of it.
-  hertz = min(200.0, 12_000.0 / Patch(played).reach)
-  var synth = playing(played, hertz, touch)
-  var sound = record(edit synth, seconds)
-  held = F64(sound.size) / sample_rate
-  synth.receive(:release(hertz))
-  sound += record(edit synth, 0.2)
-
-  // A shape is exact at the end of each block, and runs straight between them.
-  for blocks in 45..sound.size / 128 {
-    time = F64(blocks) * block
-    level = (-decay * (min(time, held) - block) - release * max(time - held, 0.0)).exp()
-    turns = time * hertz * played.tuning.to_float()
-    height = wave.height_at(played.system, turns, body => model.size(body, time, level))
-    at = ((time + delay) * sample_rate).round().to_int_clamped()
-    expect (sound[at] / note_height).is_near(height, 0.01)
-  }
 }
 
 test "with any shapes and any touch, the samples follow the plain formula, key down and key up" {
