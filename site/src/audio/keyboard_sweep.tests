@@ -55,80 +55,89 @@ fn likeness_at(hertz: F64, sound: [F64], key_hertz: F64) -> F64 {
   alike / total
 }
 
-// A note may only be read above its key, and only if it's one that stays clear because an index
-// counts as 1.5 at most.
-fn is_heard_on_key(played: Instrument, key_hertz: F64) -> Bool {
-  sound = play(played, key_hertz, sample_rate)
-  :pitch(heard) = listen(sound, sample_rate) else panic("a clear note has no pitch")
-  if is_in_tune(heard, key_hertz) { return true }
+type Reading = on_key | above_key | no_pitch | silence
 
-  expect heard > 1.1 * key_hertz and likeness_at(heard, sound, key_hertz) > 0.97
-  expect played.tone is some(tone) and not verdict.judge(tone.distance, tone.bars).is_clear
-  false
+// A note that's off its key may only be read above it, where its wave all but repeats. Each test
+// says which of the other readings it allows.
+fn judge_reading(sound: [F64], key_hertz: F64) -> Reading {
+  match listen(sound, sample_rate) {
+    :silence => :silence
+    :no_pitch => :no_pitch
+    :pitch(heard) if is_in_tune(heard, key_hertz) => :on_key
+    :pitch(heard) => {
+      expect heard > 1.1 * key_hertz and likeness_at(heard, sound, key_hertz) > 0.97
+      :above_key
+    }
+  }
+}
+
+fn expect_nearly_all_on_key(readings: [Reading]) {
+  expect readings.count(it => it == :on_key) >= 50 * readings.count(it => it != :on_key)
+}
+
+// A steady note always has a pitch. It's only off its key if it's one that stays clear because an
+// index counts as 1.5 at most.
+fn read_steady(played: Instrument, note: Int) -> Reading {
+  key_hertz = without_strays(notes.hertz(note), played.system)
+  reading = judge_reading(play(played, key_hertz, sample_rate), key_hertz)
+  if reading != :on_key {
+    expect reading == :above_key
+    expect played.tone is some(tone) and not verdict.judge(tone.distance, tone.bars).is_clear
+  }
+
+  reading
 }
 
 test "a clear note of any shape is heard on its key, unless its wave all but repeats sooner" {
   set_time_limit(240s)
-  var on_key = 0, above_key = 0
+  var readings = List<Reading>()
   for size in 2..=6 {
     var dice = random.new(u64(size))
     for note in 36..=88 {
       for _ in 0..6 {
-        played = random_system.draw_clear_note(edit dice, size)
-        key_hertz = without_strays(notes.hertz(note), played.system)
-        if is_heard_on_key(played, key_hertz) { on_key += 1 } else { above_key += 1 }
+        readings.push(read_steady(random_system.draw_clear_note(edit dice, size), note))
       }
     }
   }
 
-  expect on_key >= 50 * above_key
+  expect_nearly_all_on_key(readings)
 }
 
 test "a clear note that muting leaves is heard on its key as often as any other" {
   set_time_limit(240s)
-  var readings = List<Bool>()
+  var readings = List<Reading>()
   for size in 2..=6 {
     var dice = random.new(u64(size))
     for note in 36..=88 {
       played = Instrument(random_system.with_mutes(edit dice, random_system.draw(edit dice, size)))
-      if played.tone?.verdict.is_clear != true { continue }
-      readings.push(is_heard_on_key(played, without_strays(notes.hertz(note), played.system)))
+      if played.tone?.verdict.is_clear == true { readings.push(read_steady(played, note)) }
     }
   }
 
   expect readings.size > 100
-  expect readings.count(is_on_key => is_on_key) >= 50 * readings.count(is_on_key => not is_on_key)
+  expect_nearly_all_on_key(readings)
 }
 
-// Listens to a struck note at each second until it's gone, and returns whether it was on its key.
-fn follow_struck(played: Instrument, key_hertz: F64, is_held: Bool) -> List<Bool> {
-  var synth = playing(played, key_hertz, :struck), readings = List<Bool>()
+// Listens to a struck note at each second until it's gone.
+fn follow_struck(played: Instrument, key_hertz: F64, is_held: Bool) -> List<Reading> {
+  var synth = playing(played, key_hertz, :struck), readings = List<Reading>()
   _ = record(edit synth, 0.02)
   if not is_held { synth.receive(:release(key_hertz)) }
 
   loop {
-    sound = record_window(edit synth)
-    match listen(sound, sample_rate) {
-      :silence => return readings
-      :pitch(heard) if is_in_tune(heard, key_hertz) => readings.push(true)
-      :pitch(heard) => {
-        expect heard > 1.1 * key_hertz and likeness_at(heard, sound, key_hertz) > 0.97
-        readings.push(false)
-      }
-      :no_pitch => {
-        // This takes a wide index that's falling quickly, which is only so just after a tap.
-        expect not is_held and readings.is_empty()
-        readings.push(false)
-      }
-    }
+    reading = judge_reading(record_window(edit synth), key_hertz)
+    if reading == :silence { return readings }
 
+    // Having no pitch takes a wide index that's falling quickly, which is only so just after a tap.
+    expect reading != :no_pitch or (not is_held and readings.is_empty())
+    readings.push(reading)
     skip(edit synth, 0.9)
   }
 }
 
 test "a struck clear note of any shape is on its key to the end, as often as a steady one is" {
   set_time_limit(240s)
-  var readings = List<Bool>(), endings = List<Bool>()
+  var readings = List<Reading>(), endings = List<Reading>()
   for size in 2..=6 {
     var dice = random.new(u64(size))
     for note in 36..=88 {
@@ -140,20 +149,19 @@ test "a struck clear note of any shape is on its key to the end, as often as a s
     }
   }
 
-  for heard in [endings, readings] {
-    expect heard.count(is_on_key => is_on_key) >= 50 * heard.count(is_on_key => not is_on_key)
-  }
+  expect_nearly_all_on_key(readings)
+  expect_nearly_all_on_key(endings)
 }
 
 test "a tapped note whose fundamental fades through nothing is soon back on its key" {
   // At index 2.4 the planet's own bar vanishes, and all the others are above 8 kHz.
   played = with_retuning("azure-planet-1/5-19_rose-moon-14-25")
-  expect follow_struck(played, notes.hertz(48), false) == [false, true, true]
+  expect follow_struck(played, notes.hertz(48), false) == [:no_pitch, :on_key, :on_key]
 }
 
 test "once it has risen, a clear note with any shapes is on its key as often as a steady one" {
   set_time_limit(240s)
-  var readings = List<Bool>()
+  var readings = List<Reading>()
   for size in 2..=6 {
     var dice = random.new(u64(size))
     for note in 36..=88 {
@@ -164,29 +172,19 @@ test "once it has risen, a clear note with any shapes is on its key as often as 
       skip(edit synth, 0.02)
 
       // It's heard a fifth of a second after the last rise, and then twice more.
-      skip(
-        edit synth,
-        0.2 + F64(played.system.bodies.map(it => it.shape.rise).max() else 0) / 100.0,
-      )
+      last_rise = F64(played.system.bodies.map(it => it.shape.rise).max() else 0) / 100.0
+      skip(edit synth, 0.2 + last_rise)
       for _ in 0..3 {
-        sound = record_window(edit synth)
-        match listen(sound, sample_rate) {
-          :silence => {}
-          :pitch(heard) if is_in_tune(heard, key_hertz) => readings.push(true)
-          :pitch(heard) => {
-            expect heard > 1.1 * key_hertz and likeness_at(heard, sound, key_hertz) > 0.97
-            readings.push(false)
-          }
-          :no_pitch => panic("a clear note has no pitch")
-        }
-
+        reading = judge_reading(record_window(edit synth), key_hertz)
+        expect reading != :no_pitch
+        if reading != :silence { readings.push(reading) }
         skip(edit synth, 1.4)
       }
     }
   }
 
   expect readings.size > 500
-  expect readings.count(is_on_key => is_on_key) >= 50 * readings.count(is_on_key => not is_on_key)
+  expect_nearly_all_on_key(readings)
 }
 
 // This is one of README.md's Limits.
