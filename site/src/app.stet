@@ -1,6 +1,8 @@
 // Orbits Within Orbits, an FM synthesizer whose oscillators are planets and moons.
 import ./audio/speaker { Speaker, WebAudio }
 import ./body_list { BodyList }
+import ./keys/computer_keys
+import ./keys/lost_key_ups
 import ./keys/piano { Piano }
 import ./pitch/tuner { Tuner }
 import ./pitch/verdict_card { VerdictCard }
@@ -22,9 +24,10 @@ view Page() {
     class="dark"
     on.keydown={
       toolbar.key_down(event)
-      piano.key_down(event)
+      lost_key_ups.key_down(event)
+      computer_keys.key_down(event)
     }
-    on.keyup={piano.key_up(event)}
+    on.keyup={computer_keys.key_up(event)}
   >
     <header class="top"><h1>"Orbits Within Orbits"</h1><Tour/><Toolbar/></header>
     <BodyList/>

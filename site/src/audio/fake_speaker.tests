@@ -1,4 +1,5 @@
 // A speaker for page tests, which plays the real synthesizer without a browser.
+import ../rules/notes
 import ./pitch_finder { window_size }
 import ./recording { record, sample_rate }
 import ./speaker { Levels, Sound, Speaker }
@@ -32,4 +33,15 @@ pub FakeSpeaker is Speaker {
     samples = @play_on(F64(window_size) / sample_rate)
     Sound { samples: samples[samples.size - window_size..], sample_rate }
   }
+}
+
+// All that the speaker has been asked to play, as in "+C4 -C4".
+pub fn played() -> Text {
+  Speaker.send.calls
+    .filter_map(call => match call.args.message {
+      :press(hertz, _) => some("+{notes.name(notes.nearest(hertz).note)}")
+      :release(hertz) => some("-{notes.name(notes.nearest(hertz).note)}")
+      :load(_) => none
+    })
+    .join(" ")
 }

@@ -1,5 +1,4 @@
 // The piano and the controls beside it.
-import browser
 import icons { Icon }
 import ../audio/envelope { Touch }
 import ../audio/speaker
@@ -10,62 +9,6 @@ import ../spectrum/views
 import ../workbench
 import ./layout { Key }
 import ./player
-
-// Keys go by where they are and not by their letters, so that any layout has the same piano.
-pub fn key_down(event: KeyEvent) {
-  // A Mac doesn't report keys that come up while Command is down.
-  if event.meta { player.lift_hands() }
-  if event.ctrl or event.meta or event.alt { return }
-
-  // A speed has no letters in it, so the piano can be played from its field.
-  if event.in_text_field and "0123456789./".contains(event.key) { return }
-
-  if layout.keys.first_where(key => key.code == event.code) is some(key) {
-    if not event.repeat {
-      player.press(:computer_key(event.code), player.lowest_note + key.step)
-    }
-  } else {
-    match event.code {
-      "KeyZ" | "KeyX" | "KeyQ" if event.repeat => {}
-      "KeyZ" => player.shift(-1)
-      "KeyX" => player.shift(1)
-      "KeyQ" => player.toggle_latch()
-      else => return
-    }
-  }
-
-  event.prevent_default()
-}
-
-pub fn key_up(event: KeyEvent) { player.release(:computer_key(event.code)) }
-
-// The page isn't told of keys that come up while the browser has a list or a menu open, or while
-// it's dragging some text. So each of those lets go of them as it begins. The events are captured,
-// since a dialog keeps some to itself.
-task release_keys_for_browser {
-  document.on_mousedown(event => release_if(is_in("select", event)), capture: true)
-  document.on_click(event => release_if(is_in("select", event)), capture: true)
-  document.on_keydown(event => release_if(is_in("select", event) and opens(event)), capture: true)
-  document.on_contextmenu(event => release_if(not is_in("#piano", event)), capture: true)
-  document.on_dragstart(_ => player.release_computer_keys(), capture: true)
-}
-
-fn release_if(takes_keys: Bool) {
-  if takes_keys { player.release_computer_keys() }
-}
-
-fn is_in(selector: Str, event: Event) -> Bool {
-  event.target_element?.closest(selector) is not none
-}
-
-// Whether this key opens a list that has the focus.
-fn opens(event: KeyboardEvent) -> Bool {
-  match event.key {
-    " " | "Enter" | "F4" => true
-    "ArrowUp" | "ArrowDown" => event.alt_key or navigator.platform.starts_with("Mac")
-    else => false
-  }
-}
 
 fn press_under(event: PointerEvent) {
   key = layout.key_at(event.x / event.width, event.y / event.height) else return

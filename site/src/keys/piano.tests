@@ -1,55 +1,9 @@
 import random
 import test_tabs { BrowserTab, css, open_blank_tab, open_tab, wait }
-import ../audio/fake_speaker { FakeSpeaker }
+import ../audio/fake_speaker { FakeSpeaker, played }
 import ../audio/speaker { Speaker }
 
 with test_tabs, Speaker = FakeSpeaker()
-
-// All that the speaker has been asked to play, as in "+C4 -C4".
-fn played() -> Text {
-  Speaker.send.calls
-    .filter_map(call => match call.args.message {
-      :press(hertz, _) => some("+{notes.name(notes.nearest(hertz).note)}")
-      :release(hertz) => some("-{notes.name(notes.nearest(hertz).note)}")
-      :load(_) => none
-    })
-    .join(" ")
-}
-
-test "the computer's keys play a chord, and a repeat doesn't strike again" {
-  tab = open_tab("/")
-  tab.key_down("a")
-  tab.key_down("t")
-  tab.key_repeat("t")
-  expect tab.texts(css(".key.down b")) == ["A", "T"]
-  tab.key_up("a")
-  tab.key_up("t")
-  tab.press("ctrl+s")
-  expect played() == "+C4 +F♯4 -C4 -F♯4"
-}
-
-test "a key that's held through a change of octave ends the note that it began" {
-  tab = open_tab("/")
-  tab.key_down("h")
-  for _ in 0..5 { tab.press("z") }
-  tab.key_up("h")
-  tab.press("h")
-  expect played() == "+A4 -A4 +A2 -A2" and tab.is_disabled("Octave down")
-}
-
-test "the latch keeps the last note, and tolls it if it's struck" {
-  tab = open_tab("/")
-  tab.set_frame_rate(4)
-  tab.click("Hold the note")
-  tab.press("s")
-  wait(3s)
-  expect played() == "+C4 -C4 +D4"
-  tab.click("Struck")
-  wait(3s)
-  tab.press("q")
-  wait(3s)
-  expect played() == "+C4 -C4 +D4 +D4 +D4 -D4"
-}
 
 test "a pointer slides over the keys, and a note lasts until both hands leave it" {
   tab = open_tab("/")
@@ -62,39 +16,6 @@ test "a pointer slides over the keys, and a note lasts until both hands leave it
   tab.pointer_up()
   tab.key_up("a")
   expect played() == "+C4 +C4 +C♯4 -C♯4 -C4"
-}
-
-test "the piano plays from a speed's field, and Enter plays a focused key" {
-  tab = open_tab("/")
-  tab.press_in("Rose's speed", "d")
-  expect tab.value("Rose's speed") == "3/2"
-  tab.press_in("G4", "enter")
-  wait(1s)
-  expect played() == "+E4 -E4 +G4 -G4"
-}
-
-test "leaving the window lets go of the keys" {
-  tab = open_tab("/")
-  tab.key_down("a")
-  tab.hide()
-  expect played() == "+C4 -C4"
-}
-
-test "a key that comes up while the help is open doesn't stick" {
-  tab = open_tab("/")
-  tab.key_down("a")
-  tab.click("How it works")
-  expect tab.is_visible("Planets are heard.")
-  tab.key_up("a")
-  tab.press("escape")
-  expect not tab.is_visible("Planets are heard.") and played() == "+C4 -C4"
-}
-
-test "a latched note moves with the octave" {
-  tab = open_tab("/")
-  tab.click("Hold the note")
-  tab.click("Octave down")
-  expect played() == "+C4 -C4 +C3" and tab.is_visible("Predicted for C3")
 }
 
 const mellows = "The overtones start at the bars, and mellow as they fade."
@@ -193,38 +114,6 @@ test "however a key is played, and however soon again, each press strikes it onc
   expect tab.count(css(".key.down")) == if is_latched { 1 } else { 0 }
 }
 
-test "the latch tolls a note just when a body that sounds is heard to rise or fall" {
-  (system, strikes) = each(
-    ("azure-planet-1-45-1-50-100", 3),
-    ("azure-planet-1-45_rose-moon-1-20-0-50-99", 3),
-    ("azure-planet-3-45_rose-moon-2-16-0-10-0", 3),
-    // A half-life does nothing by itself, and nor does the shape of a silent body.
-    ("azure-planet-1-45-0-2-100", 1),
-    ("azure-planet-1-45_rose-moon-1-0-50-2-0_jade-moonlet-1-9-50-2-0", 1),
-    // These falls are limited to nothing.
-    ("azure-planet-3-45_rose-moon-2-15-0-10-0", 1),
-    ("azure-planet-2-15_rose-planet-3-15-0-10-0_jade-planet-4-15", 1),
-  )
-  tab = open_tab("/?system={system}")
-  tab.set_frame_rate(1)
-  tab.click("Hold the note")
-  wait(5.1s)
-  expect played() == List<Text>.filled(strikes, "+C4").join(" ")
-  expect tab.is_visible("The note holds still, just as the bars predict.") == (strikes == 1)
-}
-
-test "a change of touch begins the wait for the next toll anew" {
-  tab = open_tab("/?system=azure-planet-1-45-0-20-0&touch=struck")
-  tab.set_frame_rate(1)
-  tab.click("Hold the note")
-  wait(2s)
-  tab.click("Steady")
-  wait(2.4s)
-  expect played() == "+C4 +C4"
-  wait(200ms)
-  expect played() == "+C4 +C4 +C4"
-}
-
 const follows_curves = "Each body follows its curve as the note fades."
 
 test "the line under the touches allows for shapes" {
@@ -245,40 +134,6 @@ test "the line under the touches allows for shapes" {
     ),
   )
   expect open_tab("/?system={system}&touch={touch}").texts(css(".side p")) == [expected]
-}
-
-test "the browser's menu lets go of the computer's keys, and of nothing else" {
-  tab = open_tab("/")
-  tab.key_down("a")
-  tab.finger_down("G4", 20.0, 70.0)
-
-  // The piano has no menu.
-  tab.right_click("E4")
-  expect played() == "+C4 +G4"
-  in_help = each(false, true)
-  if in_help { tab.press_in("How it works", "enter") }
-  tab.right_click(css(if in_help { "dialog h2" } else { "h1" }))
-  expect played() == "+C4 +G4 -C4"
-}
-
-test "Command lets go of the keys, but not of a note that's held by the latch" {
-  tab = open_tab("/")
-  tab.set_frame_rate(4)
-  tab.key_down("a")
-  wait(500ms)
-  tab.key_down("meta")
-  expect tab.count(css(".key.down")) == 0
-  wait(1s)
-  expect tab.texts(css(".reading")) == ["Play a key, and it listens to the real sound."]
-  tab.key_up("a")
-  tab.key_up("meta")
-
-  tab.press("q")
-  tab.key_down("g")
-  tab.key_down("meta")
-  wait(1s)
-  expect tab.texts(css(".key.down small")) == ["G4"]
-  expect tab.texts(css(".reading")) == ["G4 392.0 Hz, on the key"]
 }
 
 test "a finger's note carries on through a change of octave, until the finger moves" {

@@ -87,27 +87,13 @@ pub fn release(holder: Holder) {
   if note == @last_note { @last_note = @held.values().last() else note }
 }
 
+pub fn release_each(lets_go: fn(Holder) -> Bool) {
+  for holder in @held.keys() {
+    if lets_go(holder) { release(holder) }
+  }
+}
+
 pub fn is_holding(holder: Holder) -> Bool { @held.has(holder) }
-
-pub fn lift_hands() {
-  for holder in @held.keys() {
-    if holder != :latch { release(holder) }
-  }
-}
-
-pub fn release_computer_keys() {
-  for holder in @held.keys() {
-    if holder is :computer_key(_) { release(holder) }
-  }
-}
-
-// A key that's let go in another window is never reported.
-task lift_hands_on_leaving {
-  loop {
-    await Window.wait_for(["blur"])
-    lift_hands()
-  }
-}
 
 // The latch keeps the last note sounding, so that a mouse is free to drag.
 pub fn toggle_latch() {
