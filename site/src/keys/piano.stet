@@ -2,13 +2,11 @@
 import icons { Icon }
 import ../audio/envelope { Touch }
 import ../audio/speaker
-import ../rules/instrument { Instrument }
 import ../rules/notes
-import ../rules/system { Body }
-import ../spectrum/views
 import ../workbench
 import ./layout { Key }
 import ./player
+import ./touch_line
 
 fn press_under(event: PointerEvent) {
   key = layout.key_at(event.x / event.width, event.y / event.height) else return
@@ -62,30 +60,10 @@ pub view Piano() {
           "This browser won't make the sound. It needs Web Audio and an https address."
         </p>
       } else {
-        <p>{describe(workbench.touch, workbench.instrument, workbench.shaped)}</p>
+        <p>{touch_line.text}</p>
       }
     </div>
   </section>
-}
-
-fn describe(touch: Touch, played: Instrument, shaped: [Body]) -> Text {
-  bars = if views.chosen == :full { "bars" } else { "full bars" }
-  match touch {
-    :steady if not shaped.is_empty() => "The note changes as each body follows its curve."
-    :blown if not shaped.is_empty() =>
-      "The note swells as it speaks, and each body follows its curve."
-    :struck if not shaped.is_empty() and played.leans_on_moons() =>
-      "Each body follows its curve as the note fades, but no index sinks below 1.5."
-    :struck if shaped.any(body => body.rank == :planet or body.shape.rise > 0) =>
-      "Each body follows its curve as the note fades."
-    :steady => "The note holds still, just as the bars predict."
-    :blown => "The overtones swell up to the {bars} as the note speaks."
-    :struck if played.leans_on_moons() =>
-      "The moons fade little or not at all, so as to keep the pitch."
-    :struck if played.system.sounding().all(body => body.rank == :planet) =>
-      "No moon sounds, so there's nothing to mellow as it fades."
-    :struck => "The overtones start at the {bars}, and mellow as they fade."
-  }
 }
 
 view OctaveButton(octaves: Int, label: Str, letter: Str) {
