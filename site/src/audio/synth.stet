@@ -2,9 +2,8 @@
 import ./decimator { Decimator, oversamplings, stop_band }
 import ./envelope { Envelope, Touch }
 import ./patch { Patch }
+import ./polyphony { note_to_drop }
 import ./voice { Mix, Voice }
-
-pub const max_voices = 8
 
 // The voices share this much oversampling between them, so that the audio thread keeps up.
 const oversampling_budget = 32
@@ -61,16 +60,15 @@ fn Synth.press(edit self, hertz: F64, touch: Touch) {
     if voice.hertz == hertz { voice.is_leaving = true }
   }
 
-  if @voices.count(voice => not voice.is_leaving) >= max_voices { @drop_oldest() }
+  @make_room()
   @voices.push(Voice(hertz, Envelope(touch), @patch))
 }
 
-// A note that's only ringing on goes before one whose key is down.
-fn Synth.drop_oldest(edit self) {
-  oldest = @voices.find_where(voice => not voice.is_leaving and voice.envelope.is_released())
-    else @voices.find_where(voice => not voice.is_leaving)
-    else return
-  @voices[oldest].is_leaving = true
+// A voice that's leaving is no longer counted as a note.
+fn Synth.make_room(edit self) {
+  staying = List.filled_by(@voices.size, at => at).filter(at => not @voices[at].is_leaving)
+  dropped = note_to_drop(staying.map(at => @voices[at].envelope.is_released())) else return
+  @voices[staying[dropped]].is_leaving = true
 }
 
 // Returns the least oversampling at which no overtone comes back down through the filter, or else

@@ -1,7 +1,7 @@
 // Which notes are down, and what's holding each of them.
 import ../audio/patch { Patch }
+import ../audio/polyphony { note_to_drop }
 import ../audio/speaker { Speaker }
-import ../audio/synth { max_voices }
 import ../rules/notes
 import ../workbench
 import ./layout
@@ -55,11 +55,8 @@ fn hold(holder: Holder, note: Int) {
 fn strike(note: Int) {
   Speaker.send(:press(notes.hertz(note), workbench.touch))
 
-  // The synthesizer makes room for it in the same way.
   @strikes.retain(it => it.note != note)
-  if @strikes.size >= max_voices {
-    _ = @strikes.remove(@strikes.find_where(it => it.held is not none) else 0)
-  }
+  if note_to_drop(@strikes.map(it => it.held is not none)) is some(at) { _ = @strikes.remove(at) }
 
   @now = Clock.monotonic()
   @strikes.push(Strike { note, touch: workbench.touch, pressed: @now })
