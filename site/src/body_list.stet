@@ -131,8 +131,8 @@ view SpeedField(body: Body) {
   fn key_down(event: KeyEvent) {
     match toolbar.undo_or_redo(event) {
       some(:undo) if @draft is not none => forget_draft()
-      some(:undo) => workbench.undo()
-      some(:redo) if @draft is none => workbench.redo()
+      some(:undo) => workbench.jump(:undo)
+      some(:redo) if @draft is none => workbench.jump(:redo)
       else => {}
     }
   }

@@ -17,7 +17,7 @@ pub view ShapeButton(name: Name, course: Course, edit is_open: Bool) {
     data-tip="Rise and fall"
     on.click={
       // A slider that's closed in the middle of a slide never says that it has changed.
-      workbench.settle()
+      workbench.finish_edit()
       @is_open = not @is_open
       if @is_open { Window.scroll_into_view("shape-{name.name}") }
     }

@@ -20,11 +20,11 @@ pub view Slider(current: Int, on.slide: Int, ...input) {
     value={current}
     on.pointerdown={if event.button == 0 { @pressed_at = workbench.jumps }}
     on.input={if @is_ended { put_back(event.handle) } else { on.slide(value) }}
-    on.change={workbench.settle()}
+    on.change={workbench.finish_edit()}
     on.pointerup={@pressed_at = none}
     on.pointercancel={
       @pressed_at = none
-      workbench.settle()
+      workbench.finish_edit()
     }
   />
 }

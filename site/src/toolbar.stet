@@ -22,8 +22,8 @@ var shows_help = false
 
 pub fn key_down(event: KeyEvent) {
   match @listener.press(event, commands) {
-    some(:undo) => workbench.undo()
-    some(:redo) => workbench.redo()
+    some(:undo) => workbench.jump(:undo)
+    some(:redo) => workbench.jump(:redo)
     some(:help) => @shows_help = true
     none => {}
   }
@@ -38,7 +38,7 @@ action copy_link() {
   skip if running
 
   // After a burst of edits the address bar lags a little, but the router's own address doesn't.
-  address.save(workbench.settled)
+  address.save(workbench.finished)
   if await Clipboard.write("{window.origin}{router.url}") {
     toasts.show("Copied a link to this sound.", kind: :success)
   } else {
@@ -48,10 +48,10 @@ action copy_link() {
 
 pub view Toolbar() {
   <div class="tools">
-    <Tool label="Undo" disabled={not workbench.can_undo} on.click={workbench.undo()}>
+    <Tool label="Undo" disabled={not workbench.can_undo} on.click={workbench.jump(:undo)}>
       <Icon name={icons.undo_2}/>
     </Tool>
-    <Tool label="Redo" disabled={not workbench.can_redo} on.click={workbench.redo()}>
+    <Tool label="Redo" disabled={not workbench.can_redo} on.click={workbench.jump(:redo)}>
       <Icon name={icons.redo_2}/>
     </Tool>
     <Tool label="Copy a link" on.click={copy_link()}><Icon name={icons.link}/></Tool>

@@ -14,7 +14,7 @@ pub view Tour() {
       <select
         aria-label="Lesson"
         value={workbench.lesson?.name else ""}
-        on.change={if Lesson.from_name(value) is some(lesson) { workbench.open_lesson(lesson) }}
+        on.change={if Lesson.from_name(value) is some(lesson) { workbench.jump(:lesson(lesson)) }}
       >
         if workbench.lesson is none { <option value="">"Your own system"</option> }
         for i, lesson in Lesson.all key i {
@@ -34,7 +34,7 @@ view StepButton(to: Lesson?, label: Str, children: view()) {
     class="icon"
     aria-label={label}
     disabled={to is none}
-    on.click={if to is some(lesson) { workbench.open_lesson(lesson) }}
+    on.click={if to is some(lesson) { workbench.jump(:lesson(lesson)) }}
   >
     children()
   </button>

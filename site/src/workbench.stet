@@ -12,13 +12,13 @@ import ./rules/speed { Speed }
 import ./rules/system { Name, Orbit, System }
 import ./setup { Setup }
 
-// The two differ only in the middle of a drag.
-pub var settled = setup_in_address()
-var current = @settled
+// `finished` is the setup as the last edit left it. `current` differs from it only during a drag.
+pub var finished = setup_in_address()
+var current = @finished
 var history = History<Setup>.new()
 
-// Counts the jumps to another setup, by Undo, Redo, Back, Forward or a lesson. Each ends any drag,
-// and drops any speed that's only been typed.
+// Counts the calls to `jump`. The sky, the sliders and the speeds' fields watch it, so that a jump
+// ends any drag, and drops any speed that's only been typed.
 pub var jumps = 0
 
 pub live system = @current.system
@@ -34,8 +34,8 @@ pub live shaped = @system.sounding().filter(body => {
   @system.position(body.name) is some(at) and @courses[at].moves()
 })
 
-pub live can_undo = @history.can_undo() or @current != @settled
-pub live can_redo = @history.can_redo() and @current == @settled
+pub live can_undo = @history.can_undo() or @current != @finished
+pub live can_redo = @history.can_redo() and @current == @finished
 
 // A claim in app.stet lets no other code make one.
 fn instrument_for(built: System, is_retuning: Bool) -> Instrument {
@@ -50,68 +50,77 @@ task report_damaged_link {
   }
 }
 
-// Back or Forward is one more edit for Undo, but the address already has it.
-task follow_back_and_forward {
-  run while router.arrival == :back_forward
-  restart on router.url
-
-  record()
-  @current = setup_in_address()
-  record()
-  @jumps += 1
-}
-
-// A drag makes many of these changes, and then calls `settle` to make them one step for Undo.
+// A drag makes many of these slides, and then calls `finish_edit` to make them one edit.
 pub fn slide_speed(name: Name, speed: Speed) { @current.system.set_speed(name, speed) }
 pub fn slide_orbit(name: Name, orbit: Orbit) { @current.system.set_orbit(name, orbit) }
 pub fn slide_shape(name: Name, shape: Shape) { @current.system.set_shape(name, shape) }
 
-pub fn settle() {
-  if record() { address.save(@settled) }
+// Makes all that has changed since the last edit one step for Undo, and puts it in the address.
+pub fn finish_edit() {
+  if add_undo_step() { address.save(@finished) }
 }
 
-// Makes any change a step for Undo, and returns whether there was one.
-fn record() -> ignorable Bool {
-  if @current == @settled { return false }
-  @history.record(@settled)
-  @settled = @current
+// This leaves the address to its caller. Returns false if nothing has changed since the last edit.
+fn add_undo_step() -> ignorable Bool {
+  if @current == @finished { return false }
+  @history.record(@finished)
+  @finished = @current
   true
 }
 
-fn change(make: fn(edit Setup)) {
+// An edit that isn't a drag is made and finished at once.
+fn edit_now(make: fn(edit Setup)) {
   make(edit @current)
-  settle()
+  finish_edit()
 }
 
-pub fn set_speed(name: Name, speed: Speed) { change(it => it.system.set_speed(name, speed)) }
-pub fn reset_shape(name: Name) { change(it => it.system.set_shape(name, Shape {})) }
-pub fn set_muted(name: Name, is_muted: Bool) { change(it => it.system.set_muted(name, is_muted)) }
-pub fn add_planet() { change(it => _ = it.system.add_planet()) }
-pub fn add_moon(parent: Name) { change(it => _ = it.system.add_moon(parent)) }
-pub fn remove(name: Name) { change(it => it.system.remove(name)) }
-pub fn set_touch(chosen: Touch) { change(it => it.touch = chosen) }
-pub fn allow_retuning(is_allowed: Bool) { change(it => it.may_retune = is_allowed) }
+pub fn set_speed(name: Name, speed: Speed) { edit_now(it => it.system.set_speed(name, speed)) }
+pub fn reset_shape(name: Name) { edit_now(it => it.system.set_shape(name, Shape {})) }
+pub fn set_muted(name: Name, is_muted: Bool) { edit_now(it => it.system.set_muted(name, is_muted)) }
+pub fn add_planet() { edit_now(it => _ = it.system.add_planet()) }
+pub fn add_moon(parent: Name) { edit_now(it => _ = it.system.add_moon(parent)) }
+pub fn remove(name: Name) { edit_now(it => it.system.remove(name)) }
+pub fn set_touch(chosen: Touch) { edit_now(it => it.touch = chosen) }
+pub fn allow_retuning(is_allowed: Bool) { edit_now(it => it.may_retune = is_allowed) }
 
-pub fn open_lesson(chosen: Lesson) {
-  // The step that's left gets what's on screen, even if it was a bare or a damaged address.
-  record()
-  address.save(@settled)
+pub type Jump = undo | redo | lesson(Lesson) | back_or_forward
 
-  @current = Setup.for_lesson(chosen)
-  if record() { address.step_to(@settled) }
+// Puts another setup in place of the one that's being worked on. Nothing else does that.
+pub fn jump(to: Jump) {
+  match to {
+    :undo | :redo => {
+      finish_edit()
+      has_moved = if to == :undo {
+        @history.undo(edit @finished)
+      } else {
+        @history.redo(edit @finished)
+      }
+
+      if has_moved { address.save(@finished) }
+      @current = @finished
+    }
+    :lesson(chosen) => {
+      // The step that's left gets what's on screen, even if it was a bare or a damaged address.
+      add_undo_step()
+      address.save(@finished)
+
+      @current = Setup.for_lesson(chosen)
+      if add_undo_step() { address.step_to(@finished) }
+    }
+    :back_or_forward => {
+      // It's one more edit for Undo, but the address already has it.
+      add_undo_step()
+      @current = setup_in_address()
+      add_undo_step()
+    }
+  }
+
   @jumps += 1
 }
 
-pub fn undo() {
-  settle()
-  if @history.undo(edit @settled) { address.save(@settled) }
-  @current = @settled
-  @jumps += 1
-}
+task follow_back_and_forward {
+  run while router.arrival == :back_forward
+  restart on router.url
 
-pub fn redo() {
-  settle()
-  if @history.redo(edit @settled) { address.save(@settled) }
-  @current = @settled
-  @jumps += 1
+  jump(:back_or_forward)
 }

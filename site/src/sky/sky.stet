@@ -74,7 +74,7 @@ fn follow(event: PointerEvent) {
 fn let_go(event: PointerEvent) {
   if @drag?.pointer_id != event.id { return }
   @drag = none
-  workbench.settle()
+  workbench.finish_edit()
 }
 
 task let_go_at_jump {
