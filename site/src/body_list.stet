@@ -1,11 +1,11 @@
 // The list of bodies, with exact controls for all that can be dragged in the sky.
 import icons { Icon }
+import ./hotkeys
 import ./rules/course { Course }
 import ./rules/speed
 import ./rules/system { Body, Orbit, Rank, widest_orbit }
 import ./shape_editor { ShapeButton, ShapeEditor }
 import ./slider { Slider }
-import ./toolbar
 import ./workbench
 
 pub view BodyList() {
@@ -128,13 +128,15 @@ view SpeedField(body: Body) {
     forget_draft()
   }
 
-  fn key_down(event: KeyEvent) {
-    match toolbar.undo_or_redo(event) {
-      some(:undo) if @draft is not none => forget_draft()
-      some(:undo) => workbench.jump(:undo)
-      some(:redo) if @draft is none => workbench.jump(:redo)
-      else => {}
+  // Left alone, the browser would undo or redo just the field's text.
+  fn undo_or_redo(event: KeyEvent) {
+    match hotkeys.shortcut_of(event) {
+      some(:undo) => if @draft is none { workbench.jump(:undo) } else { forget_draft() }
+      some(:redo) => if @draft is none { workbench.jump(:redo) }
+      some(:help) | none => return
     }
+
+    event.prevent_default()
   }
 
   <div class="stepper">
@@ -151,7 +153,7 @@ view SpeedField(body: Body) {
       // There's no change if the same text has been typed again.
       on.blur={accept()}
       on.keydown.enter={accept()}
-      on.keydown={key_down(event)}
+      on.keydown={undo_or_redo(event)}
       on.keydown.escape={forget_draft()}
       on.keydown.up.prevent={step(1)}
       on.keydown.down.prevent={step(-1)}

@@ -2,20 +2,13 @@
 import browser
 import icons { Icon }
 import router
-import widgets/shortcuts { Command }
+import widgets/shortcuts
 import widgets/toasts { ToastList }
 import widgets/tooltips { Tooltips }
 import ./address
 import ./help { Help }
+import ./hotkeys { commands }
 import ./workbench
-
-pub type Shortcut = undo | redo | help
-
-const commands: List<Command<Shortcut>> = [
-  Command { id: :undo, label: "Undo", keys: "mod+z" },
-  Command { id: :redo, label: "Redo", keys: "mod+shift+z" },
-  Command { id: :help, label: "Show this help", keys: "?" },
-]
 
 var listener = shortcuts.Listener()
 var shows_help = false
@@ -27,11 +20,6 @@ pub fn key_down(event: KeyEvent) {
     some(:help) => @shows_help = true
     none => {}
   }
-}
-
-// A text field keeps Undo's and Redo's keys for its own text, unless it asks for them here.
-pub fn undo_or_redo(event: KeyEvent) -> Shortcut? {
-  @listener.press(KeyEvent { ..event, in_text_field: false }, commands.filter(it => it.id != :help))
 }
 
 action copy_link() {
