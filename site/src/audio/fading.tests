@@ -5,8 +5,9 @@ import ../rules/instrument { Instrument }
 import ../rules/random_system
 import ../rules/shape { Shape }
 import ../rules/system
+import ./patch { Patch }
 import ./plain_formula { expect_fade, leans_on_moons }
-import ./recording { amplitude_at, playing, record, sample_rate }
+import ./recording { amplitude_at, playing, record, sample_rate, with_retuning }
 
 test "an index stops at 1.5 in a struck note that leans on its moons, and in no other" {
   set_time_limit(120s)
@@ -47,4 +48,12 @@ test "a struck clarinet settles on the overtones of index 1.5" {
     expect (amplitude_at(window, 3.0 * 260.0) / first).is_near(0.73, 0.01)
     expect (amplitude_at(window, 5.0 * 260.0) / first).is_near(0.69, 0.01)
   }
+}
+
+test "a moon keeps its floor in the patch as its planet goes silent, though its fall is freed" {
+  text = "azure-planet-3-45_rose-moon-2-20_jade-planet-3-10_amber-moon-2-20"
+  heard = Patch(with_retuning(text)).operators[3]
+  silent = Patch(with_retuning(text.replace("3-10", "3-0"))).operators[3]
+  expect heard.course.limit == :floor(15, 20) and silent.course.limit == :free
+  expect silent.floor == heard.floor
 }

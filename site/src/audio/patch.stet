@@ -2,11 +2,13 @@
 import math { tau }
 import ../rules/course { Course, courses }
 import ../rules/instrument { Instrument }
-import ../rules/system { Body, Rank, System }
+import ../rules/system { Body, Orbit, Rank, System }
 import ./envelope { Envelope, faintest_level }
 
 // `ratio` is its frequency over the key's. A moon's strength is in turns, as phases are, and in a
-// struck note it fades no further than `floor`.
+// struck note it fades no further than `floor`. That's the floor of its course, put in turns. A
+// moon that doesn't sound has none in its course, but keeps this one while what carries it glides
+// away.
 pub data Operator {
   rank: Rank,
   ratio: F64,
@@ -54,6 +56,14 @@ pub fn Patch.new(instrument: Instrument) -> Patch {
 
   claim if courses(instrument) returns limited {
     every at, course in limited { result.operators[at].course == course }
+  }
+
+  // The two floors of a moon that sounds are one index, in tenths of a radian and in turns.
+  claim every at, operator in result.operators {
+    if operator.rank != :planet and instrument.system.sounds_at(at) {
+      lowest: Orbit = if operator.course.limit is :floor(orbit, _) { orbit } else { 0 }
+      identical(operator.floor, F64(lowest) / 10.0 / tau)
+    }
   }
 
   (system, faded, played) = (instrument.system, instrument.faded(), courses(instrument))

@@ -3,7 +3,6 @@ import ./fraction { Fraction }
 import ./instrument { Instrument }
 import ./shape { Shape }
 import ./system { Body, Orbit, System }
-import ./tone { widest_judged_orbit }
 
 pub type Limit =
   | free
@@ -110,23 +109,28 @@ pub fn courses(played: Instrument) -> List<Course> {
   if not tone.verdict.is_clear { return unlimited(system) }
 
   root = root_of(system) else panic("a clear note has a planet that sounds")
-  is_leaning = played.leans_on_moons()
-  system.bodies.map(body => Course {
-    own: body.shape,
-    limit: if not system.is_sounding(body) {
-      :free
-    } else if body.rank == :planet {
-      planet_limit(body, root, tone.fundamental)
-    } else if is_leaning {
-      :floor(min(body.orbit, widest_judged_orbit), body.orbit)
-    } else {
-      :free
-    },
+  faded = played.faded()
+  List.filled_by(system.bodies.size, at => {
+    body = system.bodies[at]
+    Course {
+      own: body.shape,
+      limit: if not system.is_sounding(body) {
+        :free
+      } else if body.rank == :planet {
+        planet_limit(body, root, tone.fundamental)
+      } else {
+        moon_limit(body, faded.bodies[at].orbit)
+      },
+    }
   })
 }
 
 fn unlimited(system: System) -> List<Course> {
   system.bodies.map(body => Course { own: body.shape, limit: :free })
+}
+
+fn moon_limit(moon: Body, floor: Orbit) -> Limit {
+  if floor > 0 { :floor(floor, moon.orbit) } else { :free }
 }
 
 fn planet_limit(planet: Body, root: Body, fundamental: Fraction) -> Limit {

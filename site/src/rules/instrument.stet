@@ -49,7 +49,9 @@ pub fn Instrument.leans_on_moons(self) -> Bool {
   not planets.verdict.is_clear or planets.fundamental != whole.fundamental
 }
 
-// Returns the system that a struck note fades toward.
+// Returns the system that a struck note fades toward. A moon's orbit there is its floor, which is
+// worked out nowhere else. `Limit.floor` holds the moon's fall to it with any touch, and
+// `Operator.floor` holds the fall and the touch together to it with Struck.
 pub fn Instrument.faded(self) -> System {
   // A clear note ends as a clear note, with the fundamental that it began with.
   claim if analyze(@system) returns some(whole)
