@@ -1,8 +1,8 @@
 // What's played of each body's shape. A clear note's falls are limited, so that it keeps its pitch.
-import ./fraction { Fraction }
+import ./fraction { Fraction, is_less }
 import ./instrument { Instrument }
 import ./shape { Shape }
-import ./system { Body, Orbit, System }
+import ./system { Body, Orbit, System, is_heard_planet }
 
 pub type Limit =
   | free
@@ -46,19 +46,11 @@ pub fn Course.moves(self) -> Bool {
   }
 }
 
-spec fn is_heard_planet(body: Body) -> Bool {
-  body.rank == :planet and body.orbit > 0 and not body.is_muted
-}
-
-spec fn is_slower(a: Body, b: Body) -> Bool {
-  a.speed.top * b.speed.bottom < b.speed.top * a.speed.bottom
-}
-
 // The root is the slowest planet that sounds, with ties going to the loudest and then the first.
 spec fn is_root(bodies: [Body], at: Int) -> Bool {
   0 <= at < bodies.size and is_heard_planet(bodies[at]) and every i, other in bodies {
-    if is_heard_planet(other) and not is_slower(bodies[at], other) {
-      not is_slower(other, bodies[at])
+    if is_heard_planet(other) and not is_less(bodies[at].speed, other.speed) {
+      not is_less(other.speed, bodies[at].speed)
         and (other.orbit < bodies[at].orbit or (other.orbit == bodies[at].orbit and at <= i))
     }
   }
@@ -79,6 +71,7 @@ pub fn courses(played: Instrument) -> List<Course> {
   }
 
   // A moon has a floor at index 1.5, or at its own if that's less, just when the note leans on it.
+  // The 15 is written out on purpose, as tone.stet explains.
   claim if played.leans_on_moons() returns is_leaning {
     every at, body in bodies {
       if body.rank != :planet and played.system.sounds_at(at) {
@@ -94,7 +87,7 @@ pub fn courses(played: Instrument) -> List<Course> {
           result[at].limit
             == if root.speed != heard.fundamental {
               :with_root(root.shape)
-            } else if is_slower(root, body) {
+            } else if is_less(root.speed, body.speed) {
               :under_root(root.shape)
             } else {
               :free

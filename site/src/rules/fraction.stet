@@ -36,6 +36,9 @@ pub fn Fraction.inverse(self) -> Fraction {
   Fraction(@bottom, @top)
 }
 
+// This is the order that the claims go by. It's apart from `is_below`, so that they check that too.
+pub spec fn is_less(a: Fraction, b: Fraction) -> Bool { a.top * b.bottom < b.top * a.bottom }
+
 pub fn Fraction.is_below(self, other: Fraction) -> Bool {
   @top * other.bottom < other.top * @bottom
 }

@@ -42,6 +42,11 @@ pub fn Body.strength(self) -> F64 {
   F64(@orbit) / if @rank == :planet { F64(widest_orbit) } else { 10.0 }
 }
 
+// Nothing carries a planet, so whether it sounds is up to the planet alone.
+pub spec fn is_heard_planet(body: Body) -> Bool {
+  body.rank == :planet and body.orbit > 0 and not body.is_muted
+}
+
 // The bodies are in the order of an outline: each is followed by all that orbit it.
 pub type System { pub readonly bodies: List<Body> }
   // Every moon has something to orbit.

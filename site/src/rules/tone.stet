@@ -1,10 +1,13 @@
 // All that can be said about a system's sound before it's played, and how the keys are tuned to it.
 import ./bars { Bar, total_at }
-import ./fraction { Fraction, Positive }
+import ./fraction { Fraction, Positive, is_less }
 import ./fundamental
 import ./sidebands { Sideband }
-import ./system { Body, System }
+import ./system { Body, System, is_heard_planet }
 import ./verdict { Verdict }
+
+// The claims write these two as 1000 and 15 on purpose. They state README.md's figures, so changing
+// a constant here breaks a proof, where a claim that named it would follow it without a word.
 
 // A bar that's more than 60 dB below full loudness is left out.
 pub const faintest_bar = sidebands.full_amplitude / 1000
@@ -30,12 +33,6 @@ pub type Tone {
 
   // No two bars share a frequency.
   claim every i in 1..@bars.size { @bars[i - 1].harmonic < @bars[i].harmonic }
-
-spec fn is_heard_planet(body: Body) -> Bool {
-  body.rank == :planet and body.orbit > 0 and not body.is_muted
-}
-
-spec fn is_at_most(a: Fraction, b: Fraction) -> Bool { a.top * b.bottom <= b.top * a.bottom }
 
 spec fn goes_into_all(part: Fraction, system: System) -> Bool {
   every at, body in system.bodies {
@@ -77,7 +74,7 @@ pub fn analyze(system: System) -> Tone? {
 
   claim if result is some(tone) {
     every body in system.bodies {
-      if is_heard_planet(body) { is_at_most(tone.slowest_planet, body.speed) }
+      if is_heard_planet(body) { not is_less(body.speed, tone.slowest_planet) }
     }
   }
 
@@ -91,11 +88,7 @@ pub fn analyze(system: System) -> Tone? {
   claim if result is some(tone) {
     counted = bars_of(system.with_moons_within(15), tone.fundamental)
     tone.verdict == verdict.judge(tone.distance, counted)
-      and if tone.verdict.is_clear {
-        any bar in counted {
-          bar.harmonic <= 8 and every other in counted { other.amplitude() <= 8 * bar.amplitude() }
-        }
-      }
+      and if tone.verdict.is_clear { verdict.has_one_strong(counted) }
   }
 
   judged = system.with_moons_within(widest_judged_orbit)
@@ -123,7 +116,7 @@ fn tone_of(system: System, judged: System, sounding: [Body]) -> Tone? {
 
   claim if result is some(tone) {
     every body in sounding {
-      if body.rank == :planet { is_at_most(tone.slowest_planet, body.speed) }
+      if body.rank == :planet { not is_less(body.speed, tone.slowest_planet) }
     }
   }
 
@@ -154,13 +147,13 @@ fn slowest_planet_of(bodies: [Body], shared: Fraction) -> Fraction? {
   claim (result is none) == every body in bodies { body.rank != :planet }
   claim if result is some(found) {
     (any body in bodies { body.rank == :planet and body.speed == found }) and every body in bodies {
-      if body.rank == :planet { is_at_most(found, body.speed) }
+      if body.rank == :planet { not is_less(body.speed, found) }
     }
   }
 
   planets = bodies.filter(body => body.rank == :planet)
   slowest = try planets.min_by(planet => fundamental.harmonic_number(planet.speed, shared))
-  prove every planet in planets { is_at_most(slowest.speed, planet.speed) } by {
+  prove every planet in planets { not is_less(planet.speed, slowest.speed) } by {
     lower_harmonic_is_slower(
       slowest.speed,
       planet.speed,
@@ -177,7 +170,7 @@ proof fn lower_harmonic_is_slower(a: Fraction, b: Fraction, shared: Fraction, lo
   require low * shared.top * a.bottom == a.top * shared.bottom
   require high * shared.top * b.bottom == b.top * shared.bottom
   require low <= high
-  claim is_at_most(a, b)
+  claim not is_less(b, a)
 }
 
 fn bars_of(system: System, shared: Fraction) -> List<Bar> {

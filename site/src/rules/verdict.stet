@@ -4,6 +4,7 @@
 import ./bars { Bar }
 import ./fraction { Positive }
 
+// The claims write this as 8 on purpose, so that changing it breaks a proof.
 pub const low_harmonics = 8
 
 pub table Verdict | is_clear: Bool {
@@ -18,6 +19,10 @@ pub spec fn is_strong(bars: [Bar], harmonic: Int) -> Bool {
   any bar in bars {
     bar.harmonic == harmonic and every other in bars { other.amplitude() <= 8 * bar.amplitude() }
   }
+}
+
+pub spec fn has_one_strong(bars: [Bar]) -> Bool {
+  any harmonic in 1..=8 { is_strong(bars, harmonic) }
 }
 
 pub spec fn has_three_strong(bars: [Bar]) -> Bool {
@@ -53,11 +58,7 @@ pub fn judge(distance: Positive, bars: [Bar]) -> Verdict {
   claim result.is_clear == (result == :present or (distance <= 8 and point_to_fundamental(bars)))
 
   // Whatever the rule, a pitch is never claimed without a strong, low harmonic to carry it.
-  claim if result.is_clear {
-    any bar in bars {
-      bar.harmonic <= 8 and every other in bars { other.amplitude() <= 8 * bar.amplitude() }
-    }
-  }
+  claim if result.is_clear { has_one_strong(bars) }
 
   if distance > low_harmonics { return :too_far }
   clues = strong_low_harmonics(bars)
