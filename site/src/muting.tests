@@ -1,12 +1,11 @@
 // Mutes bodies from their rows, under a held C4.
 import test_tabs { BrowserTab, css, open_tab, wait }
-import ./audio/fake_speaker { FakeSpeaker }
+import ./audio/fake_speaker { FakeSpeaker, listen_for }
 import ./audio/recording { amplitude_at, peak }
 import ./audio/speaker { Speaker }
 import ./audio/synth { note_height }
+import ./page_steps { copied_link, freeze, heading, listed }
 import ./rules/notes
-import ./spectrum/agreement { listen_for }
-import ./spectrum/views { freeze, heading, listed }
 
 with test_tabs, Speaker = FakeSpeaker()
 
@@ -164,9 +163,7 @@ test "Back and a link keep a mute, and a lesson has none" {
   tab.back()
   expect muted(tab) == ["Violet"]
 
-  tab.click("Copy a link")
-  query = tab.copied()?.cut('?').1 else panic("the link has a query")
-  friend = open_tab("/?{query}", browser: "friend")
+  friend = open_tab(copied_link(tab), browser: "friend")
   expect muted(friend) == ["Violet"] and listed(friend) == left and left.size == 6
 }
 

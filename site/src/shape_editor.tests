@@ -1,16 +1,9 @@
 import test_tabs { BrowserTab, css, open_tab, wait }
 import ./audio/fake_speaker { FakeSpeaker }
 import ./audio/speaker { Speaker }
+import ./page_steps { set_shape }
 
 with test_tabs, Speaker = FakeSpeaker()
-
-pub fn set_shape(tab: BrowserTab, name: Str, rise: Int, half_life: Int, rest: Int) {
-  tab.click("{name}'s shape")
-  tab.type("{name}'s rise", "{rise}")
-  tab.type("{name}'s half-life", "{half_life}")
-  tab.type("{name}'s rest", "{rest}")
-  tab.click("{name}'s shape")
-}
 
 fn settings(tab: BrowserTab) -> List<Text> { tab.texts(css(".setting b")) }
 

@@ -1,18 +1,10 @@
 // Taps with a second finger, on a tablet.
-import test_tabs { BoundingBox, BrowserTab, css, open_blank_tab, wait }
+import test_tabs { BoundingBox, BrowserTab, css, wait }
 import ./audio/fake_speaker { FakeSpeaker }
 import ./audio/speaker { Speaker }
+import ./page_steps { open_tablet }
 
 with test_tabs, Speaker = FakeSpeaker()
-
-fn open_tablet(browser: Str = "tab") -> BrowserTab {
-  tab = open_blank_tab(browser: browser)
-  tab.add_touch_screen()
-  tab.resize(1180, 820)
-  tab.set_frame_rate(4)
-  tab.visit("/")
-  tab
-}
 
 fn hold_g4(tab: BrowserTab) { tab.finger_down(css(".key:nth-child(8)"), 20.0, 70.0) }
 fn land(tab: BrowserTab, control: Str) { tab.finger_down(control, 12.0, 12.0, finger: 2) }

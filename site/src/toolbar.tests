@@ -1,4 +1,5 @@
 import test_tabs { BrowserTab, css, open_tab, wait }
+import ./page_steps { copied_link }
 
 with test_tabs
 
@@ -25,10 +26,8 @@ test "the sound outlasts a reload, and its link gives a friend the same one" {
   tab.reload()
   tab.click("Blown")
   tab.click("Retune clear notes to the keys")
-  tab.click("Copy a link")
-  query = tab.copied()?.cut('?').1 else panic("the link has a query")
 
-  friend = open_tab("/?{query}", browser: "friend")
+  friend = open_tab(copied_link(tab), browser: "friend")
   expect friend.texts(css(".orbiter text")) == ["×1", "×7/5", "×3"]
   expect friend.value("Rose's orbit") == "22"
     and friend.attribute("Blown", "aria-pressed") == "true"
@@ -116,12 +115,6 @@ test "the moment that any edit is made, a link and a reload both give what's on 
   after = shown(tab)
   expect after != before
 
-  if each(true, false) {
-    tab.reload()
-  } else {
-    tab.click("Copy a link")
-    tab.visit("/?{tab.copied()?.cut('?').1 else panic("the link has a query")}")
-  }
-
+  if each(true, false) { tab.reload() } else { tab.visit(copied_link(tab)) }
   expect shown(tab) == after
 }

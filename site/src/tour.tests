@@ -1,7 +1,7 @@
 import test_tabs { css, open_tab, wait }
 import ./audio/fake_speaker { FakeSpeaker }
 import ./audio/speaker { Speaker }
-import ./spectrum/views { freeze, listed }
+import ./page_steps { freeze, listed }
 
 with test_tabs, Speaker = FakeSpeaker()
 

@@ -35,6 +35,16 @@ pub FakeSpeaker is Speaker {
   }
 }
 
+// Plays on for this many of the pitch finder's windows, and returns their samples.
+pub fn listen_for(windows: Int) -> List<F64> {
+  var samples = List<F64>()
+  for _ in 0..windows {
+    samples += Speaker.recent_sound()?.samples else panic("it's playing")
+  }
+
+  samples
+}
+
 // All that the speaker has been asked to play, as in "+C4 -C4".
 pub fn played() -> Text {
   Speaker.send.calls

@@ -1,7 +1,8 @@
 import random
-import test_tabs { BrowserTab, css, open_blank_tab, open_tab, wait }
+import test_tabs { BrowserTab, css, open_tab, wait }
 import ../audio/fake_speaker { FakeSpeaker, played }
 import ../audio/speaker { Speaker }
+import ../page_steps { open_tablet }
 
 with test_tabs, Speaker = FakeSpeaker()
 
@@ -89,11 +90,7 @@ test "however a key is played, and however soon again, each press strikes it onc
 }
 
 test "a finger's note carries on through a change of octave, until the finger moves" {
-  tab = open_blank_tab()
-  tab.add_touch_screen()
-  tab.resize(1180, 820)
-  tab.set_frame_rate(4)
-  tab.visit("/")
+  tab = open_tablet()
   tab.tap("G4")
   wait(1s)
   tab.finger_down("G4", 20.0, 75.0)

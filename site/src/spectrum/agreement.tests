@@ -1,19 +1,10 @@
 import test_tabs { BrowserTab, css, open_tab }
-import ../audio/fake_speaker { FakeSpeaker }
+import ../audio/fake_speaker { FakeSpeaker, listen_for }
 import ../audio/recording { amplitude_at }
 import ../audio/speaker { Speaker }
 import ../audio/synth { note_height }
 
 with test_tabs, Speaker = FakeSpeaker()
-
-pub fn listen_for(windows: Int) -> List<F64> {
-  var samples = List<F64>()
-  for _ in 0..windows {
-    samples += Speaker.recent_sound()?.samples else panic("it's playing")
-  }
-
-  samples
-}
 
 // Checks that each listed overtone is in the sound, as loud as it's listed. Returns the lowest.
 fn lowest_heard_as_listed(tab: BrowserTab) -> Int {

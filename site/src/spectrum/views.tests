@@ -1,28 +1,13 @@
 import test_tabs { BrowserTab, css, open_tab, wait }
 import ../audio/fake_speaker { FakeSpeaker }
 import ../audio/speaker { Speaker }
-import ../shape_editor { set_shape }
+import ../page_steps { copied_link, freeze, heading, listed, set_shape }
 
 with test_tabs, Speaker = FakeSpeaker()
 
 // A planet whose moon rises to index 4.0 in 0.2 seconds, and then falls toward 1.0.
 const swelling = "/?system=azure-planet-1-50_rose-moon-1-40-20-30-25"
 
-pub fn freeze(tab: BrowserTab, hundredths: Int) {
-  tab.click("Moment")
-  tab.type("Time since the strike", "{hundredths}")
-}
-
-// Returns each listed overtone, as in "×1 12.9%".
-pub fn listed(tab: BrowserTab) -> List<Text> {
-  tab.click("List them")
-  ratios = tab.texts(css("tbody tr > :first-child")).filter(it => it.starts_with("×"))
-  percents = tab.texts(css("tbody tr > :last-child"))
-  tab.click("Close")
-  List.filled_by(ratios.size, i => "{ratios[i]} {percents[i]}")
-}
-
-pub fn heading(tab: BrowserTab) -> Text { tab.texts(css("#spectrum-title"))[0] }
 fn view_chosen(tab: BrowserTab) -> Text { tab.texts(css("[role=tab][aria-selected=true]"))[0] }
 
 test "Moment lists the bars of a held note, frozen at the slider's time" {
@@ -121,14 +106,13 @@ test "Undo, Back and a link keep a shape, and know nothing of the view" {
   expect tab.texts(css(".setting b")) == ["0.20 s", "0.30 s", "25%"]
 
   freeze(tab, 50)
-  tab.click("Copy a link")
-  query = tab.copied()?.cut('?').1 else panic("the link has a query")
-  friend = open_tab("/?{query}", browser: "friend")
+  link = copied_link(tab)
+  friend = open_tab(link, browser: "friend")
   expect view_chosen(friend) == "Full orbits"
   freeze(friend, 50)
   expect listed(friend)[..2] == ["×1 49.4%", "×2 71.4%"]
 
-  friend.visit("/?{query.replace("-20-30-25", "-20-0-25")}")
+  friend.visit(link.replace("-20-30-25", "-20-0-25"))
   expect friend.is_visible("That link's system couldn't be read, so this is the first lesson.")
 }
 
