@@ -1,57 +1,19 @@
-// Edits in the middle of a drag, for each thing that can be dragged.
-import test_tabs { BrowserTab, css, open_tab }
-import ./sky/point { Point }
+// Edits and interruptions in the middle of a drag, for each thing that can be dragged.
+import test_tabs { BrowserTab, css, open_tab, wait }
+import ./pointers { Pointer, grab, slide_until_interrupted, speed_and_orbit, still_tab }
 
 with test_tabs
 
-type Pointer = mouse | finger
-
-// A pointer that's down on `target`, and that makes a wider orbit or a longer rise at each pull.
-data Hand { pointer: Pointer, target: Text, at: Point, angle: F64 }
-
-fn globe(tab: BrowserTab, name: Str) -> Point {
-  [x, y] = ["cx", "cy"].filter_map(it => tab.attribute(css(".{name} .globe"), it)?.to_float())[..]
-    else panic("a globe has a middle")
-  Point { x, y }
-}
-
-// `handle` is "sky", for Rose's globe, or a slider's label.
-fn grab(tab: BrowserTab, pointer: Pointer, handle: Str) -> Hand {
-  hand = if handle == "sky" {
-    moon = globe(tab, "rose")
-    Hand { pointer, target: css("#sky"), at: moon, angle: globe(tab, "azure").angle_to(moon) }
-  } else {
-    Hand { pointer, target: handle, at: Point { x: 20.0, y: 8.0 }, angle: 0.0 }
-  }
-
-  if pointer == :finger {
-    tab.finger_down(hand.target, hand.at.x, hand.at.y)
-  } else {
-    tab.point_at(hand.target, hand.at.x, hand.at.y)
-    tab.pointer_down()
-  }
-
-  hand
-}
-
-fn Hand.pull(edit self, tab: BrowserTab) {
-  @at = @at.toward(@angle, 21.0)
-  match @pointer {
-    :mouse => tab.point_at(@target, @at.x, @at.y)
-    :finger => tab.finger_move(@target, @at.x, @at.y)
-  }
-}
-
-fn Hand.lift(self, tab: BrowserTab) {
-  if @pointer == :finger { tab.finger_up() } else { tab.pointer_up() }
+fn on_lesson_3() -> BrowserTab {
+  tab = still_tab()
+  tab.set_frame_rate(4)
+  tab.type("Lesson", "3. The first moon")
+  tab
 }
 
 // Lesson 3, with a lesson on each side of it in the browser's history.
 fn between_lessons() -> BrowserTab {
-  tab = open_tab("/")
-  tab.set_frame_rate(4)
-  tab.click("Pause motion")
-  tab.type("Lesson", "3. The first moon")
+  tab = on_lesson_3()
   tab.click("Next lesson")
   tab.back()
   tab
@@ -94,6 +56,29 @@ test "after Undo, Redo, Back, Forward or a lesson, a pointer changes nothing unt
   expect sound(tab) != jumped_to
 }
 
+test "Back in the middle of a drag leaves my own sound as it was" {
+  tab = open_tab("/?system=azure-planet-2-33_rose-moon-5/4-17")
+  tab.click("Pause motion")
+  tab.click("Next lesson")
+  var hand = grab(tab, :mouse, "sky")
+  hand.pull(tab)
+  tab.back()
+  hand.pull(tab)
+  hand.lift(tab)
+  expect speed_and_orbit(tab, "Rose") == "5/4 at 17"
+  expect tab.address().contains("rose-moon-5%2F4-17&")
+}
+
+test "Undo in the middle of a drag isn't overwritten" {
+  tab = on_lesson_3()
+  var hand = grab(tab, :mouse, "sky")
+  hand.pull(tab)
+  tab.press("ctrl+z")
+  hand.pull(tab)
+  hand.lift(tab)
+  expect speed_and_orbit(tab, "Rose") == "1 at 6"
+}
+
 fn orbit(tab: BrowserTab) -> Int { tab.value("Rose's orbit").to_int() else panic("it's whole") }
 
 type Edit = typed_first | typed | stepped | slid | muted | other_body
@@ -130,6 +115,25 @@ test "whatever is edited as a drag begins or goes on, a pull only adds to the or
   expect (tab.value("Azure's speed"), tab.attribute("Mute Rose", "aria-pressed")) == others
 }
 
+test "a drag goes on from a speed that was typed without Enter" {
+  tab = on_lesson_3()
+  tab.type("Rose's speed", "7/5")
+  var hand = grab(tab, :mouse, "sky")
+  hand.pull(tab)
+  hand.lift(tab)
+  expect tab.value("Rose's speed") == "7/5" and orbit(tab) > 6
+  tab.click("Undo")
+  expect speed_and_orbit(tab, "Rose") == "7/5 at 6"
+  tab.click("Undo")
+  expect speed_and_orbit(tab, "Rose") == "1 at 6"
+
+  tab.type("Rose's speed", "7/5")
+  hand = grab(tab, :mouse, "sky")
+  hand.wind(tab, 1)
+  hand.lift(tab)
+  expect speed_and_orbit(tab, "Rose") == "3/2 at 6"
+}
+
 test "a drag doesn't pass from a body that's removed to a new one of the same name" {
   tab = between_lessons()
   var hand = grab(tab, each(Pointer.mouse, Pointer.finger), "sky")
@@ -150,4 +154,15 @@ test "a slider that was let go far from its track still answers the keyboard aft
   tab.press("ctrl+z")
   tab.press_in("Rose's orbit", "right")
   expect orbit(tab) == 7
+}
+
+test "a slide that's interrupted is kept, and is a step of its own for Undo" {
+  tab = open_tab("/")
+  slide_until_interrupted(tab, "Rose's orbit", 80.0)
+  orbit = tab.value("Rose's orbit")
+  wait(1s)
+  expect orbit != "22" and tab.address().contains("-{orbit}_jade")
+  tab.click("Blown")
+  tab.click("Undo")
+  expect tab.value("Rose's orbit") == orbit
 }

@@ -1,4 +1,4 @@
-// Steps and readings that the page's tests share. hand.tests has those for dragging, and
+// Steps and readings that the page's tests share. pointers.tests has those for dragging, and
 // audio/fake_speaker.tests has those for listening.
 import test_tabs { BrowserTab, css, open_blank_tab }
 

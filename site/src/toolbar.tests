@@ -1,5 +1,6 @@
 import test_tabs { BrowserTab, css, open_tab, wait }
 import ./page_steps { copied_link }
+import ./pointers { slide_until_interrupted }
 
 with test_tabs
 
@@ -64,25 +65,6 @@ test "an edit outlasts a reload that comes straight after it" {
   tab.click("Add a planet")
   tab.reload()
   expect tab.count(css(".body")) == 4
-}
-
-// A phone takes over a touch like this when it turns into a scroll.
-fn slide_until_interrupted(tab: BrowserTab, slider: Str, to: F64) {
-  tab.finger_down(slider, 48.0, 8.0)
-  tab.finger_move(slider, (48.0 + to) / 2.0, 8.0)
-  tab.finger_move(slider, to, 8.0)
-  tab.cancel_touch()
-}
-
-test "a slide that's interrupted is kept, and is a step of its own for Undo" {
-  tab = open_tab("/")
-  slide_until_interrupted(tab, "Rose's orbit", 80.0)
-  orbit = tab.value("Rose's orbit")
-  wait(1s)
-  expect orbit != "22" and tab.address().contains("-{orbit}_jade")
-  tab.click("Blown")
-  tab.click("Undo")
-  expect tab.value("Rose's orbit") == orbit
 }
 
 // All that decides the sound, as it's shown.
