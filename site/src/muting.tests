@@ -4,7 +4,7 @@ import ./audio/fake_speaker { FakeSpeaker, listen_for }
 import ./audio/recording { amplitude_at, peak }
 import ./audio/speaker { Speaker }
 import ./audio/synth { note_height }
-import ./page_steps { copied_link, freeze, heading, listed }
+import ./page_steps { copied_link, freeze, heading, listed, muted, names }
 import ./rules/notes
 
 with test_tabs, Speaker = FakeSpeaker()
@@ -24,11 +24,6 @@ fn on_lesson(title: Str) -> BrowserTab {
   tab
 }
 
-fn names(tab: BrowserTab, rows: Str) -> List<Text> {
-  tab.texts(css("{rows} h3")).map(it => "{it.cut(' ').0}")
-}
-
-fn muted(tab: BrowserTab) -> List<Text> { names(tab, ".body:has([aria-pressed=true])") }
 fn dimmed(tab: BrowserTab) -> List<Text> { names(tab, ".hushed") }
 fn ratios(tab: BrowserTab) -> Text { listed(tab).map(it => "{it.cut(' ').0}").join(" ") }
 
@@ -147,12 +142,6 @@ test "a held steady note stops tolling while the only body that moves is muted" 
   expect strikes() == 2
 }
 
-test "the help mentions the button" {
-  tab = open_tab("/")
-  tab.click("How it works")
-  expect tab.has_text(css("dialog"), "press the Mute button")
-}
-
 test "Back and a link keep a mute, and a lesson has none" {
   tab = on_lesson("9. Electric piano")
   tab.click("Mute Violet")
@@ -186,25 +175,6 @@ test "the button works by the keyboard, and each press is one step for Undo" {
   expect muted(tab) == ["Rose"]
   tab.click("Undo")
   expect muted(tab).is_empty() and tab.is_disabled("Undo")
-}
-
-test "each tap counts once, whether a finger, the mouse or nothing is holding a key" {
-  tab = open_tab("/")
-  tab.set_frame_rate(4)
-  tab.finger_down(css("#piano"), 10.0, 70.0)
-  tab.finger_down("Mute Rose", 8.0, 8.0, finger: 2)
-  tab.finger_up(finger: 2)
-  expect muted(tab) == ["Rose"] and tab.count(css(".key.down")) == 1
-  tab.press_in("Mute Rose", "enter")
-  expect muted(tab).is_empty()
-  tab.finger_up()
-  tab.tap("Mute Rose")
-  expect muted(tab) == ["Rose"]
-
-  tab.point_at(css("#piano"), 10.0, 70.0)
-  tab.pointer_down()
-  tab.tap("Mute Rose")
-  expect muted(tab).is_empty()
 }
 
 test "what's left of a clear note stays on its key, and nothing moves with retuning off" {

@@ -19,6 +19,13 @@ pub fn set_shape(tab: BrowserTab, name: Str, rise: Int, half_life: Int, rest: In
   tab.click("{name}'s shape")
 }
 
+// Returns the names of the bodies whose rows match a selector.
+pub fn names(tab: BrowserTab, rows: Str) -> List<Text> {
+  tab.texts(css("{rows} h3")).map(it => "{it.cut(' ').0}")
+}
+
+pub fn muted(tab: BrowserTab) -> List<Text> { names(tab, ".body:has([aria-pressed=true])") }
+
 // Chooses Moment, at this time since the strike.
 pub fn freeze(tab: BrowserTab, hundredths: Int) {
   tab.click("Moment")

@@ -1,15 +1,14 @@
 // Taps with a second finger, on a tablet.
-import test_tabs { BoundingBox, BrowserTab, css, wait }
+import test_tabs { BoundingBox, BrowserTab, css, open_tab, wait }
 import ./audio/fake_speaker { FakeSpeaker }
 import ./audio/speaker { Speaker }
-import ./page_steps { open_tablet }
+import ./page_steps { muted, open_tablet }
 
 with test_tabs, Speaker = FakeSpeaker()
 
 fn hold_g4(tab: BrowserTab) { tab.finger_down(css(".key:nth-child(8)"), 20.0, 70.0) }
 fn land(tab: BrowserTab, control: Str) { tab.finger_down(control, 12.0, 12.0, finger: 2) }
 fn keys_down(tab: BrowserTab) -> List<Text> { tab.texts(css(".key.down small")) }
-fn is_muted(tab: BrowserTab) -> Bool { tab.attribute("Mute Rose", "aria-pressed") == "true" }
 
 fn tap(tab: BrowserTab, control: Str) {
   land(tab, control)
@@ -36,9 +35,9 @@ test "a tap counts if the finger on the key lifts first" {
   tab.finger_up()
   wait(30ms)
   tab.finger_up(finger: 2)
-  expect is_muted(tab)
+  expect muted(tab) == ["Rose"]
   tab.tap("Undo")
-  expect not is_muted(tab) and tab.is_disabled("Undo")
+  expect muted(tab).is_empty() and tab.is_disabled("Undo")
 }
 
 test "a finger that slides off a button presses nothing, even if it comes back" {
@@ -48,7 +47,26 @@ test "a finger that slides off a button presses nothing, even if it comes back" 
   tab.finger_move("Mute Rose", 152.0, 12.0, finger: 2)
   if each(false, true) { tab.finger_move("Mute Rose", 12.0, 12.0, finger: 2) }
   tab.finger_up(finger: 2)
-  expect not is_muted(tab) and tab.is_disabled("Undo") and keys_down(tab) == ["G4"]
+  expect muted(tab).is_empty() and tab.is_disabled("Undo") and keys_down(tab) == ["G4"]
+}
+
+test "each tap counts once, whether a finger, the mouse or nothing is holding a key" {
+  tab = open_tab("/")
+  tab.set_frame_rate(4)
+  tab.finger_down(css("#piano"), 10.0, 70.0)
+  tab.finger_down("Mute Rose", 8.0, 8.0, finger: 2)
+  tab.finger_up(finger: 2)
+  expect muted(tab) == ["Rose"] and tab.count(css(".key.down")) == 1
+  tab.press_in("Mute Rose", "enter")
+  expect muted(tab).is_empty()
+  tab.finger_up()
+  tab.tap("Mute Rose")
+  expect muted(tab) == ["Rose"]
+
+  tab.point_at(css("#piano"), 10.0, 70.0)
+  tab.pointer_down()
+  tab.tap("Mute Rose")
+  expect muted(tab).is_empty()
 }
 
 // What holds the key during a tap, and when it does.
