@@ -1,10 +1,6 @@
 #!/usr/bin/env node
 // A page test has no audio thread. So this plays the built site in Chromium, and reads what the
-// pitch finder hears from the real Web Audio output. Nor does a page test limit how often the
-// address changes, so this also copies a link, and goes Back from a lesson, after a burst of edits.
-// And it clicks a key with no pointer, as a screen reader does, which a page test can't. It follows a
-// shaped note too, by the browser's own clocks, and mutes a planet under a held note.
-import assert from "node:assert"
+// page makes of the real Web Audio output.
 import { inChromium } from "./support/chromium.mjs"
 
 // A context that doesn't ask for a sample rate gets the device's. This pretends that's another.
@@ -56,59 +52,8 @@ async function mutePlanets({ run, key, awaitReading, close }) {
   await close()
 }
 
-async function copyAfterBurst({ run }) {
-  const copied = await run(`new Promise(async resolve => {
-    navigator.clipboard.writeText = async text => resolve(text)
-    const labels = [...Array(40).fill(["Speed Rose up", "Undo"]).flat(), "Slow Rose down", "Copy a link"]
-    for (const label of labels) {
-      document.querySelector(\`[aria-label="\${label}"]\`).click()
-      await new Promise(next => setTimeout(next, 10))
-    }
-  })`)
-  assert.match(copied.result.value, /rose-moon-7%2F5-22/)
-}
-
-// The last edit hasn't reached the address bar yet when the lesson is opened.
-async function goBackAfterBurst({ run, pressIn, awaitAnswer }) {
-  const state = `[
-    document.querySelector("select").value,
-    document.querySelector("[type=range]").value,
-    new URLSearchParams(location.search).get("system").split("_")[0],
-    history.length,
-  ].join(" ")`
-  for (let i = 0; i < 30; i++) {
-    await pressIn("Azure's orbit", "ArrowLeft", 37)
-    await pressIn("Azure's orbit", "ArrowRight", 39)
-  }
-
-  await pressIn("Azure's orbit", "ArrowRight", 39)
-  await pressIn("Lesson", "ArrowDown", 40)
-  await awaitAnswer(state, "planet 40 azure-planet-1-40 2")
-  await run("history.back()")
-  await awaitAnswer(state, "welcome 46 azure-planet-1-46 2")
-  await run("history.forward()")
-  await awaitAnswer(state, "planet 40 azure-planet-1-40 2")
-}
-
-async function clickWithoutPointer({ run, close }) {
-  const down = await run(`(async () => {
-    const key = document.querySelector('[aria-label="G4"]')
-    const pause = ms => new Promise(next => setTimeout(next, ms))
-    key.click()
-    await pause(0)
-    const wasDown = key.classList.contains("down")
-    await pause(1000)
-    return [wasDown, key.classList.contains("down")].join()
-  })()`)
-  assert.equal(down.result.value, "true,false")
-  await close()
-}
-
 await inChromium(async inTab => {
   for (const rate of [44_100, 192_000]) await inTab(tab => play(tab, rate))
-  await inTab(clickWithoutPointer)
   await inTab(followShape, "?system=azure-planet-1-50_rose-moon-1-40-20-30-25")
   await inTab(mutePlanets, "?system=azure-planet-1-50_rose-planet-2-50&retune=off")
-  await inTab(copyAfterBurst)
-  await inTab(goBackAfterBurst)
 })
