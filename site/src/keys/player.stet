@@ -1,4 +1,5 @@
 // Which notes are down, and what's holding each of them.
+import ../audio/envelope { Envelope }
 import ../audio/patch { Patch }
 import ../audio/polyphony { note_to_drop }
 import ../audio/speaker { Speaker }
@@ -15,7 +16,10 @@ var held = Map<Holder, Int>()
 var strikes = List<Strike>()
 var now = Clock.monotonic()
 
-pub live newest = @strikes.last().map(it => (it.note, it.envelope(@now)))
+// A note that's playing, and how far it has got.
+pub data Playing { note: Int, envelope: Envelope }
+
+pub live newest = @strikes.last().map(it => Playing { note: it.note, envelope: it.envelope(@now) })
 
 // Struck notes that have been let go, and can still be heard. Any other note stops almost at once.
 live ringing = @strikes

@@ -122,7 +122,8 @@ pub fn share(millionths: Int) -> F64 { F64(millionths.abs()) / F64(full_amplitud
 
 pub fn Chart.ticks(self) -> List<Int> { List.filled_by(11, i => (i - 2) * @span / 8) }
 
-pub fn Chart.visible(self) -> List<Overtone> {
+// Returns the tallest overtone in each column.
+pub fn Chart.bars_to_draw(self) -> List<Overtone> {
   var tallest = Map<Int, Overtone>()
   for overtone in @overtones {
     column = (columns * overtone.ratio / F64(@span)).to_int_clamped()
@@ -133,8 +134,8 @@ pub fn Chart.visible(self) -> List<Overtone> {
   tallest.values()
 }
 
-// Returns the outline of a measured spectrum, whose bins are evenly spaced from zero.
-pub fn Chart.outline(self, hertz_per_bin: F64, amplitudes: [F64]) -> List<Point> {
+// Returns the corners of the glow for a measured spectrum, whose bins are evenly spaced from zero.
+pub fn Chart.glow(self, hertz_per_bin: F64, amplitudes: [F64]) -> List<Point> {
   var points: List<Point> = [Point { x: zero_at, y: 100.0 }], x = zero_at
   for bin, amplitude in amplitudes {
     x = @x(F64(bin) * hertz_per_bin / @key_hertz)
@@ -164,6 +165,12 @@ pub fn Chart.nearest(self, among: [Overtone], x: F64) -> Overtone? {
 
 pub fn Chart.exact_ratio(self, overtone: Overtone) -> Fraction {
   @fundamental.times(Fraction(overtone.bar.harmonic))
+}
+
+// `age` is the time since the strike, which is none for full orbits.
+pub fn title(subject: Str, age: F64?) -> Text {
+  seconds = age else return subject
+  "{subject} at {seconds.to_fixed(2)} s"
 }
 
 pub fn Chart.summary(self) -> Text {

@@ -15,38 +15,38 @@ const arcs_shown = 10
 const scale_levels: List<F64> = [100.0, 10.0, 1.0, 0.1]
 
 live key_hertz = notes.hertz(views.note)
-live full = Chart(workbench.instrument, @key_hertz)
-live full_visible = @full.visible()
 
-live layout = if views.envelope is some(envelope) {
+// How long after the strike the chart is for. It's none for full orbits.
+live age = views.envelope?.age
+
+// The chart of full orbits sets the axis, whichever chart is shown.
+live full_chart = Chart(workbench.instrument, @key_hertz)
+
+live shown_chart = if views.envelope is some(envelope) {
   Chart.frozen(workbench.instrument, @key_hertz, envelope)
 } else {
-  @full
+  @full_chart
 }
 
-live visible = if views.envelope is none { @full_visible } else { @layout.visible() }
+live full_bars = @full_chart.bars_to_draw()
+live shown_bars = if views.envelope is none { @full_bars } else { @shown_chart.bars_to_draw() }
 
-live is_crowded = @full_visible.size > 90
+live is_crowded = @full_bars.size > 90
 
 // Moving hundreds of elements would make the keys late, so a crowd that's followed is a few paths.
-live is_sketched = @is_crowded and views.chosen == :follow and views.has_outlines
+live is_sketched = @is_crowded and views.chosen == :follow and views.keeps_full_bars
 
-live detailed = if @is_sketched {
-  @visible.filter(overtone => is_pointed(overtone))
+// The shown bars that each have an element of their own.
+live separate_bars = if @is_sketched {
+  @shown_bars.filter(overtone => is_pointed(overtone))
 } else {
-  @visible
-}
-
-live at_time = if views.envelope is some(envelope) {
-  " at {envelope.age.to_fixed(2)} s"
-} else {
-  ""
+  @shown_bars
 }
 
 var pointer_x: F64? = none
-live pointed = if @pointer_x is some(x) { @layout.nearest(@visible, x) } else { none }
+live pointed = if @pointer_x is some(x) { @shown_chart.nearest(@shown_bars, x) } else { none }
 
-fn follow(event: PointerEvent) { @pointer_x = 100.0 * event.x / event.width }
+fn track_pointer(event: PointerEvent) { @pointer_x = 100.0 * event.x / event.width }
 fn is_pointed(overtone: Overtone) -> Bool { @pointed?.bar.harmonic == overtone.bar.harmonic }
 
 pub view Spectrum() {
@@ -54,7 +54,7 @@ pub view Spectrum() {
 
   <section class="panel spectrum" aria-labelledby="spectrum-title">
     <header>
-      <h2 id="spectrum-title">"Predicted for {notes.name(views.note)}{@at_time}"</h2>
+      <h2 id="spectrum-title">{chart.title("Predicted for {notes.name(views.note)}", @age)}</h2>
       <ViewPicker/>
       <button class="small" on.click={@shows_table = true}>"List them"</button>
     </header>
@@ -62,16 +62,16 @@ pub view Spectrum() {
       <div class="caption">
         <p class="readout">
           if @pointed is some(overtone) {
-            {@layout.describe(overtone)}
+            {@shown_chart.describe(overtone)}
           } else if workbench.system.is_silenced_by_muting() {
             {wording.muted_silence}
           } else {
-            {@layout.summary()}
+            {@shown_chart.summary()}
           }
         </p>
         <ul class="legend">
           for origin in Origin.all { <li class={origin.name}>{origin.label}</li> }
-          if views.has_outlines { <li class="full">"Full bars"</li> }
+          if views.keeps_full_bars { <li class="full">"Full bars"</li> }
           <li class="heard">"Heard now"</li>
         </ul>
       </div>
@@ -79,7 +79,7 @@ pub view Spectrum() {
     </tabs.Panel>
   </section>
   if @shows_table {
-    <OvertoneTable layout={@layout} at_time={@at_time} on.close={@shows_table = false}/>
+    <OvertoneTable listed={@shown_chart} age={@age} on.close={@shows_table = false}/>
   }
 }
 
@@ -96,20 +96,20 @@ view Plot() {
     id="chart"
     role="img"
     aria-label="A bar for each predicted overtone"
-    on.pointerdown={follow(event)}
-    on.pointermove={follow(event)}
+    on.pointerdown={track_pointer(event)}
+    on.pointermove={track_pointer(event)}
     on.pointerleave={@pointer_x = none}
   >
     <div class="plot" class.crowded={@is_crowded}>
       <Axis/>
-      <Measured/>
-      if @is_sketched { <Sketch/> } else if views.has_outlines { <Outlines/> }
+      <Glow/>
+      if @is_sketched { <Sketch/> } else if views.keeps_full_bars { <FullBars/> }
       <Folds/>
-      for i, overtone in @detailed key i {
+      for i, overtone in @separate_bars key i {
         <div
           class="bar {overtone.origin().name}"
           class.pointed={is_pointed(overtone)}
-          style.left="{@layout.x(overtone.ratio)}%"
+          style.left="{@shown_chart.x(overtone.ratio)}%"
           style.height="{height(share(overtone.bar.amplitude()))}%"
         ></div>
       }
@@ -118,12 +118,12 @@ view Plot() {
   </div>
 }
 
-// The bars of full orbits stay behind those of a moment, to show what has gone.
-view Outlines() {
-  for i, overtone in @full_visible key i {
+// The bars of full orbits stay as outlines behind those of a moment, to show what has gone.
+view FullBars() {
+  for i, overtone in @full_bars key i {
     <div
       class="outline"
-      style.left="{@full.x(overtone.ratio)}%"
+      style.left="{@full_chart.x(overtone.ratio)}%"
       style.height="{height(share(overtone.bar.amplitude()))}%"
     ></div>
   }
@@ -131,18 +131,21 @@ view Outlines() {
 
 view Sketch() {
   <svg class="sketch" viewBox="0 0 100 100" preserveAspectRatio="none">
-    <path class="full" d={@full.strokes(@full_visible.map(it => (it.ratio, it.bar.amplitude())))}/>
+    <path
+      class="full"
+      d={@full_chart.strokes(@full_bars.map(it => (it.ratio, it.bar.amplitude())))}
+    />
     <path
       class="ghosts folded"
-      d={@full.strokes(
-        @visible.filter(it => it.origin() != :direct).map(it => (-it.ratio, it.bar.folded))
+      d={@full_chart.strokes(
+        @shown_bars.filter(it => it.origin() != :direct).map(it => (-it.ratio, it.bar.folded))
       )}
     />
     for origin in Origin.all {
       <path
         class={origin.name}
-        d={@full.strokes(
-          @visible.filter(it => it.origin() == origin).map(it => (it.ratio, it.bar.amplitude()))
+        d={@full_chart.strokes(
+          @shown_bars.filter(it => it.origin() == origin).map(it => (it.ratio, it.bar.amplitude()))
         )}
       />
     }
@@ -154,8 +157,8 @@ view Axis() {
   for i, level in scale_levels key i {
     <div class="level" style.bottom="{height(level / 100.0)}%"></div>
   }
-  for i, ratio in @full.ticks() key i {
-    <div class="tick" style.left="{@full.x(F64(ratio))}%">
+  for i, ratio in @full_chart.ticks() key i {
+    <div class="tick" style.left="{@full_chart.x(F64(ratio))}%">
       <span>
         if ratio > 0 {
           "×{ratio} "
@@ -171,22 +174,22 @@ view Axis() {
 }
 
 // What the speaker is really playing glows behind the bars, so that the two can be compared.
-view Measured() {
+view Glow() {
   if listener.levels is some(levels) {
     <svg class="measured" viewBox="0 0 100 100" preserveAspectRatio="none">
-      <polygon points={svg_points(@full.outline(levels.hertz_per_bin, levels.amplitudes))}/>
+      <polygon points={svg_points(@full_chart.glow(levels.hertz_per_bin, levels.amplitudes))}/>
     </svg>
   }
 }
 
 // Each folded overtone leaves a ghost where it fell, and the strongest have an arc to their bar.
 view Folds() {
-  live folded = @detailed
-    .filter(overtone => overtone.origin() != :direct and @layout.x(-overtone.ratio) > 0.0)
+  live folded = @separate_bars
+    .filter(overtone => overtone.origin() != :direct and @shown_chart.x(-overtone.ratio) > 0.0)
     .sorted_by(overtone => -overtone.bar.folded.abs())
 
   for rank, overtone in @folded key rank {
-    left = @layout.x(-overtone.ratio)
+    left = @shown_chart.x(-overtone.ratio)
     <div
       class="fallen"
       class.pointed={is_pointed(overtone)}
@@ -210,7 +213,7 @@ view Planets() {
   for planet in workbench.system.planets() if workbench.system.is_sounding(planet) {
     <div
       class="carrier"
-      style.left="{@full.x(workbench.instrument.tuned(planet.speed).to_float())}%"
+      style.left="{@full_chart.x(workbench.instrument.tuned(planet.speed).to_float())}%"
       style.background-color={planet.name.color}
     ></div>
   }

@@ -27,15 +27,16 @@ pub live is_too_tangled = @chosen == :follow and not can_follow(workbench.instru
 live followed = if @chosen == :follow and not @is_too_tangled { player.newest } else { none }
 
 // The key that's charted, and how far its note has got. With no envelope, the orbits are full.
-pub live note = @followed?.0 else player.last_note
+pub live note = @followed?.note else player.last_note
 
 pub live envelope: Envelope? = match @chosen {
   :full => none
   :moment => Envelope.held_for(workbench.touch, seconds(@moment))
-  :follow => @followed?.1
+  :follow => @followed?.envelope
 }
 
-pub live has_outlines = @chosen != :full and not @is_too_tangled
+// Whether the bars of full orbits stay behind those that are shown.
+pub live keeps_full_bars = @chosen != :full and not @is_too_tangled
 
 fn can_follow(played: Instrument) -> Bool {
   tone = played.tone else return true
