@@ -1,7 +1,28 @@
-import test_tabs { css, open_blank_tab, open_tab }
+import test_tabs { css, open_blank_tab, open_tab, wait }
 import ./audio/fake_speaker { FakeSpeaker }
 
 with test_tabs, Speaker = FakeSpeaker()
+
+test "README.md's example runs as it's shown" {
+  tab = open_tab("/?system=azure-planet-1-45_rose-moon-3/2-20")
+  tab.set_frame_rate(4)
+  tab.key_down("a")
+  wait(500ms)
+  expect tab.texts(css(".verdict p, .reading")) == [
+    "A clear note",
+    "Speeds 1 and 3/2 are 2 and 3 times a shared fundamental of 1/2."
+      + " It sounds strongly, so you hear it as the pitch.",
+    "Every speed is multiplied by 2.",
+    "C4 261.6 Hz, on the key",
+  ]
+
+  tab.click("Retune clear notes to the keys")
+  wait(500ms)
+  expect tab.texts(css(".reading")) == ["C3 130.8 Hz, 12 semitones below the key"]
+  tab.type("Rose's speed", "7/5")
+  tab.press("enter")
+  expect tab.texts(css(".verdict .name")) == ["A bell-like cluster"]
+}
 
 test "the fullest system fits a phone, a tablet and a laptop, with the sky and the keys in view" {
   (width, height) = each((360, 740), (820, 1100), (1024, 768), (1366, 660))
