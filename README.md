@@ -54,7 +54,7 @@ and the first becomes "A bell-like cluster".
 
 - **Play** with the row from A to ; and the row above it, or on the piano. Z and X change the
   octave, and Q holds the note, to free both hands. It's then struck again every 2.5 seconds if the
-  touch is Struck, or if any body's shape is heard.
+  touch is Struck, or if any body is heard to rise or fall.
 - Enter, or a screen reader's click, strikes a focused key anew each time, for 0.6 seconds or until
   the next. Holding Enter strikes just once.
 - **Drag** a body, or its ring, in or out to size its orbit. **Wind** it round like a dial to change
@@ -64,14 +64,14 @@ and the first becomes "A bell-like cluster".
 - **Point** at a bar to see what it's made of, or list them all.
 - **Take the tour** of eleven lessons, from a pure tone to a marimba.
 - **Undo** any edit, or share the address, which keeps the sound. In
-  `rose-moon-1-40-20-30-25-muted`, a body has its name, kind, speed, orbit (0 to 50), shape and
-  mute. It's unmuted and has the default shape unless it says otherwise. An impossible shape makes
-  the link damaged.
+  `rose-moon-1-40-20-30-25-muted`, a body has its name, kind, speed, orbit (0 to 50), the three
+  numbers of its shape, and a mute. It's unmuted and has the default shape unless it says otherwise.
+  An impossible shape makes the link damaged.
 
 ## Its rules, and how they're checked
 
 What's *proved* holds for every input, and what's *only tested* has been tried on examples. These
-check both:
+commands run the proofs and the tests:
 
     stet prove --thorough
     stet test --thorough --scripts
@@ -94,8 +94,9 @@ written.
 ### Overtones on one frequency make one bar
 
 It's proved that no two bars share a frequency, that each is the sum of the sidebands that land or
-fold on it, and that merging loses only the silent one at zero. A bar is left out just when it's
-under a thousandth of full loudness, and the chart is given each of the others once.
+fold on it, and that merging loses only the silent one at zero. It's also proved that a bar is
+left out just when it's under a thousandth of full loudness, and that the chart is given each of the
+others once.
 
 The sidebands' places and strengths are only tested, against a Fourier analysis of the plain formula
 for FM and of the sound. Every bar's height, and every verdict, rests on those tests. Which bars are
